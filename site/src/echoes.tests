@@ -1,0 +1,23 @@
+import ./words { words_of }
+
+fn left_of(sample: Str, passage: Str) -> Text {
+  without_echoes(words_of(sample), words_of(passage)).join(" ")
+}
+
+test "a passage is left out each time that it appears, whatever its punctuation" {
+  passage = "a b c d e f g h i"
+  expect left_of("start {passage} middle A, B, C, D, E, F, G, H, I! end", passage)
+    == "start middle end"
+}
+
+test "eight shared words in a row are left out, and seven are kept" {
+  expect left_of("x b c d e f g h i y", "a b c d e f g h i j") == "x y"
+  expect left_of("x b c d e f g h y", "a b c d e f g h i j") == "x b c d e f g h y"
+}
+
+test left_of {
+  "a b c", ""        => "a b c"
+  "", "a b c"        => ""
+  "a b c a c", "a c" => "a b c"
+  "a b", "a b c"     => "a b"
+}
