@@ -1,0 +1,9 @@
+// Made-up writers for the tests, whose habits are too plain to mistake.
+
+// `size` words, of which every other one is `habit`. The rest all differ, and begin with `tag`, so
+// texts that have different tags share no phrase.
+pub fn writing(habit: Str, tag: Str, size: Size) -> List<Text> {
+  List.filled_by(size, at => if at % 2 == 0 { "{habit}" } else { "{tag}{at}" })
+}
+
+pub fn prose(habit: Str, tag: Str, size: Size) -> Text { writing(habit, tag, size).join(" ") }
