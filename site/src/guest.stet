@@ -1,0 +1,25 @@
+// A friend's contribution, and the print that's taken from it.
+import json { Json }
+import ./little_words { little_word, word_count }
+import ./print { Print }
+import ./ridges
+import ./words { words_of }
+
+pub data Guest { name: Text, signed: Text, unsigned: Text }
+Guest is Json
+
+pub fn Guest.print(self) -> Print { Print.of(words_of(@signed)) }
+
+spec fn have_same_counts(one: [Text], other: [Text]) -> Bool {
+  one.size == other.size and every index in 0..word_count {
+    one.count(word => little_word(word) == index) == other.count(word => little_word(word) == index)
+  }
+}
+
+// Identical word counts give identical prints, down to the ridges that are drawn, whatever the two
+// are called, and whatever else they wrote.
+pub proof fn same_counts_give_the_same_print(one: Guest, other: Guest) {
+  require have_same_counts(words_of(one.signed), words_of(other.signed))
+  claim one.print() == other.print()
+  claim identical(ridges.draw(one.print().bends), ridges.draw(other.print().bends))
+}

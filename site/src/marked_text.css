@@ -1,0 +1,16 @@
+.writing {
+  margin: 0;
+  font: 0.92rem/1.55 var(--font-typed);
+  color: var(--faded-ink);
+  white-space: pre-line;
+  overflow-wrap: anywhere;
+}
+
+b { color: var(--ink); }
+
+.marked {
+  color: white;
+  background: var(--red);
+  border-radius: 2px;
+  box-shadow: 0 0 0 2px var(--red);
+}
