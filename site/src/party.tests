@@ -1,0 +1,61 @@
+fn guest(name: Str) -> Guest { Guest { name, signed: "by {name}", unsigned: "from nobody" } }
+
+fn trio(seed: Int = 1) -> Party { Party([guest("Ann"), guest("Bo"), guest("Cy")], seed) }
+
+fn names(party: Party) -> List<Text> { party.guests.map(one => one.name) }
+
+test "the notes can come in any order" {
+  orders = Set.of(List.filled_by(100, seed => trio(seed).notes.map(note => note.author)))
+  expect orders.size == 6
+}
+
+test "a guest needs a name of their own, and both kinds of writing" {
+  party = trio()
+  expect party.refusal(guest("Di"), none) is none
+  expect party.refusal(guest(" "), none) == Refusal.no_name
+  expect party.refusal(guest("é".repeat(24)), none) is none
+  expect party.refusal(guest("é".repeat(25)), none) == Refusal.long_name
+  expect party.refusal(guest("ANN"), none) == Refusal.name_taken
+  expect party.refusal(guest("ANN"), "Bo") == Refusal.name_taken
+  expect party.refusal(guest("ANN"), "Ann") is none
+  expect party.refusal(Guest { ..guest("Di"), signed: "?!" }, none) == Refusal.nothing_signed
+  expect party.refusal(Guest { ..guest("Di"), unsigned: "" }, none) == Refusal.nothing_unsigned
+  expect party.refusal(Guest { ..guest("Di"), signed: "a ".repeat(5000) }, none) is none
+  expect party.refusal(Guest { ..guest("Di"), signed: "a ".repeat(5001) }, none) == Refusal.too_long
+  expect party.refusal(Guest { ..guest("Di"), unsigned: "a ".repeat(5001) }, none)
+    == Refusal.too_long
+}
+
+test "a full party takes no more guests, but its own can be edited" {
+  var party = Party(List.filled_by(8, n => guest("Guest {n}")), 1)
+  expect party.book(guest("Di"), none, 1) == Refusal.full
+  expect party.book(guest("Di"), "Guest 7", 1) is none and names(party)[7] == "Di"
+}
+
+test "changing the guests starts the game again, and saving one unchanged doesn't" {
+  var party = trio()
+  party.reveal_guess(0)
+  expect party.book(guest("Bo"), "Bo", 2) is none and party.notes[0].stage == :guessed
+  party.dismiss("Bo", 2)
+  expect names(party) == ["Ann", "Cy"] and party.notes.all(note => note.stage == :open)
+}
+
+test "a guest who was dismissed while being edited is booked afresh" {
+  var party = trio()
+  expect party.book(guest("Di"), "Gone", 1) is none and names(party) == ["Ann", "Bo", "Cy", "Di"]
+}
+
+test "a note is voted on, then guessed, then confessed" {
+  var party = trio()
+  party.confess(1)
+  party.vote(1, 2)
+  expect party.notes[1].stage == :open
+  party.reveal_guess(1)
+  party.vote(1, 0)
+  party.confess(1)
+  party.reveal_guess(1)
+  expect party.notes.map(note => note.stage) == [Stage.open, :confessed, :open]
+  expect party.notes[1].vote == 2
+}
+
+expect "{letter(0)}{letter(7)}" == "AH"
