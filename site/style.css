@@ -25,6 +25,7 @@
 html { background: var(--desk); }
 
 body {
+  min-height: 100dvh;
   background: radial-gradient(70rem 40rem at 50% 0, var(--lamp), transparent) no-repeat var(--desk);
 }
 

@@ -25,7 +25,8 @@ pub const half_turn: F64 = F64(180).to_radians()
 // The outline is a slightly squared oval that narrows toward the tip.
 pub fn is_on_fingertip(point: Point) -> Bool {
   width = half_width * (1.0 + 0.07 * point.y / half_height)
-  (point.x / width).abs().pow(2.35) + (point.y / half_height).abs().pow(2.35) < 1.0
+  (x, y) = ((point.x / width).abs(), (point.y / half_height).abs())
+  x * x * x.sqrt() + y * y * y.sqrt() < 1.0
 }
 
 // The middle of each word's patch. They spiral outward like a sunflower's seeds, which gives them
@@ -55,8 +56,8 @@ const deltas = [Point { x: -68.0, y: 72.0 }, Point { x: 68.0, y: 72.0 }]
 // The turn, in radians, that the largest bend gives.
 const max_turn = 1.3
 
-// How far a word's turn carries before its neighbors' take over.
-const reach = 12.5
+// A word's turn fades to nothing at this distance. Every point is nearer than that to some word.
+const reach = 52.0
 
 // A ridge has no forward or backward, so directions that are half a turn apart are the same.
 pub fn direction_at(point: Point, bends: Bends) -> F64 {
@@ -69,7 +70,9 @@ pub fn direction_at(point: Point, bends: Bends) -> F64 {
 fn bend_at(point: Point, bends: Bends) -> F64 {
   var total = 0.0, weights = 0.0
   for index, center in patch_centers {
-    weight = (-point.squared_distance(center) / (2.0 * reach * reach)).exp()
+    closeness = 1.0 - point.squared_distance(center) / (reach * reach)
+    if closeness <= 0.0 { continue }
+    weight = closeness.powi(8)
     total += weight * F64(bends[index])
     weights += weight
   }

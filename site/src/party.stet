@@ -34,7 +34,7 @@ pub type Party { pub readonly guests: List<Guest>, pub readonly notes: List<Note
     if note.vote is some(seat) { seat < @guests.size }
   }
 
-Party is Json
+pub Party is Json
 
 pub fn Party.new(guests: [Guest], seed: Int) -> Party {
   require guests.size <= max_guests

@@ -17,3 +17,6 @@ pub const guests: List<Guest> = [
   Guest { name: "The Colonel", signed: colonel_signed, unsigned: colonel_unsigned },
   Guest { name: "Aunt Dot", signed: dot_signed, unsigned: dot_unsigned },
 ]
+
+// This shuffle puts a plain case first, and Aunt Dot's disguise later.
+pub const seed = 0

@@ -58,6 +58,27 @@ strong {
 
 .stamp { position: absolute; top: 30%; left: 50%; translate: -50%; pointer-events: none; }
 
+.tools { margin: 0.2rem 0 -0.4rem; background: none; }
+
+.vacancy button {
+  display: grid;
+  gap: 0.5rem;
+  place-content: center;
+  justify-items: center;
+  width: 100%;
+  height: 100%;
+  min-height: 15rem;
+  border: 2px dashed var(--amber);
+  font-weight: bold;
+  color: var(--amber);
+}
+
+.rules { padding: 1.5rem 1.75rem; rotate: 0.8deg; }
+
+.rules h3 { margin: 0 0 1rem; font: bold 1.2rem var(--font-typed); }
+
+.rules ol { display: grid; gap: 0.9rem; margin: 0; font: 1.1rem/1.4 var(--font-heading); }
+
 @media (width < 58rem) {
   .suspects { grid-template-columns: minmax(0, 1fr); gap: 2rem; }
 }

@@ -1,32 +1,104 @@
 // The first screen, which has a card for each suspect and one print enlarged.
+import icons { Icon }
+import widgets/dialog
+import ./booking { Booking }
 import ./fingerprint { Fingerprint }
 import ./guest { Guest }
 import ./little_words { little_words }
-import ./sample
+import ./party { max_guests }
 import ./specimen { Specimen }
+import ./state
 import ./verdict { Seat, min_sample_words }
 
+type Form = closed | new | editing(Guest)
+
+var form = Form.closed
+
 pub view Suspects() {
-  var chosen: Seat = 0
+  var chosen_name: Text? = none
+  live chosen: Seat = state.party.seat_of(@chosen_name) else 0
 
   <div class="suspects">
     <div class="roster">
-      <hgroup>
-        <h2>"You can hide your name, but not your " <em>"the"</em> "."</h2>
-        <p>
-          "Nobody notices how often they write " <i>"the"</i> ", " <i>"but"</i> " and " <i>"of"</i>
-          ". This page does. It bends a fingerprint to each friend's habits, and then guesses who "
-          "wrote the unsigned notes."
-        </p>
-      </hgroup>
-      <ul class="cards">
-        for seat, guest in sample.guests key seat {
-          <Card guest={guest} is_chosen={seat == @chosen} on.choose={@chosen = seat}/>
+      <Introduction/>
+      <ul class="cards" tabindex="-1" aria-label="Suspects">
+        for seat, guest in state.guests key seat {
+          <Card guest={guest} is_chosen={seat == @chosen} on.choose={@chosen_name = guest.name}/>
+        }
+        if state.is_own and state.guests.size < max_guests {
+          <li class="vacancy">
+            <button class="plain" on.click={@form = :new}>
+              <Icon name={icons.plus}/>"Book a suspect"
+            </button>
+          </li>
         }
       </ul>
+      <div class="row">
+        if not state.is_own {
+          <button on.click={state.show_party(true)}>"Play with your friends"</button>
+        } else if not state.guests.is_empty() {
+          <button class="ghost" on.click={await dismiss_everyone()}>"Clear the party"</button>
+        }
+      </div>
     </div>
-    if sample.guests.get(@chosen) is some(guest) { <Specimen key={guest.name} guest={guest}/> }
+    if state.guests.get(@chosen) is some(guest) {
+      <Specimen key={guest.name} guest={guest}/>
+    } else {
+      <HowToPlay/>
+    }
   </div>
+  match @form {
+    :closed => {}
+    :new => <Booking editing={none} on.close={@form = :closed}/>
+    :editing(guest) => <Booking editing={guest} on.close={@form = :closed}/>
+  }
+}
+
+view Introduction() {
+  <hgroup>
+    if state.is_own {
+      <h2>"Round up the " <em>"usual"</em> " suspects."</h2>
+      <p>
+        "Pass this device around. It takes 2 to {max_guests} friends, and what they write "
+        "stays in this browser."
+      </p>
+    } else {
+      <h2>"You can hide your name, but not your " <em>"the"</em> "."</h2>
+      <p>
+        "Nobody notices how often they write " <i>"the"</i> ", " <i>"but"</i> " and " <i>"of"</i>
+        ". This page does, and bends a fingerprint to each writer's habits. Tonight a trifle has "
+        "vanished, and these four have each left an unsigned note. Whose is whose?"
+      </p>
+    }
+  </hgroup>
+}
+
+view HowToPlay() {
+  <section class="rules paper">
+    <h3>"How to play"</h3>
+    <ol>
+      <li>
+        <b>"Sign something."</b> " Each friend pastes 300 words or more of their own writing."
+      </li>
+      <li><b>"Leave a note."</b> " While the others look away, they write 80 more, unsigned."</li>
+      <li><b>"Point the finger."</b> " Read each note aloud, and agree on whom to accuse."</li>
+      <li><b>"Confess."</b> " See who knows your friends better, the room or the page."</li>
+    </ol>
+  </section>
+}
+
+fn dismiss(name: Text) {
+  detail = "Their writing will be deleted, and the game will start again."
+  if await dialog.confirm("Remove {name}?", detail, accept: "Remove", is_destructive: true) {
+    state.dismiss(name)
+  }
+}
+
+fn dismiss_everyone() {
+  detail = "Everyone's writing will be deleted from this browser."
+  if await dialog.confirm("Clear the party?", detail, accept: "Clear", is_destructive: true) {
+    state.dismiss_everyone()
+  }
 }
 
 view Card(guest: Guest, is_chosen: Bool, on.choose) {
@@ -46,5 +118,23 @@ view Card(guest: Guest, is_chosen: Bool, on.choose) {
     <p class="tells">{@favorites.join(" · ")}</p>
     <p class="size">{@print.tally.total.with_noun("word", "words")}</p>
     if @print.tally.total < min_sample_words { <span class="stamp">"Too short"</span> }
+    if state.is_own {
+      <div class="tools light">
+        <button
+          class="ghost icon small"
+          aria-label="Edit {guest.name}"
+          on.click={@form = :editing(guest)}
+        >
+          <Icon name={icons.pencil}/>
+        </button>
+        <button
+          class="ghost icon small"
+          aria-label="Remove {guest.name}"
+          on.click={await dismiss(guest.name)}
+        >
+          <Icon name={icons.trash}/>
+        </button>
+      </div>
+    }
   </li>
 }

@@ -1,0 +1,75 @@
+.booking {
+  width: min(54rem, 100vw - 1.5rem);
+  max-width: none;
+  color: var(--ink);
+  background: var(--paper);
+}
+
+form {
+  display: grid;
+  grid-template-columns: minmax(0, 1fr) 14rem;
+  gap: 1rem 2rem;
+  max-width: none;
+}
+
+.fields { display: grid; gap: 0.75rem; }
+
+textarea {
+  height: 7.5rem;
+  field-sizing: fixed;
+  font: 0.9rem/1.45 var(--font-typed);
+}
+
+.signed {
+  display: grid;
+  grid-template-columns: minmax(0, 1fr) auto;
+  gap: 0.5rem;
+  align-items: center;
+}
+
+.signed > label, .signed > .problem { grid-column: 1 / -1; }
+
+p { margin: 0; }
+
+.gauge {
+  display: flex;
+  gap: 0.6rem;
+  align-items: center;
+  font-size: 0.85rem;
+  color: var(--faded-ink);
+}
+
+progress { flex: none; width: 4rem; }
+
+.problem { font-weight: bold; color: var(--red); }
+
+.sealed {
+  display: flex;
+  flex-wrap: wrap;
+  gap: 0.6rem;
+  align-items: center;
+  padding: 0.75rem;
+  border: 1px dashed var(--rule);
+}
+
+.sealed button { margin-left: auto; }
+
+figure { align-self: center; margin: 0; }
+
+.blank { color: var(--rule); }
+
+figcaption {
+  margin-top: 0.75rem;
+  font: italic 0.95rem var(--font-heading);
+  text-align: center;
+  color: var(--faded-ink);
+}
+
+footer { grid-column: 1 / -1; align-items: center; justify-content: end; }
+
+footer p { margin-right: auto; }
+
+@media (width < 44rem) {
+  form, .signed { grid-template-columns: minmax(0, 1fr); }
+  figure { display: grid; grid-template-columns: 5rem 1fr; gap: 1rem; align-items: center; }
+}

@@ -1,0 +1,186 @@
+// The form in which a friend hands in their writing.
+import icons { Icon }
+import uploads
+import widgets/dialog
+import ./dry_run { piece_words }
+import ./echoes { without_echoes }
+import ./fingerprint { Fingerprint }
+import ./guest { Guest }
+import ./party { Refusal, max_words }
+import ./print { Print }
+import ./state
+import ./verdict { min_passage_words, min_sample_words }
+import ./words { words_of }
+
+// With this many words, a sample is still long enough when a piece is held back.
+const testable_words: Int = min_sample_words + piece_words
+
+// No text within the limit on words is likely to be this large.
+const max_file_bytes = 200_000
+
+// `editing` is the guest whose entry is being changed, or none for a new one.
+pub view Booking(editing: Guest?, on.close) {
+  var name: Text = editing?.name else ""
+  var signed: Text = editing?.signed else ""
+  var unsigned: Text = editing?.unsigned else ""
+  var is_sealed = editing is not none
+  var has_tried = false
+  var file_problem = ""
+
+  live draft = Guest { name: @name.trim(), signed: @signed, unsigned: @unsigned }
+  live refusal: Refusal? = if @has_tried {
+    state.party.refusal(@draft, editing?.name)
+  } else {
+    none
+  }
+
+  live signed_words = words_of(@signed)
+  live unsigned_words = words_of(@unsigned)
+
+  // Tracing a print takes too long to do at every key, so the preview waits for a pause.
+  var preview = Print.of(@signed_words)
+
+  task follow_typing {
+    restart on @signed
+
+    await sleep(150ms)
+    @preview = Print.of(@signed_words)
+  }
+
+  fn save() {
+    @has_tried = true
+    if state.book(@draft, editing?.name) is none { on.close() }
+  }
+
+  action cancel() {
+    skip if running
+
+    is_untouched = @draft == (editing else Guest { name: "", signed: "", unsigned: "" })
+    if is_untouched
+        or await dialog.confirm(
+          "Throw away what you've typed?",
+          accept: "Throw it away",
+          decline: "Keep writing",
+          is_destructive: true,
+        ) {
+      await on.close()
+    }
+  }
+
+  action add_file(file: File) {
+    queue if running
+
+    @file_problem = ""
+    if Files.size(file) > max_file_bytes {
+      @file_problem = "{Files.name(file)} is too long. Paste a part of it."
+    } else if await Files.read_text(file) is some(text) {
+      @signed = if @signed.is_blank() { text } else { "{@signed}\n\n{text}" }
+    } else {
+      @file_problem = "{Files.name(file)} isn't plain text. Copy the words from it instead."
+    }
+  }
+
+  <dialog.AlertDialog class="booking light" aria-label="Booking form" on.close={cancel()}>
+    <form on.submit={save()}>
+      <div class="fields">
+        <h2>
+          if editing is none { "Book a suspect" } else { "Change an entry" }
+        </h2>
+        <label>"Name" <input autofocus autocomplete="off" value={edit @name}/></label>
+        <uploads.DropZone class="signed" on.files={for file in value { add_file(file) }}>
+          <label>
+            "Signed writing"
+            <textarea
+              value={edit @signed}
+              placeholder="Paste a few of your own emails, posts or diary entries, in English."
+            ></textarea>
+          </label>
+          <Gauge
+            words={@signed_words.size}
+            goal={testable_words}
+            advice={signed_advice(@signed_words.size)}
+          />
+          <uploads.FileButton
+            class="small"
+            accept=".txt,.md,text/plain"
+            on.files={for file in value { add_file(file) }}
+          >
+            <Icon name={icons.file_text}/>
+            "Add a text file"
+          </uploads.FileButton>
+          if not @file_problem.is_empty() { <p class="problem" role="alert">{@file_problem}</p> }
+        </uploads.DropZone>
+        if @is_sealed {
+          <div class="sealed">
+            <Icon name={icons.mail}/>
+            "The unsigned note is sealed."
+            <button type="button" class="small" on.click={(@is_sealed, @unsigned) = (false, "")}>
+              "Write a new note"
+            </button>
+          </div>
+        } else {
+          <label>
+            "Unsigned note"
+            <textarea
+              autofocus={editing is not none}
+              value={edit @unsigned}
+              placeholder="Everyone else, look away! Write something new. Stuck? Explain where you were when the trifle vanished."
+            ></textarea>
+          </label>
+          <Gauge
+            words={@unsigned_words.size}
+            goal={min_passage_words}
+            advice={note_advice(@signed_words, @unsigned_words)}
+          />
+        }
+      </div>
+      <figure class.blank={@signed_words.is_empty()}>
+        <Fingerprint bends={@preview.bends} label="The print so far"/>
+        <figcaption>"Your signed writing bends these ridges as you type."</figcaption>
+      </figure>
+      <footer>
+        if @refusal is some(refusal) {
+          <p class="problem" role="alert">{refusal.message}</p>
+        } else if state.party.notes.any(note => note.stage != :open) {
+          <p>"Any change starts the game again."</p>
+        }
+        <button type="button" on.click={cancel()}>"Cancel"</button>
+        <button class="primary">"Take the print"</button>
+      </footer>
+    </form>
+  </dialog.AlertDialog>
+}
+
+view Gauge(words: Size, goal: Int, advice: Str) {
+  <p class="gauge">
+    <progress aria-hidden="true" max={goal} value={min(words, goal)}></progress>
+    "{words.with_noun("word", "words")}. {advice}"
+  </p>
+}
+
+fn signed_advice(words: Size) -> Text {
+  if words > max_words { return "That's {words - max_words} too many." }
+  if words < min_sample_words {
+    return "Add {min_sample_words - words} more, or every verdict will be undecided."
+  }
+
+  if words < testable_words {
+    return "Add {testable_words - words} more for a proper dry run."
+  }
+
+  "That's enough, and more is better."
+}
+
+fn note_advice(signed: [Text], note: [Text]) -> Text {
+  if note.size > max_words { return "That's {note.size - max_words} too many." }
+  if note.size < min_passage_words {
+    return "Add {min_passage_words - note.size} more, or its verdict will be undecided."
+  }
+
+  repeated = signed.size - without_echoes(signed, note).size
+  if repeated > 0 {
+    return "It repeats {repeated} words of your signed writing, which won't count toward your print."
+  }
+
+  "That's enough, and more is better."
+}

@@ -1,0 +1,150 @@
+import test_tabs { BrowserTab, css, wait }
+import ./players { book, open_ann_and_bo, open_own_party }
+import ./writers { prose }
+
+with test_tabs
+
+fn names(tab: BrowserTab) -> List<Text> { tab.texts(css(".suspect strong")) }
+
+test "booked suspects are kept after a reload, apart from the sample's" {
+  tab = open_ann_and_bo()
+  tab.reload()
+  expect names(tab) == ["Ann", "Bo"]
+  tab.click("Sample case")
+  expect names(tab).size == 4
+}
+
+fn drawing(tab: BrowserTab, card: Int) -> List<Text?> {
+  List.filled_by(
+    32,
+    patch => tab.attribute(
+      css(".suspect:nth-child({card}) .fingerprint path:nth-child({patch + 1})"),
+      "d",
+    ),
+  )
+}
+
+test "the same counts draw the same ridges under any name, and other counts don't" {
+  tab = open_own_party()
+  book(tab, "Ann", "The owl and the cat went to sea.", "one")
+  book(tab, "Zebedee", "To the shops, and the big red bus!", "two")
+  book(tab, "Bo", "The owl but the cat went to sea.", "three")
+  expect drawing(tab, 1).all(path => path is not none)
+  expect drawing(tab, 1) == drawing(tab, 2) and drawing(tab, 1) != drawing(tab, 3)
+  expect tab.count(css(".suspect .stamp")) == 3
+}
+
+test "a half-filled form says what's missing, and keeps what was typed" {
+  tab = open_ann_and_bo()
+  book(tab, " ann ", "my own words", "")
+  expect tab.texts(css(".problem")) == ["Someone has that name already."]
+  tab.type("Name", "Cy")
+  expect tab.texts(css(".problem")) == ["Add an unsigned note."]
+  tab.type("Unsigned note", "it wasn't me")
+  tab.click("Take the print")
+  expect names(tab) == ["Ann", "Bo", "Cy"]
+}
+
+test "leaving a form asks first, unless it's untouched" {
+  tab = open_own_party()
+  tab.click("Book a suspect")
+  tab.press("escape")
+  expect not tab.is_visible("Take the print")
+
+  tab.click("Book a suspect")
+  tab.type("Signed writing", "an hour's work")
+  tab.press("escape")
+  tab.click("Keep writing")
+  expect tab.value("Signed writing") == "an hour's work"
+  tab.click("Cancel")
+  tab.click("Throw it away")
+  expect not tab.is_visible("Take the print") and names(tab) == []
+}
+
+test "the form counts words, and warns of a note that's copied from the signed writing" {
+  tab = open_own_party()
+  tab.click("Book a suspect")
+  tab.paste("Signed writing", prose("the", "a", 150))
+  tab.paste("Unsigned note", prose("the", "b", 79))
+  expect tab.texts(css(".gauge")) == [
+    "150 words. Add 50 more, or every verdict will be undecided.",
+    "79 words. Add 1 more, or its verdict will be undecided.",
+  ]
+
+  tab.type("Signed writing", "")
+  tab.type("Unsigned note", "")
+  tab.paste("Signed writing", prose("the", "a", 280))
+  tab.paste("Unsigned note", prose("the", "a", 90))
+  expect tab.texts(css(".gauge")) == [
+    "280 words. Add 20 more for a proper dry run.",
+    "90 words. It repeats 90 words of your signed writing, which won't count toward your print.",
+  ]
+}
+
+test "editing an entry keeps its note, and never shows it" {
+  tab = open_ann_and_bo()
+  tab.click("Edit Ann")
+  expect tab.is_visible("Write a new note") and tab.count(css("textarea")) == 1
+  tab.type("Name", "Annie")
+  tab.click("Take the print")
+  expect names(tab) == ["Annie", "Bo"]
+  expect tab.stored(:local, "party") is some(saved) and saved.contains("secret79")
+
+  tab.click("Edit Annie")
+  tab.click("Write a new note")
+  expect tab.value("Unsigned note") == ""
+}
+
+test "a text file is added to the signed writing, and any other file is refused" {
+  tab = open_own_party()
+  tab.add_file("diary.txt", "text/plain", "Dear diary".bytes)
+  tab.add_file("photo.jpg", "image/jpeg", [255, 216, 255])
+  tab.add_file("novel.txt", "text/plain", "word ".repeat(50_000).bytes)
+  tab.click("Book a suspect")
+  tab.type("Signed writing", "Hello")
+  tab.drop_files(css(".signed"), ["diary.txt", "photo.jpg"])
+  expect tab.texts(css(".problem"))
+    == ["photo.jpg isn't plain text. Copy the words from it instead."]
+  tab.drop_files(css(".signed"), ["novel.txt"])
+  expect tab.texts(css(".problem")) == ["novel.txt is too long. Paste a part of it."]
+  expect tab.value("Signed writing") == "Hello\n\nDear diary"
+}
+
+test "removing a suspect, or all of them, asks first" {
+  tab = open_ann_and_bo()
+  tab.click("Remove Ann")
+  tab.click("Cancel")
+  expect names(tab) == ["Ann", "Bo"]
+  tab.click("Remove Ann")
+  tab.click("Remove")
+  expect names(tab) == ["Bo"]
+  tab.click("Clear the party")
+  tab.click("Clear")
+  expect names(tab) == [] and tab.is_visible("How to play")
+}
+
+test "two tabs can each be booking someone at once" {
+  first = open_own_party()
+  second = open_own_party()
+  first.click("Book a suspect")
+  first.type("Name", "Ann")
+  first.type("Signed writing", "one")
+  first.type("Unsigned note", "two")
+  book(second, "Bo", "three", "four")
+  first.click("Take the print")
+  expect names(first) == ["Bo", "Ann"] and names(second) == ["Bo", "Ann"]
+}
+
+test "the form's print follows the signed writing, and is the one that goes on the card" {
+  tab = open_own_party()
+  tab.click("Book a suspect")
+  core = css(".booking .fingerprint path:first-child")
+  blank = tab.attribute(core, "d")
+  tab.type("Name", "Ann")
+  tab.type("Signed writing", "the the the")
+  tab.type("Unsigned note", "but")
+  wait(1s)
+  previewed = tab.attribute(core, "d")
+  tab.click("Take the print")
+  expect previewed != blank and previewed == drawing(tab, 1)[0]
+}

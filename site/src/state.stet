@@ -1,0 +1,29 @@
+// The party that's on show. The players' own is saved in the browser, and the sample isn't.
+import storage
+import ./guest { Guest }
+import ./party { Party, Refusal }
+import ./sample
+
+live saved_party = storage.slot("party", Party([], 0))
+live saved_choice = storage.slot("shows own party", false, area: :session)
+var sample_party = Party(sample.guests, sample.seed)
+
+pub live is_own: Bool = @saved_choice.value
+pub live party: Party = if @is_own { @saved_party.value } else { @sample_party }
+pub live guests: List<Guest> = @party.guests
+
+pub fn show_party(is_own: Bool) { @saved_choice.set(is_own) }
+
+pub fn book(guest: Guest, replacing: Text?) -> Refusal? {
+  seed = new_seed()
+  @saved_party.change(it => it.book(guest, replacing, seed))
+}
+
+pub fn dismiss(name: Str) {
+  seed = new_seed()
+  @saved_party.change(it => it.dismiss(name, seed))
+}
+
+pub fn dismiss_everyone() { @saved_party.set(Party([], 0)) }
+
+fn new_seed() -> Int { Random.below(1_000_000_000) }
