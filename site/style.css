@@ -62,6 +62,8 @@ h2 {
   letter-spacing: -0.01em;
 }
 
+h2 em { color: var(--amber); }
+
 hgroup > p {
   max-width: 44rem;
   margin: 0.75rem 0 0;
@@ -69,6 +71,25 @@ hgroup > p {
   line-height: 1.55;
   color: var(--faded-chalk);
 }
+
+[role="tablist"] { margin-bottom: 1.5rem; }
+
+[role="tab"] { font: bold 1rem var(--font-typed); }
+
+[role="tab"][aria-selected="true"] { color: var(--amber); }
+
+#screen { outline: none; }
+
+.screen { display: grid; grid-template-columns: minmax(0, 1fr); gap: 1.25rem; }
+
+.panel {
+  padding: 1rem 1.25rem;
+  border: 1px solid #ffffff1f;
+  border-radius: 8px;
+  background: #ffffff0a;
+}
+
+.desk .primary:not(.small) { min-height: 2.6rem; padding-inline: 1.1rem; font-weight: bold; }
 
 .paper {
   color-scheme: light;
@@ -91,6 +112,10 @@ hgroup > p {
   background: color-mix(in srgb, var(--paper) 90%, transparent);
   rotate: -7deg;
 }
+
+.stamp.is-right { color: var(--green); }
+
+.stamp.is-undecided { color: var(--faded-ink); }
 
 @media (prefers-reduced-motion: reduce) {
   *, ::before, ::after { animation: none !important; transition: none !important; }

@@ -1,21 +1,45 @@
 // The page's frame.
 import icons { Icon }
 import widgets/dialog
+import widgets/tabs
+import ./dry_run_screen { DryRun }
+import ./screens { Screen, TooFewSuspects, switch_party }
 import ./state
 import ./suspects { Suspects }
 
 view Page() {
-  <div class="desk dark">
+  <div id="top" class="desk dark">
     <header class="masthead">
       <h1><Icon name={icons.fingerprint_pattern}/>"The Telltale Little Words"</h1>
       <div class="segmented" role="group" aria-label="Party">
-        <button aria-pressed={not state.is_own} on.click={state.show_party(false)}>
+        <button aria-pressed={not state.is_own} on.click={switch_party(false)}>
           "Sample case"
         </button>
-        <button aria-pressed={state.is_own} on.click={state.show_party(true)}>"Your party"</button>
+        <button aria-pressed={state.is_own} on.click={switch_party(true)}>"Your party"</button>
       </div>
     </header>
-    <main><Suspects/></main>
+    <main>
+      <tabs.Tabs
+        id="steps"
+        aria-label="Steps"
+        items={Screen.all}
+        selected={screens.screen}
+        on.select={screens.select(value)}
+      >
+        view label(screen) { {screen.title} }
+      </tabs.Tabs>
+      <tabs.Panel id="steps">
+        <div id="screen" tabindex="-1"><CurrentScreen/></div>
+      </tabs.Panel>
+    </main>
     <dialog.ConfirmDialog/>
   </div>
+}
+
+view CurrentScreen() {
+  match screens.screen {
+    :suspects => <Suspects/>
+    _ if state.guests.size < 2 => <TooFewSuspects/>
+    :dry_run => <DryRun/>
+  }
 }

@@ -1,8 +1,10 @@
 // The party that's on show. The players' own is saved in the browser, and the sample isn't.
 import storage
+import ./dry_run { TrackRecord, Trial, dry_run }
 import ./guest { Guest }
 import ./party { Party, Refusal }
 import ./sample
+import ./words { words_of }
 
 live saved_party = storage.slot("party", Party([], 0))
 live saved_choice = storage.slot("shows own party", false, area: :session)
@@ -11,6 +13,9 @@ var sample_party = Party(sample.guests, sample.seed)
 pub live is_own: Bool = @saved_choice.value
 pub live party: Party = if @is_own { @saved_party.value } else { @sample_party }
 pub live guests: List<Guest> = @party.guests
+pub live samples: List<List<Text>> = @guests.map(guest => words_of(guest.signed))
+pub live trials: List<Trial> = dry_run(@samples)
+pub live record = TrackRecord.of(@trials.map(trial => trial.outcome()))
 
 pub fn show_party(is_own: Bool) { @saved_choice.set(is_own) }
 

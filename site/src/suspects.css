@@ -12,8 +12,6 @@
 
 h2 { font-size: clamp(2rem, 4.6vw, 3.5rem); }
 
-h2 em { color: var(--amber); }
-
 .cards {
   display: grid;
   grid-template-columns: repeat(auto-fill, minmax(8.75rem, 1fr));

@@ -6,6 +6,7 @@ import ./fingerprint { Fingerprint }
 import ./guest { Guest }
 import ./little_words { little_words }
 import ./party { max_guests }
+import ./screens { Onward }
 import ./specimen { Specimen }
 import ./state
 import ./verdict { Seat, min_sample_words }
@@ -34,6 +35,7 @@ pub view Suspects() {
         }
       </ul>
       <div class="row">
+        if state.guests.size >= 2 { <Onward to={:dry_run}>"Open the case"</Onward> }
         if not state.is_own {
           <button on.click={state.show_party(true)}>"Play with your friends"</button>
         } else if not state.guests.is_empty() {
