@@ -3,6 +3,7 @@ import icons { Icon }
 import widgets/dialog
 import widgets/tabs
 import ./dry_run_screen { DryRun }
+import ./lineup { Lineup }
 import ./screens { Screen, TooFewSuspects, switch_party }
 import ./state
 import ./suspects { Suspects }
@@ -41,5 +42,6 @@ view CurrentScreen() {
     :suspects => <Suspects/>
     _ if state.guests.size < 2 => <TooFewSuspects/>
     :dry_run => <DryRun/>
+    :lineup => <Lineup/>
   }
 }

@@ -1,6 +1,7 @@
 // Shows each held-back piece, and whether the page knew whose it was.
 import ./dry_run { Trial, piece_words }
 import ./fingerprint { Fingerprint }
+import ./screens { Onward }
 import ./state
 import ./track_record { TrackRecordLine }
 
@@ -17,7 +18,9 @@ pub view DryRun() {
         }
       </p>
     </hgroup>
-    <div class="panel summary"><TrackRecordLine/></div>
+    <div class="panel summary">
+      <TrackRecordLine/><Onward to={:lineup}>"Bring in the notes"</Onward>
+    </div>
     <div class="piles">
       for seat, guest in state.guests key seat {
         <Pile name={guest.name} trials={state.trials.filter(trial => trial.author == seat)}/>

@@ -1,6 +1,6 @@
 .writing {
   margin: 0;
-  font: 0.92rem/1.55 var(--font-typed);
+  font: 1em/1.55 var(--font-typed);
   color: var(--faded-ink);
   white-space: pre-line;
   overflow-wrap: anywhere;

@@ -23,3 +23,8 @@ pub fn open_ann_and_bo() -> BrowserTab {
   book(tab, "Bo", prose("but", "bo", 300), prose("but", "hidden", 80))
   tab
 }
+
+pub fn run_print(tab: BrowserTab) {
+  tab.click("Run the print")
+  tab.click("Skip ahead")
+}

@@ -5,6 +5,7 @@ import ./state
 pub table Screen | title: Str {
   suspects       | "Suspects"
   dry_run        | "Dry run"
+  lineup         | "Lineup"
 }
 
 pub var screen = Screen.suspects

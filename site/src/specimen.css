@@ -65,6 +65,7 @@ label:has(:focus-visible) { outline: 2px solid var(--ink); }
 
 .source {
   height: 7.2rem;
+  font-size: 0.92rem;
   padding: 0.5rem 0.2rem 0;
   overflow-y: auto;
   border-top: 1px dashed var(--rule);

@@ -1,9 +1,11 @@
 // The party that's on show. The players' own is saved in the browser, and the sample isn't.
 import storage
+import ./comparison { Comparison, compare }
 import ./dry_run { TrackRecord, Trial, dry_run }
 import ./guest { Guest }
 import ./party { Party, Refusal }
 import ./sample
+import ./verdict { Seat }
 import ./words { words_of }
 
 live saved_party = storage.slot("party", Party([], 0))
@@ -13,9 +15,14 @@ var sample_party = Party(sample.guests, sample.seed)
 pub live is_own: Bool = @saved_choice.value
 pub live party: Party = if @is_own { @saved_party.value } else { @sample_party }
 pub live guests: List<Guest> = @party.guests
+pub live names: List<Text> = @guests.map(guest => guest.name)
 pub live samples: List<List<Text>> = @guests.map(guest => words_of(guest.signed))
 pub live trials: List<Trial> = dry_run(@samples)
 pub live record = TrackRecord.of(@trials.map(trial => trial.outcome()))
+
+// The test of each guest's note, by that guest's seat. No test is told whose note it has.
+pub live comparisons: List<Comparison> =
+  @guests.map(guest => compare(words_of(guest.unsigned), @samples))
 
 pub fn show_party(is_own: Bool) { @saved_choice.set(is_own) }
 
@@ -30,5 +37,13 @@ pub fn dismiss(name: Str) {
 }
 
 pub fn dismiss_everyone() { @saved_party.set(Party([], 0)) }
+
+pub fn vote(number: Size, seat: Seat?) { play(it => it.vote(number, seat)) }
+
+pub fn reveal_guess(number: Size) { play(it => it.reveal_guess(number)) }
+
+fn play(move: pure fn(edit Party)) {
+  if @is_own { @saved_party.change(move) } else { move(edit @sample_party) }
+}
 
 fn new_seed() -> Int { Random.below(1_000_000_000) }

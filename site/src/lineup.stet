@@ -1,0 +1,156 @@
+// The game itself. The players accuse someone of a note, and then the page has its turn.
+import icons { Icon }
+import ./comparison { Comparison }
+import ./finding { Finding }
+import ./light_table { LightTable, Sweep }
+import ./marked_text { MarkedText }
+import ./party { Note, letter }
+import ./screens
+import ./state
+import ./track_record { TrackRecordLine }
+import ./verdict { Seat }
+
+pub view Lineup() {
+  var chosen: Size = first_open_note() else 0
+
+  // The chosen note may have been removed from another tab.
+  live number: Size = if @chosen < state.party.notes.size { @chosen } else { 0 }
+
+  fn move_on() {
+    @chosen = first_open_note() else @number
+    screens.go_to(:lineup)
+  }
+
+  <section class="screen">
+    <div class="row" role="group" aria-label="Notes">
+      for at, note in state.party.notes key at {
+        <button class="envelope" aria-pressed={at == @number} on.click={@chosen = at}>
+          <Icon name={if note.stage == :open { icons.mail } else { icons.mail_open }}/>
+          "Note {letter(at)}"
+        </button>
+      }
+    </div>
+    if state.party.notes.get(@number) is some(note) {
+      <Round key="{@number} {note.author}" number={@number} note={note} on.next={move_on()}/>
+    }
+  </section>
+}
+
+fn first_open_note() -> Size? { state.party.notes.find_where(note => note.stage == :open) }
+
+type Phase = voting | sweeping | revealed
+
+view Round(number: Size, note: Note, on.next) {
+  var moving = Sweep {}
+  var inspected: Seat? = none
+
+  live comparison: Comparison = state.comparisons[note.author]
+  live phase: Phase = if note.stage == :open {
+    :voting
+  } else if run_print.running {
+    :sweeping
+  } else {
+    :revealed
+  }
+
+  live sweep = match @phase {
+    :voting => Sweep {}
+    :sweeping => @moving
+    :revealed => Sweep.finished(@comparison, @inspected)
+  }
+
+  // The vote is locked first, so leaving in the middle of a sweep doesn't buy a second one.
+  action run_print() {
+    skip if running
+
+    state.reveal_guess(number)
+    @inspected = none
+    Window.scroll_into_view("light-table")
+    for (sweep, pause) in choreography(@comparison) {
+      @moving = sweep
+      await sleep(pause)
+    }
+  }
+
+  fn choose(seat: Seat) {
+    match @phase {
+      :voting => state.vote(number, if note.vote == seat { none } else { seat })
+      :sweeping => {}
+      :revealed => @inspected = seat
+    }
+  }
+
+  fn advance() {
+    match @phase {
+      :voting => run_print()
+      :sweeping => run_print.stop()
+      :revealed => on.next()
+    }
+  }
+
+  <div class="round">
+    <article class="note paper" tabindex="0" aria-label="The unsigned note">
+      <MarkedText text={state.guests[note.author].unsigned}/>
+    </article>
+    <div class="table">
+      <LightTable
+        comparison={@comparison}
+        names={state.names}
+        title="Note {letter(number)}"
+        sweep={@sweep}
+        accused={note.vote}
+        on.choose={choose(value)}
+      />
+    </div>
+    <div class="controls panel">
+      <div role="status">
+        match @phase {
+          :voting => <Prompt vote={note.vote}/>
+          :sweeping => {
+            <h3>"Comparing ridges…"</h3>
+            <p>"They glow where a word is used in the same way."</p>
+          }
+          :revealed => <Finding comparison={@comparison} names={state.names}/>
+        }
+      </div>
+      <TrackRecordLine/>
+
+      // One button serves each phase, so it keeps the focus. A double click counts once.
+      <button class="primary" on.click={if event.click_count < 2 { advance() }}>
+        match @phase {
+          :voting => "Run the print"
+          :sweeping => "Skip ahead"
+          :revealed => "Next note"
+        }
+      </button>
+    </div>
+  </div>
+}
+
+view Prompt(vote: Seat?) {
+  <h3>"Who wrote it?"</h3>
+  match vote {
+    none => <p>"Read it aloud, and pick a suspect's print to accuse them."</p>
+    some(seat) => <p>"You accuse {state.names[seat]}. Now see what the page thinks."</p>
+  }
+}
+
+// The moves of a sweep, each with the time that it takes. The print visits every suspect, wavers if
+// two are close, and drifts to the page's guess, or back to its own place if there's none.
+fn choreography(comparison: Comparison) -> List<(Sweep, Duration)> {
+  everyone = comparison.candidates.size
+  var moves = List<(Sweep, Duration)>()
+  for seat in 0..everyone {
+    moves.push((Sweep { over: seat, scanned: seat }, 600ms))
+    moves.push((Sweep { over: seat, scanned: seat + 1 }, 700ms))
+  }
+
+  if comparison.verdict is :undecided(:close_match(leader, rival)) {
+    for seat in [rival, leader, rival] {
+      moves.push((Sweep { over: seat, scanned: everyone }, 750ms))
+    }
+  }
+
+  moves.push((Sweep { ..Sweep.finished(comparison), is_drifting: true }, 1500ms))
+  moves
+}
