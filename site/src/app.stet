@@ -2,6 +2,7 @@
 import icons { Icon }
 import widgets/dialog
 import widgets/tabs
+import ./confessions { Confessions }
 import ./dry_run_screen { DryRun }
 import ./lineup { Lineup }
 import ./screens { Screen, TooFewSuspects, switch_party }
@@ -43,5 +44,6 @@ view CurrentScreen() {
     _ if state.guests.size < 2 => <TooFewSuspects/>
     :dry_run => <DryRun/>
     :lineup => <Lineup/>
+    :confessions => <Confessions/>
   }
 }

@@ -17,7 +17,7 @@ pub view Lineup() {
   live number: Size = if @chosen < state.party.notes.size { @chosen } else { 0 }
 
   fn move_on() {
-    @chosen = first_open_note() else @number
+    @chosen = first_open_note() else return screens.go_to(:confessions)
     screens.go_to(:lineup)
   }
 
@@ -120,7 +120,7 @@ view Round(number: Size, note: Note, on.next) {
         match @phase {
           :voting => "Run the print"
           :sweeping => "Skip ahead"
-          :revealed => "Next note"
+          :revealed => if first_open_note() is none { "Hear the confessions" } else { "Next note" }
         }
       </button>
     </div>

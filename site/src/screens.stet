@@ -6,6 +6,7 @@ pub table Screen | title: Str {
   suspects       | "Suspects"
   dry_run        | "Dry run"
   lineup         | "Lineup"
+  confessions    | "Confessions"
 }
 
 pub var screen = Screen.suspects
@@ -21,7 +22,7 @@ pub fn go_to(next: Screen) {
 
 pub fn switch_party(is_own: Bool) {
   state.show_party(is_own)
-  @screen = :suspects
+  go_to(:suspects)
 }
 
 pub view Onward(to: Screen, children: view()) {

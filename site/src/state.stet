@@ -42,6 +42,13 @@ pub fn vote(number: Size, seat: Seat?) { play(it => it.vote(number, seat)) }
 
 pub fn reveal_guess(number: Size) { play(it => it.reveal_guess(number)) }
 
+pub fn confess(number: Size) { play(it => it.confess(number)) }
+
+pub fn restart() {
+  seed = new_seed()
+  play(it => it.restart(seed))
+}
+
 fn play(move: pure fn(edit Party)) {
   if @is_own { @saved_party.change(move) } else { move(edit @sample_party) }
 }

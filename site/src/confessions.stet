@@ -1,0 +1,123 @@
+// Unmasks the authors one at a time, and keeps score. This comes after the whole lineup, so that
+// nobody can get the last note by elimination.
+import ./comparison { Outcome, outcome_of }
+import ./fingerprint { Fingerprint }
+import ./party { Note, letter }
+import ./screens { Onward }
+import ./state
+import ./verdict { Seat }
+
+fn page_guess(note: Note) -> Seat? { state.comparisons[note.author].guess() }
+
+pub view Confessions() {
+  live notes = state.party.notes
+  live confessed = @notes.filter(note => note.stage == :confessed)
+  live room = @confessed.count(note => note.vote == note.author)
+  live page = @confessed.count(note => page_guess(note) == note.author)
+  live is_over = @confessed.size == @notes.size
+
+  <section class="screen">
+    <div class="summing-up">
+      <hgroup role="status">
+        if @is_over {
+          <h2>{result_of(@room, @page)}</h2>
+          <p>
+            "Each right answer is a point. This is a party trick, and proves nothing about anyone."
+          </p>
+        } else {
+          <h2>"Time to " <em>"own up"</em> "."</h2>
+          <p>"Unmask the notes one at a time. Each right answer is a point."</p>
+        }
+      </hgroup>
+      <dl class="score panel">
+        <div><dt>"The room"</dt><dd>{@room}</dd></div>
+        <div><dt>"The page"</dt><dd>{@page}</dd></div>
+      </dl>
+    </div>
+    <ul class="files" tabindex="-1" aria-label="Notes">
+      for number, note in @notes key number { <Confession number={number} note={note}/> }
+    </ul>
+    <div class="row">
+      if @notes.any(note => note.stage == :open) {
+        <Onward to={:lineup}>"Back to the lineup"</Onward>
+      }
+      if @is_over {
+        if not state.is_own {
+          <button class="primary" on.click={screens.switch_party(true)}>
+            "Play with your friends"
+          </button>
+        }
+        <button on.click={play_again()}>"Shuffle and play again"</button>
+      }
+    </div>
+  </section>
+}
+
+fn result_of(room: Int, page: Int) -> Str {
+  if room > page {
+    "The room wins."
+  } else if page > room {
+    "The page wins."
+  } else {
+    "It's a draw."
+  }
+}
+
+fn play_again() {
+  state.restart()
+  screens.go_to(:lineup)
+}
+
+view Confession(number: Size, note: Note) {
+  live is_confessed = note.stage == :confessed
+
+  <li class="file paper">
+    <div class="exhibit">
+      <Fingerprint
+        bends={state.comparisons[note.author].passage.bends}
+        label="Note {letter(number)}'s print"
+      />
+      <div>
+        <h3>"Note {letter(number)}"</h3>
+        <p class="excerpt">{state.guests[note.author].unsigned.trim()}</p>
+      </div>
+    </div>
+    if note.stage == :open {
+      <p class="waiting">"This one hasn't been through the lineup."</p>
+    } else {
+      <dl class="answers">
+        <Answer who="The room" guess={note.vote} note={note} otherwise="No vote"/>
+        <Answer who="The page" guess={page_guess(note)} note={note} otherwise="Undecided"/>
+      </dl>
+      <div class="author" role="status">
+        if @is_confessed {
+          <span class="stamp">{state.names[note.author]}</span>
+        } else {
+          <button class="primary" on.click={state.confess(number)}>
+            "Unmask note {letter(number)}"
+          </button>
+        }
+      </div>
+    }
+  </li>
+}
+
+view Answer(who: Str, guess: Seat?, note: Note, otherwise: Str) {
+  live outcome: Outcome = if note.stage == :confessed {
+    outcome_of(guess, note.author)
+  } else {
+    :undecided
+  }
+
+  <div class="is-{@outcome.name}">
+    <dt>{who}</dt>
+    <dd>
+      if guess is some(seat) { "{state.names[seat]}" } else { "{otherwise}" }
+      match @outcome {
+        :right => " ✓"
+        :wrong => " ✗"
+        :undecided => {}
+      }
+    </dd>
+  </div>
+}

@@ -1,0 +1,75 @@
+import test_tabs { BrowserTab, css, open_tab }
+import ./players { open_ann_and_bo, run_print }
+
+with test_tabs
+
+// The sample's notes are by Pip, Lady Ottoline, Aunt Dot and the Colonel. The page gets all but
+// Aunt Dot's.
+fn play_sample(votes: [Str]) -> BrowserTab {
+  tab = open_tab("/")
+  tab.click("Lineup")
+  for number, vote in votes {
+    if not vote.is_empty() { tab.click(vote) }
+    run_print(tab)
+    tab.click(if number == 3 { "Hear the confessions" } else { "Next note" })
+  }
+
+  tab
+}
+
+fn unmask(tab: BrowserTab, letters: Str) {
+  for letter in letters.chars { tab.click("Unmask note {letter}") }
+}
+
+fn score(tab: BrowserTab) -> List<Text> { tab.texts(css(".score dd")) }
+
+test "the score counts each right answer, as its note is unmasked" {
+  tab = play_sample(["The Colonel", "", "Aunt Dot", "The Colonel"])
+  expect score(tab) == ["0", "0"] and tab.texts(css(".author .stamp")) == []
+  expect tab.texts(css(".file:first-child dd")) == ["The Colonel", "Pip"]
+  unmask(tab, "C")
+  expect score(tab) == ["1", "0"] and tab.texts(css("h2")) == ["Time to own up."]
+
+  unmask(tab, "ABD")
+  expect tab.texts(css(".author .stamp")) == ["Pip", "Lady Ottoline", "Aunt Dot", "The Colonel"]
+  expect tab.texts(css(".answers dd")) == [
+    "The Colonel ✗", "Pip ✓", "No vote", "Lady Ottoline ✓",
+    "Aunt Dot ✓", "Undecided", "The Colonel ✓", "The Colonel ✓",
+  ]
+  expect score(tab) == ["2", "3"] and tab.texts(css("h2")) == ["The page wins."]
+}
+
+test "a room that's always right wins, and can play again from nothing" {
+  tab = play_sample(["Pip", "Lady Ottoline", "Aunt Dot", "The Colonel"])
+  unmask(tab, "ABCD")
+  expect score(tab) == ["4", "3"] and tab.texts(css("h2")) == ["The room wins."]
+  tab.click("Shuffle and play again")
+  expect tab.is_visible("Who wrote it?") and not tab.is_visible("Accused")
+  tab.click("Confessions")
+  expect score(tab) == ["0", "0"]
+}
+
+expect result_of(2, 2) == "It's a draw."
+
+test "a note that hasn't been through the lineup gives nothing away" {
+  tab = play_sample(["Pip"])
+  tab.click("Confessions")
+  expect tab.count(css(".answers")) == 1 and tab.count(css(".waiting")) == 3
+  tab.click("Back to the lineup")
+  expect tab.texts(css(".envelope[aria-pressed=true]")) == ["Note B"]
+}
+
+test "a party's own game is scored, and the score outlasts a reload" {
+  tab = open_ann_and_bo()
+  tab.click("Lineup")
+  for onward in ["Next note", "Hear the confessions"] {
+    tab.click("Ann")
+    run_print(tab)
+    tab.click(onward)
+  }
+
+  unmask(tab, "AB")
+  tab.reload()
+  tab.click("Confessions")
+  expect score(tab) == ["1", "2"]
+}
