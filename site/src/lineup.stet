@@ -1,6 +1,7 @@
 // The game itself. The players accuse someone of a note, and then the page has its turn.
 import icons { Icon }
 import ./comparison { Comparison }
+import ./evidence { Evidence }
 import ./finding { Finding }
 import ./light_table { LightTable, Sweep }
 import ./marked_text { MarkedText }
@@ -125,6 +126,9 @@ view Round(number: Size, note: Note, on.next) {
       </button>
     </div>
   </div>
+  if @phase == :revealed {
+    <Evidence comparison={@comparison} names={state.names} over={@sweep.over}/>
+  }
 }
 
 view Prompt(vote: Seat?) {

@@ -1,0 +1,9 @@
+summary { font: bold 1rem var(--font-typed); cursor: pointer; }
+
+p { margin: 0.6rem 0; }
+
+i { font: italic 1.1rem var(--font-heading); }
+
+[data-ridges="Agree"] { color: var(--glow); }
+
+[data-ridges="Differ"] { color: var(--amber); }
