@@ -4,6 +4,7 @@ import widgets/dialog
 import widgets/tabs
 import ./confessions { Confessions }
 import ./dry_run_screen { DryRun }
+import ./forgery { Forgery }
 import ./lineup { Lineup }
 import ./screens { Screen, TooFewSuspects, switch_party }
 import ./state
@@ -45,5 +46,6 @@ view CurrentScreen() {
     :dry_run => <DryRun/>
     :lineup => <Lineup/>
     :confessions => <Confessions/>
+    :forgery => <Forgery/>
   }
 }

@@ -48,6 +48,7 @@ pub view Confessions() {
           </button>
         }
         <button on.click={play_again()}>"Shuffle and play again"</button>
+        <button on.click={screens.go_to(:forgery)}>"Try a forgery"</button>
       }
     </div>
   </section>

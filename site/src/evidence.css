@@ -1,3 +1,6 @@
+/* The table takes its color from --background. */
+.evidence { --background: #1d242b; padding-block: 0.4rem; background: var(--background); }
+
 summary { font: bold 1rem var(--font-typed); cursor: pointer; }
 
 p { margin: 0.6rem 0; }

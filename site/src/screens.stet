@@ -7,6 +7,7 @@ pub table Screen | title: Str {
   dry_run        | "Dry run"
   lineup         | "Lineup"
   confessions    | "Confessions"
+  forgery        | "Forgery"
 }
 
 pub var screen = Screen.suspects

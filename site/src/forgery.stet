@@ -1,0 +1,52 @@
+// A place to try any passage against the suspects, and watch its print move as it's typed.
+import ./comparison { Comparison, compare }
+import ./echoes { phrase_words }
+import ./examination { Examination }
+import ./finding { Finding }
+import ./state
+import ./track_record { TrackRecordLine }
+import ./verdict { min_passage_words }
+import ./words { words_of }
+
+// These outlast the screen, so a forger can go and study a suspect, and come back.
+var draft = ""
+var settled_draft = ""
+
+// Comparing takes too long to do at every key, so it waits for a pause.
+task settle {
+  restart on @draft
+
+  await sleep(250ms)
+  @settled_draft = @draft
+}
+
+pub view Forgery() {
+  live comparison: Comparison = compare(words_of(@settled_draft), state.samples)
+
+  <section class="screen">
+    <div class="bench">
+      <div class="pad">
+        <h2>"Can you " <em>"frame"</em> " someone?"</h2>
+        <textarea
+          class="paper"
+          aria-label="Your forgery"
+          value={edit @draft}
+          placeholder="Write in a suspect's voice, or paste anything at all, and watch where its print goes."
+        ></textarea>
+      </div>
+      <div class="panel">
+        <div role="status">
+          if @comparison.passage.tally.total == 0 {
+            <p class="muted">
+              "Write at least {min_passage_words} words. Any {phrase_words} in a row that you take from a suspect are left out of their print."
+            </p>
+          } else {
+            <Finding comparison={@comparison} names={state.names}/>
+          }
+        </div>
+        <TrackRecordLine/>
+      </div>
+    </div>
+    <Examination comparison={@comparison} title="Forgery"/>
+  </section>
+}

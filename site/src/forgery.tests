@@ -1,0 +1,47 @@
+import test_tabs { BrowserTab, css, wait }
+import ./players { open_ann_and_bo }
+import ./writers { prose }
+
+with test_tabs
+
+fn forge(tab: BrowserTab, text: Str) {
+  tab.type("Your forgery", "")
+  tab.paste("Your forgery", text)
+  wait(1s)
+}
+
+fn covered(tab: BrowserTab) -> List<Text> { tab.texts(css(".covered strong")) }
+
+test "a forgery's print moves to whoever it has come to resemble" {
+  tab = open_ann_and_bo()
+  tab.click("Forgery")
+  expect tab.count(css(".glow")) == 0 and tab.is_visible(css(".track-record"))
+  forge(tab, prose("but", "fake", 80))
+  expect covered(tab) == ["Bo"] and tab.is_visible("The page points to Bo.")
+  tab.click("Ann")
+  expect covered(tab) == ["Ann"]
+
+  forge(tab, prose("but", "fake", 30))
+  expect covered(tab) == [] and tab.is_visible("The passage has 30 words, and a verdict takes 80.")
+  forge(tab, prose("le", "faux", 100))
+  expect tab.is_visible("The passage has hardly any little words. Is it ordinary English?")
+}
+
+test "a suspect's own writing can't be matched with itself" {
+  tab = open_ann_and_bo()
+  tab.click("Forgery")
+  forge(tab, prose("the", "ann", 300))
+  expect tab.texts(css(".finding p")) == [
+    "Ann's print rests on 0 words, and it takes 200 to rule someone in or out.",
+    "Ann's print was taken without 300 words found in this passage too.",
+  ]
+}
+
+test "a forgery is still there after a look at the suspects" {
+  tab = open_ann_and_bo()
+  tab.click("Forgery")
+  tab.type("Your forgery", "The end")
+  tab.click("Suspects")
+  tab.click("Forgery")
+  expect tab.value("Your forgery") == "The end"
+}
