@@ -25,13 +25,19 @@ ul {
 
 .scrap {
   position: relative;
+  display: block;
+  width: 100%;
+  transition: translate 0.15s;
+  outline-offset: -4px;
   padding: 0.6rem 0.6rem 0.8rem;
   text-align: center;
   rotate: -1.5deg;
   clip-path: polygon(0 0, 100% 0, 100% 97%, 88% 100%, 74% 96%, 61% 99%, 45% 96%, 30% 100%, 16% 97%, 0 99%);
 }
 
-.scrap:nth-child(2n) { rotate: 1.5deg; }
+li:nth-child(2n) .scrap { rotate: 1.5deg; }
+
+.scrap:hover { translate: 0 -3px; }
 
 .stamp {
   position: absolute;
@@ -42,3 +48,9 @@ ul {
 }
 
 small { font-size: 0.7rem; color: var(--faded-ink); white-space: nowrap; }
+
+.trial { width: min(64rem, 100vw - 1.5rem); max-width: none; background: var(--desk); }
+
+header { display: flex; gap: 1rem; align-items: center; justify-content: space-between; }
+
+header h3 { margin: 0; }

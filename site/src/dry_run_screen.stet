@@ -1,5 +1,9 @@
 // Shows each held-back piece, and whether the page knew whose it was.
+import icons { Icon }
+import widgets/dialog
 import ./dry_run { Trial, piece_words }
+import ./examination { Examination }
+import ./finding { Finding }
 import ./fingerprint { Fingerprint }
 import ./screens { Onward }
 import ./state
@@ -12,7 +16,7 @@ pub view DryRun() {
       <p>
         "It tears {piece_words} words out of a signed sample, takes the suspect's print again "
         "without them, and tries to say whose the scrap is. Then it puts that back and tears out "
-        "another."
+        "another. Pick a scrap to see its test."
         if not state.is_own {
           " These four are caricatures, so expect your friends to be harder."
         }
@@ -36,17 +40,39 @@ view Pile(name: Str, trials: List<Trial>) {
       <p class="muted">"There's too little writing to tear a piece from."</p>
     }
     <ul>
-      for trial in trials key trial.from { <Scrap trial={trial}/> }
+      for trial in trials key trial.from { <Scrap trial={trial} name={name}/> }
     </ul>
   </section>
 }
 
-view Scrap(trial: Trial) {
-  live words = "Words {trial.from + 1}–{trial.from + piece_words}"
+view Scrap(trial: Trial, name: Str) {
+  var is_open = false
+  live range = "{trial.from + 1}–{trial.from + piece_words}"
+  live title = "{name}, words {@range}"
 
-  <li class="scrap paper">
-    <Fingerprint bends={trial.comparison.passage.bends} label={@words}/>
-    <span class="stamp is-{trial.outcome().name}">{trial.outcome().label}</span>
-    <small>{@words}</small>
+  <li>
+    <button
+      class="scrap paper plain"
+      aria-label="{@title}: {trial.outcome().label}"
+      on.click={@is_open = true}
+    >
+      <Fingerprint bends={trial.comparison.passage.bends} label={@title}/>
+      <span class="stamp is-{trial.outcome().name}">{trial.outcome().label}</span>
+      <small>"Words {@range}"</small>
+    </button>
+    if @is_open {
+      <dialog.Dialog class="trial" aria-label={@title} on.close={@is_open = false}>
+        <div class="screen">
+          <header>
+            <h3>{@title}</h3>
+            <button class="ghost icon" aria-label="Close" on.click={@is_open = false}>
+              <Icon name={icons.x}/>
+            </button>
+          </header>
+          <Finding comparison={trial.comparison} names={state.names}/>
+          <Examination comparison={trial.comparison} title="The scrap"/>
+        </div>
+      </dialog.Dialog>
+    }
   </li>
 }

@@ -1,4 +1,4 @@
-import test_tabs { css }
+import test_tabs { css, open_tab }
 import ./players { book, open_own_party }
 import ./writers { prose }
 
@@ -32,4 +32,16 @@ test "the page says so when it couldn't test itself" {
   tab.click("Dry run")
   expect tab.texts(css(".track-record p"))
     == ["No signed sample is long enough to hold a piece back, so the page is untested."]
+}
+
+// The likenesses were worked out by a separate program, with these 100 words cut from the sample.
+test "a scrap opens to show the test that it was given" {
+  tab = open_tab("/")
+  tab.click("Dry run")
+  tab.click("Pip, words 301–400: Right")
+  expect tab.texts(css(".likeness")) == ["37% alike", "89% alike", "53% alike", "45% alike"]
+  expect tab.texts(css(".left-out"))
+    == ["Pip's print was taken without 100 words found in this passage too."]
+  tab.click("Close")
+  expect tab.count(css(".likeness")) == 0
 }
