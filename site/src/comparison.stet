@@ -1,5 +1,5 @@
 // Tests one passage against every suspect. The dry run and the lineup both come through here.
-import ./echoes { unshared, without_echoes }
+import ./echoes { without_echoes }
 import ./print { Percent, Print, likeness }
 import ./tally { Tally }
 import ./verdict { Score, Seat, Verdict, decide }

@@ -15,6 +15,7 @@ pub fn Trial.outcome(self) -> Outcome { outcome_of(@comparison.guess(), @author)
 // Holds back each piece in turn, and tests it as if it were unsigned.
 pub fn dry_run(samples: Samples) -> List<Trial> {
   claim every trial in result { is_fair(trial, samples) }
+  claim result.size == samples.sum(sample => min(sample.size / piece_words, max_pieces))
 
   var trials = List<Trial>()
   for author, sample in samples {
