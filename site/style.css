@@ -89,7 +89,9 @@ hgroup > p {
   background: #ffffff0a;
 }
 
-.desk .primary:not(.small) { min-height: 2.6rem; padding-inline: 1.1rem; font-weight: bold; }
+.desk .primary, .row > button { min-height: 2.5rem; padding-inline: 1rem; }
+
+.desk .primary { font-weight: bold; }
 
 .paper {
   color-scheme: light;
@@ -116,6 +118,11 @@ hgroup > p {
 .stamp.is-right { color: var(--green); }
 
 .stamp.is-undecided { color: var(--faded-ink); }
+
+@media (width < 36rem) {
+  [role="tablist"] { gap: 0; justify-content: space-between; margin-bottom: 1rem; }
+  [role="tab"] { font: bold 0.82rem var(--font-sans); }
+}
 
 @media (prefers-reduced-motion: reduce) {
   *, ::before, ::after { animation: none !important; transition: none !important; }

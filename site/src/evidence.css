@@ -1,5 +1,4 @@
-/* The table takes its color from --background. */
-.evidence { --background: #1d242b; padding-block: 0.4rem; background: var(--background); }
+.evidence { --surface: #1d242b; padding-block: 0.4rem; background: var(--surface); }
 
 summary { font: bold 1rem var(--font-typed); cursor: pointer; }
 
@@ -10,3 +9,5 @@ i { font: italic 1.1rem var(--font-heading); }
 [data-ridges="Agree"] { color: var(--glow); }
 
 [data-ridges="Differ"] { color: var(--amber); }
+
+.evidence :global(tr) { --row-background: var(--surface); }

@@ -53,7 +53,7 @@ view Clues(clues: List<Clue>, name: Str) {
   ]
   live table = data_table.table(clues, clue => clue.word, @columns, is_paged: false)
 
-  <data_table.Table table={@table} label="Word by word" cards={false} style.max-height="24rem">
+  <data_table.Table table={@table} label="Word by word" style.max-height="24rem">
     view cell(clue, field) {
       match field {
         "word" => <i>{clue.word}</i>

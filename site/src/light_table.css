@@ -1,5 +1,5 @@
 .light-table {
-  --columns: min(var(--slots), 5);
+  --columns: var(--slots);
   display: grid;
   grid-template-columns: repeat(var(--columns), minmax(0, 14.5rem));
   grid-auto-rows: 1fr;
@@ -23,7 +23,7 @@
   justify-content: start;
   width: auto;
   height: auto;
-  padding: 0.7rem clamp(0.35rem, 1.6vw, 1.3rem) 0.4rem;
+  padding: 0.7rem clamp(0.35rem, 7vw / var(--columns), 1.3rem) 0.4rem;
   border: 0;
   border-radius: 8px;
   text-align: center;
@@ -76,6 +76,10 @@ strong {
 .mystery :global(.glow) { filter: drop-shadow(0 0 7px #6dffc4aa); }
 
 .drifting { transition-duration: 1.5s; }
+
+@media (width < 64rem) {
+  .light-table { --columns: min(var(--slots), 5); }
+}
 
 @media (width < 40rem) {
   .light-table { --columns: 3; }

@@ -1,3 +1,5 @@
+.envelope { min-height: 2rem; }
+
 .envelope[aria-pressed="true"] { color: var(--ink); background: var(--paper); }
 
 .round {
@@ -32,5 +34,10 @@ p { margin: 0; color: var(--faded-chalk); }
 
 @media (width < 58rem) {
   .round { grid-template: "note" "table" "controls" / minmax(0, 1fr); }
-  .note { padding: 1rem; font-size: 0.92rem; }
+  .note { max-height: 30rem; padding: 1rem; font-size: 0.92rem; }
+}
+
+@media (width < 36rem) {
+  .envelope { padding-inline: 0.6rem; }
+  .envelope :global(svg) { display: none; }
 }

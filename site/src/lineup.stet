@@ -71,6 +71,8 @@ view Round(number: Size, note: Note, on.next) {
       @moving = sweep
       await sleep(pause)
     }
+
+    Window.scroll_into_view("controls")
   }
 
   fn choose(seat: Seat) {
@@ -103,7 +105,7 @@ view Round(number: Size, note: Note, on.next) {
         on.choose={choose(value)}
       />
     </div>
-    <div class="controls panel">
+    <div id="controls" class="controls panel">
       <div role="status">
         match @phase {
           :voting => <Prompt vote={note.vote}/>

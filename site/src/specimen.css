@@ -13,6 +13,7 @@ h3 {
 
 h3 small {
   margin-left: 0.6rem;
+  white-space: nowrap;
   font: italic 0.95rem var(--font-heading);
   color: var(--faded-ink);
 }

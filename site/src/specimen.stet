@@ -11,7 +11,7 @@ pub view Specimen(guest: Guest) {
   live print = guest.print()
   live word: WordIndex = @chosen else (@print.favorites(1).first() else 0)
 
-  <section class="specimen paper" aria-label="Under the glass">
+  <section id="specimen" class="specimen paper" aria-label="Under the glass">
     <h3>{guest.name} <small>"under the glass"</small></h3>
     <fieldset class="glass" aria-label="Little words">
       <Fingerprint bends={@print.bends} label="{guest.name}'s print, enlarged" marked={@word}/>

@@ -19,12 +19,19 @@ pub view Suspects() {
   var chosen_name: Text? = none
   live chosen: Seat = state.party.seat_of(@chosen_name) else 0
 
+  // On a phone, the enlarged print is below the cards.
+  fn examine(guest: Guest) {
+    @chosen_name = guest.name
+    await next_draw()
+    Window.scroll_into_view("specimen")
+  }
+
   <div class="suspects">
     <div class="roster">
       <Introduction/>
       <ul class="cards" tabindex="-1" aria-label="Suspects">
         for seat, guest in state.guests key seat {
-          <Card guest={guest} is_chosen={seat == @chosen} on.choose={@chosen_name = guest.name}/>
+          <Card guest={guest} is_chosen={seat == @chosen} on.choose={await examine(guest)}/>
         }
         if state.is_own and state.guests.size < max_guests {
           <li class="vacancy">

@@ -1,0 +1,76 @@
+// Tests of the page as a whole.
+import json
+import test_tabs { BrowserTab, css, open_tab }
+import ./guest { Guest }
+import ./party { Party, max_guests, max_words }
+import ./players { book, open_own_party, run_print }
+import ./writers { prose }
+
+with test_tabs
+
+const habits = ["the", "and", "but", "of", "you", "so", "which", "very"]
+
+// As many guests as there can be, with the longest names.
+fn open_full_party(words: Size) -> BrowserTab {
+  guests = habits.map(habit => Guest {
+    name: habit.pad_end(24, 'W'),
+    signed: prose(habit, "{habit}s", words),
+    unsigned: prose(habit, "{habit}u", words),
+  })
+
+  tab = open_tab("/")
+  tab.store(:local, "party", json.encode(Party(guests, 1)))
+  tab.click("Your party")
+  tab
+}
+
+test "the largest party can be played" {
+  set_time_limit(180s)
+  tab = open_full_party(max_words)
+  expect tab.count(css(".suspect")) == max_guests and not tab.is_visible("Book a suspect")
+  tab.click("Dry run")
+  expect tab.texts(css(".track-record p"))
+    == ["Of 40 held-back pieces, the page got 40 right and 0 wrong, and left 0 undecided."]
+  tab.click("Lineup")
+  run_print(tab)
+  expect tab.texts(css(".covered .likeness")) == ["100% alike"]
+}
+
+test "every screen fits a phone, and the print lands squarely on a suspect in a lower row" {
+  set_time_limit(180s)
+  tab = open_full_party(300)
+  tab.resize(360, 740)
+  tab.set_reduced_motion(true)
+  tab.click("Lineup")
+  run_print(tab)
+  tab.click("veryWWWWWWWWWWWWWWWWWWWW")
+  mystery = tab.bounding_box(css(".mystery svg"))
+  suspect = tab.bounding_box(css(".covered svg"))
+  expect mystery.x.is_near(suspect.x, 1.0) and mystery.y.is_near(suspect.y, 1.0)
+
+  for screen in ["Lineup", "Suspects", "Dry run", "Confessions", "Forgery"] {
+    tab.click(screen)
+    expect not tab.overflows_horizontally(css("html"))
+  }
+}
+
+test "a saved party that breaks the rules is set aside, and a new one can be booked" {
+  tab = open_own_party()
+  tab.store(:local, "party", `{"guests":[],"notes":[{"author":3}]}`)
+  tab.reload()
+  book(tab, "Ann", "the end", "but why")
+  expect tab.texts(css(".suspect strong")) == ["Ann"]
+}
+
+test "a party can go on when the browser won't save it" {
+  tab = open_own_party()
+  tab.set_storage_full(true)
+  book(tab, "Ann", "the end", "but why")
+  book(tab, "Bo", "and so", "of course")
+  expect tab.texts(css(".suspect strong")) == ["Ann", "Bo"]
+}
+
+test "random clicking doesn't break the page" {
+  set_time_limit(180s)
+  open_tab("/").run_random_steps(80)
+}
