@@ -4,6 +4,10 @@ import test_tabs { BrowserTab, css, open_tab }
 import ./guest { Guest }
 import ./party { Party, max_guests, max_words }
 import ./players { book, open_own_party, run_print }
+import ./print { Print }
+import ./ridges
+import ./sample
+import ./words { words_of }
 import ./writers { prose }
 
 with test_tabs
@@ -73,4 +77,35 @@ test "a party can go on when the browser won't save it" {
 test "random clicking doesn't break the page" {
   set_time_limit(180s)
   open_tab("/").run_random_steps(80)
+}
+
+// Whether the picture at `place` is the print of these words, going by a few of its patches.
+fn shows_print_of(tab: BrowserTab, place: Str, words: [Text]) -> Bool {
+  patches = ridges.draw(Print.of(words).bends)
+  [0, 15, 31].all(index => {
+    tab.attribute(css("{place} .fingerprint > path:nth-child({index + 1})"), "d")
+      == patches[index].path
+  })
+}
+
+test "each picture is the print of the writing that it stands for" {
+  pip = sample.guests[1]
+  (signed, note) = (words_of(pip.signed), words_of(pip.unsigned))
+  tab = open_tab("/")
+  tab.click("Examine Pip")
+  expect shows_print_of(tab, ".suspect:nth-child(2)", signed)
+    and shows_print_of(tab, ".glass", signed)
+
+  tab.click("Dry run")
+  expect shows_print_of(tab, ".pile:nth-child(2) li:last-child", signed[300..400])
+  tab.click("Pip, words 301–400: Right")
+  expect shows_print_of(tab, ".covered", signed[..300] + signed[400..])
+  tab.click("Close")
+
+  tab.click("Lineup")
+  expect shows_print_of(tab, ".mystery", note)
+    and shows_print_of(tab, ".candidate[aria-label=Pip]", signed)
+  expect tab.texts(css(".note")) == [pip.unsigned.trim()]
+  tab.click("Confessions")
+  expect shows_print_of(tab, ".file:first-child", note)
 }
