@@ -1,5 +1,6 @@
 import test_tabs { BrowserTab, css, open_tab }
-import ./players { open_ann_and_bo, run_print }
+import ./players { book, open_ann_and_bo, open_own_party, run_print }
+import ./writers { prose }
 
 with test_tabs
 
@@ -72,4 +73,17 @@ test "a party's own game is scored, and the score outlasts a reload" {
   tab.reload()
   tab.click("Confessions")
   expect score(tab) == ["1", "2"]
+}
+
+test "the page gets no point when it's fooled" {
+  tab = open_own_party()
+  book(tab, "Ann", prose("the", "ann", 300), prose("but", "disguise", 80))
+  book(tab, "Bo", prose("but", "bo", 300), prose("but", "hidden", 80))
+  tab.click("Lineup")
+  run_print(tab)
+  tab.click("Next note")
+  run_print(tab)
+  tab.click("Hear the confessions")
+  unmask(tab, "AB")
+  expect score(tab) == ["0", "1"] and tab.texts(css(".is-wrong dd")) == ["Bo ✗"]
 }
