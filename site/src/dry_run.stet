@@ -41,6 +41,7 @@ pub proof fn a_piece_is_held_back(sample: [Text], from: Size, at: Size) {
   require from + piece_words <= sample.size and from <= at < from + piece_words
   claim is_echo(sample, sample[from..from + piece_words], at)
 
+  // A piece is a copy of itself.
   a_copy_is_left_out(sample, sample[from..from + piece_words], from, at)
 }
 

@@ -50,12 +50,10 @@ pub fn without_echoes(sample: [Text], passage: [Text]) -> List<Text> {
       if is_shared(sample, passage, start) { start + size <= echo_end }
     }
 
+    // Each word so far was kept unless it's an echo.
     invariant kept == unshared_before(sample, passage, at)
 
-    starts_echo = at + size <= sample.size and phrases.has(sample[at..at + size])
-    prove starts_echo == is_shared(sample, passage, at)
-    if starts_echo { echo_end = at + size }
-    prove (at < echo_end) == is_echo(sample, passage, at)
+    if at + size <= sample.size and phrases.has(sample[at..at + size]) { echo_end = at + size }
     if at >= echo_end { kept.push(word) }
   }
 
@@ -78,8 +76,8 @@ pub proof fn a_copy_is_left_out(sample: [Text], passage: [Text], from: Size, at:
   require from <= at < from + passage.size
   claim is_echo(sample, passage, at)
 
+  // Some phrase of the copy covers the word.
   size = phrase_size(passage)
   offset = min(at - from, passage.size - size)
   prove sample[from + offset..from + offset + size] == passage[offset..offset + size]
-  prove is_shared(sample, passage, from + offset)
 }
