@@ -36,7 +36,7 @@ The arithmetic that gives the bends and the likeness is only tested, against fig
 
 **The track record comes before the guess.** It's beside the button that runs a print, so it shows even if the dry run is skipped. That's only tested.
 
-**The game is fair.** It's proved that each guest has exactly one note, that voting can't change a note once the page has guessed, and that confessing can't unmask one before then (party.stet).
+**Each note is voted on, then guessed, then unmasked.** It's proved that each guest has exactly one note, that voting can't change a note once the page has guessed, and that confessing can't unmask one before then (party.stet).
 
 No proof covers what's on the screen. Page tests read back the figures, prints, glow, verdicts and scores. They also try half-filled forms, interrupted sweeps, reloads, two tabs, a phone and the largest party.
 
