@@ -10,12 +10,31 @@ pub const max_pieces = 5
 // A test of the piece that begins at word `from` of the author's sample.
 pub data Trial { author: Seat, from: Size, comparison: Comparison }
 
-pub fn Trial.outcome(self) -> Outcome { outcome_of(@comparison.guess(), @author) }
+pub fn Trial.outcome(self) -> Outcome {
+  claim (result == :right) == (@comparison.verdict == :named(@author))
+  claim (result == :undecided) == (@comparison.verdict is :undecided(_))
+
+  outcome_of(@comparison.guess(), @author)
+}
 
 // Holds back each piece in turn, and tests it as if it were unsigned.
 pub fn dry_run(samples: Samples) -> List<Trial> {
   claim every trial in result { is_fair(trial, samples) }
-  claim result.size == samples.sum(sample => min(sample.size / piece_words, max_pieces))
+  claim result.size == samples.sum(sample => pieces_due(sample.size))
+
+  // Each suspect is tried on their own share of pieces. Only the sample's length decides where
+  // those lie, so none can be picked for turning out well.
+  claim every seat, sample in samples {
+    result.filter(trial => trial.author == seat).map(trial => trial.from)
+      == piece_starts(sample.size)
+  }
+
+  // No word is held back twice, so one easy piece can't be counted again.
+  claim every later, trial in result {
+    every earlier in result[..later] {
+      earlier.author != trial.author or earlier.from + 100 <= trial.from
+    }
+  }
 
   var trials = List<Trial>()
   for author, sample in samples {
@@ -28,12 +47,13 @@ pub fn dry_run(samples: Samples) -> List<Trial> {
   trials
 }
 
+spec fn pieces_due(words: Int) -> Int { min(words / 100, 5) }
+
 // The piece gets the same test that a note does, which leaves out its words as echoes.
 spec fn is_fair(trial: Trial, samples: Samples) -> Bool {
   trial.author < samples.size
-    and trial.from + piece_words <= samples[trial.author].size
-    and trial.comparison
-      == compare(samples[trial.author][trial.from..trial.from + piece_words], samples)
+    and trial.from + 100 <= samples[trial.author].size
+    and trial.comparison == compare(samples[trial.author][trial.from..trial.from + 100], samples)
 }
 
 // No word of a held-back piece counts toward its own author's print.
@@ -47,9 +67,11 @@ pub proof fn a_piece_is_held_back(sample: [Text], from: Size, at: Size) {
 
 // The pieces are spread along the sample, and don't overlap.
 fn piece_starts(size: Size) -> List<Size> {
-  claim result.size == min(size / piece_words, max_pieces)
-  claim every from in result { from + piece_words <= size }
-  claim every i in 1..result.size { result[i - 1] + piece_words <= result[i] }
+  claim result.size == pieces_due(size)
+  claim every piece, from in result { from == piece * (size / result.size) and from + 100 <= size }
+  claim every later, from in result {
+    every earlier in result[..later] { earlier + 100 <= from }
+  }
 
   count = min(size / piece_words, max_pieces)
   if count == 0 { return [] }
@@ -59,13 +81,17 @@ fn piece_starts(size: Size) -> List<Size> {
 
 pub data TrackRecord { right: Int, wrong: Int, undecided: Int }
 
-pub fn TrackRecord.of(outcomes: [Outcome]) -> TrackRecord {
-  claim result.right + result.wrong + result.undecided == outcomes.size
+pub fn TrackRecord.of(trials: [Trial]) -> TrackRecord {
+  claim result.right == trials.count(trial => trial.comparison.verdict == :named(trial.author))
+  claim result.wrong
+    == trials.count(trial => trial.comparison.verdict is :named(seat) and seat != trial.author)
+  claim result.undecided == trials.count(trial => trial.comparison.verdict is :undecided(_))
+  claim result.total() == trials.size
 
   TrackRecord {
-    right: outcomes.count(outcome => outcome == :right),
-    wrong: outcomes.count(outcome => outcome == :wrong),
-    undecided: outcomes.count(outcome => outcome == :undecided),
+    right: trials.count(trial => trial.outcome() == :right),
+    wrong: trials.count(trial => trial.outcome() == :wrong),
+    undecided: trials.count(trial => trial.outcome() == :undecided),
   }
 }
 

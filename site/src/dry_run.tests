@@ -30,6 +30,11 @@ test "pasting one paragraph three times doesn't earn a track record" {
 }
 
 test "a track record counts each outcome" {
-  record = TrackRecord.of([:right, :undecided, :right, :wrong, :right, :undecided])
+  samples = [writing("the", "a", 200), writing("but", "b", 200)]
+  named = compare(writing("but", "piece", 100), samples)
+  right = Trial { author: 1, from: 0, comparison: named }
+  wrong = Trial { ..right, author: 0 }
+  undecided = Trial { ..right, comparison: compare([], samples) }
+  record = TrackRecord.of([right, undecided, right, wrong, right, undecided])
   expect record == TrackRecord { right: 3, wrong: 1, undecided: 2 } and record.total() == 6
 }

@@ -18,7 +18,7 @@ pub live guests: List<Guest> = @party.guests
 pub live names: List<Text> = @guests.map(guest => guest.name)
 pub live samples: List<List<Text>> = @guests.map(guest => words_of(guest.signed))
 pub live trials: List<Trial> = dry_run(@samples)
-pub live record = TrackRecord.of(@trials.map(trial => trial.outcome()))
+pub live record = TrackRecord.of(@trials)
 
 // The test of each guest's note, by that guest's seat. No test is told whose note it has.
 pub live comparisons: List<Comparison> =
