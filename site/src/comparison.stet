@@ -1,5 +1,5 @@
 // Tests one passage against every suspect. The dry run and the lineup both come through here.
-import ./echoes { without_echoes }
+import ./echoes { echo_count, without_echoes }
 import ./print { Percent, Print, likeness }
 import ./tally { Tally }
 import ./verdict { Score, Seat, Verdict, decide }
@@ -30,6 +30,12 @@ pub fn compare(passage: [Text], samples: Samples) -> Comparison {
     candidate.print.tally == Tally.of(without_echoes(samples[seat], passage))
   }
 
+  // The page says how many words each print lost.
+  claim every seat, candidate in result.candidates {
+    candidate.left_out == echo_count(samples[seat], passage)
+      and candidate.left_out + candidate.print.tally.total == samples[seat].size
+  }
+
   print = Print.of(passage)
   var candidates = List<Candidate>()
   for sample in samples {
@@ -50,13 +56,47 @@ fn verdict_on(passage: Print, candidates: [Candidate]) -> Verdict {
 }
 
 // The rule about undecided verdicts, said of the prints themselves.
-pub proof fn naming_needs_good_evidence(comparison: Comparison, seat: Seat) {
-  require comparison.verdict == :named(seat)
-  claim comparison.passage.tally.total >= 80 and seat < comparison.candidates.size
-  claim every other, candidate in comparison.candidates {
-    candidate.print.tally.total >= 200
-      and (other == seat or comparison.candidates[seat].likeness >= candidate.likeness + 6)
+pub proof fn naming_takes_good_evidence(comparison: Comparison, seat: Seat) {
+  spec passage = comparison.passage.tally
+  spec candidates = comparison.candidates
+  spec is_good = candidates.size >= 2
+    and passage.total >= 80
+    and passage.counts.sum() >= 12
+    and seat < candidates.size
+    and every other, candidate in candidates {
+      candidate.print.tally.total >= 200
+        and (other == seat or candidates[seat].likeness >= candidate.likeness + 6)
+    }
+
+  claim (comparison.verdict == :named(seat)) == is_good
+}
+
+// The reason that the page gives for being undecided is true of the prints themselves.
+pub proof fn every_doubt_is_true(comparison: Comparison) {
+  spec passage = comparison.passage.tally
+  spec candidates = comparison.candidates
+  claim if comparison.verdict is :undecided(doubt) {
+    match doubt {
+      :too_few_suspects => candidates.size < 2
+      :short_passage => passage.total < 80
+      :few_little_words => passage.counts.sum() < 12
+      :short_sample(seat) => seat < candidates.size and candidates[seat].print.tally.total < 200
+      :close_match(leader, rival) => leader != rival
+        and leader < candidates.size
+        and rival < candidates.size
+        and 0 <= candidates[leader].likeness - candidates[rival].likeness < 6
+    }
   }
+}
+
+// Nobody is named while another suspect has the very same counts.
+pub proof fn twins_are_never_named(comparison: Comparison, one: Seat, other: Seat) {
+  spec candidates = comparison.candidates
+
+  require one != other and one < candidates.size and other < candidates.size
+  require candidates[one].print.tally == candidates[other].print.tally
+
+  claim comparison.verdict != :named(one)
 }
 
 // How a guess turned out.
@@ -67,10 +107,14 @@ pub table Outcome | label: Str {
 }
 
 pub fn outcome_of(guess: Seat?, author: Seat) -> Outcome {
+  claim (result == :right) == (guess == author) and (result == :undecided) == (guess is none)
+
   seat = guess else return :undecided
   if seat == author { :right } else { :wrong }
 }
 
 pub fn Comparison.guess(self) -> Seat? {
+  claim if result is some(seat) { @verdict == :named(seat) } else { @verdict is :undecided(_) }
+
   if @verdict is :named(seat) { seat } else { none }
 }

@@ -8,7 +8,11 @@
 pub const phrase_words = 8
 
 // A passage that's shorter than a phrase is looked for whole.
-fn phrase_size(passage: [Text]) -> Size { min(phrase_words, passage.size) }
+fn phrase_size(passage: [Text]) -> Size {
+  claim result == min(8, passage.size)
+
+  min(phrase_words, passage.size)
+}
 
 spec fn is_phrase_of(passage: [Text], phrase: [Text]) -> Bool {
   any from in 0..=passage.size - phrase.size { passage[from..from + phrase.size] == phrase }
@@ -36,8 +40,14 @@ spec fn unshared_before(sample: [Text], passage: [Text], end: Int) -> [Text] {
   if is_echo(sample, passage, end - 1) { earlier } else { earlier + [sample[end - 1]] }
 }
 
+// How many of the sample's words are part of a shared phrase.
+pub spec fn echo_count(sample: [Text], passage: [Text]) -> Int {
+  range_list(0, sample.size).count(at => is_echo(sample, passage, at))
+}
+
 pub fn without_echoes(sample: [Text], passage: [Text]) -> List<Text> {
   claim result == unshared(sample, passage)
+  claim result.size == sample.size - echo_count(sample, passage)
 
   size = phrase_size(passage)
   phrases = phrases_of(passage, size)
@@ -52,6 +62,7 @@ pub fn without_echoes(sample: [Text], passage: [Text]) -> List<Text> {
 
     // Each word so far was kept unless it's an echo.
     invariant kept == unshared_before(sample, passage, at)
+    invariant kept.size == at - range_list(0, at).count(done => is_echo(sample, passage, done))
 
     if at + size <= sample.size and phrases.has(sample[at..at + size]) { echo_end = at + size }
     if at >= echo_end { kept.push(word) }

@@ -40,6 +40,23 @@ spec fn leads_clearly(scores: [Score], seat: Int) -> Bool {
   }
 }
 
+spec fn is_true(doubt: Doubt, words: Int, little_words: Int, scores: [Score]) -> Bool {
+  match doubt {
+    :too_few_suspects => scores.size < 2
+    :short_passage => words < 80
+    :few_little_words => little_words < 12
+    :short_sample(seat) => seat < scores.size and scores[seat].words < 200
+    :close_match(leader, rival) => leader != rival
+      and leader < scores.size
+      and rival < scores.size
+      and scores[leader].likeness - scores[rival].likeness < 6
+      and every seat, score in scores {
+        score.likeness <= scores[leader].likeness
+          and (seat == leader or score.likeness <= scores[rival].likeness)
+      }
+  }
+}
+
 // `words` and `little_words` are the passage's totals.
 pub fn decide(words: Size, little_words: Int, scores: [Score]) -> Verdict {
   // A suspect is named exactly when there's enough writing and they're clearly the closest.
@@ -58,18 +75,8 @@ pub fn decide(words: Size, little_words: Int, scores: [Score]) -> Verdict {
     every other, score in scores { other == seat or score.likeness < scores[seat].likeness }
   }
 
-  // The suspects in a reason are the ones that it's true of.
-  claim if result is :undecided(:short_sample(seat)) {
-    seat < scores.size and scores[seat].words < 200
-  }
-
-  claim if result is :undecided(:close_match(leader, rival)) {
-    leader != rival
-      and leader < scores.size
-      and rival < scores.size
-      and scores[leader].likeness - scores[rival].likeness < 6
-      and every score in scores { score.likeness <= scores[leader].likeness }
-  }
+  // A reason is given only when it's true.
+  claim if result is :undecided(doubt) { is_true(doubt, words, little_words, scores) }
 
   if scores.size < 2 { return :undecided(:too_few_suspects) }
   if words < min_passage_words { return :undecided(:short_passage) }
