@@ -34,11 +34,40 @@ pub type Party { pub readonly guests: List<Guest>, pub readonly notes: List<Note
     if note.vote is some(seat) { seat < @guests.size }
   }
 
+  // Whatever is done to a party, even by a move that's added later, it keeps the order of play.
+  claim every method { is_unplayed(@notes) or plays_on(old self, self) }
+
 pub Party is Json
+
+spec fn is_unplayed(notes: [Note]) -> Bool {
+  every note in notes { note.stage == :open and note.vote is none }
+}
+
+// The guests and the authors stay as they were. A note goes forward by one stage at most, and its
+// vote changes only while it stays open.
+spec fn plays_on(was: Party, now: Party) -> Bool {
+  now.guests == was.guests and every number, note in now.notes {
+    earlier = was.notes[number]
+    note.author == earlier.author and match (earlier.stage, note.stage) {
+      (:open, :open) => true
+      (:open, :guessed)
+        | (:guessed, :guessed)
+        | (:guessed, :confessed)
+        | (:confessed, :confessed) => note.vote == earlier.vote
+      else => false
+    }
+  }
+}
+
+// Only the note `number` may differ.
+spec fn keeps_the_rest(was: Party, now: Party, number: Size) -> Bool {
+  now.guests == was.guests
+    and every other, note in was.notes { other == number or now.notes[other] == note }
+}
 
 pub fn Party.new(guests: [Guest], seed: Int) -> Party {
   require guests.size <= max_guests
-  claim result.guests == guests and every note in result.notes { note.stage == :open }
+  claim result.guests == guests and is_unplayed(result.notes)
 
   var notes = List.filled_by(guests.size, author => Note { author })
   var rng = random.new(u64.wrap(seed))
@@ -75,13 +104,29 @@ pub fn Party.refusal(self, guest: Guest, replacing: Str?) -> Refusal? {
 }
 
 pub fn Party.seat_of(self, name: Str?) -> Seat? {
+  claim match result {
+    some(seat) => seat < @guests.size and name == @guests[seat].name
+    none => every guest in @guests { name != guest.name }
+  }
+
   wanted = try name
   @guests.find_where(guest => guest.name == wanted)
 }
 
 // Any change to the guests starts the game again, since every guess depends on all of them.
 pub fn Party.book(edit self, guest: Guest, replacing: Str?, seed: Int) -> Refusal? {
-  claim if result is none { @guests.has(guest) } else { identical(self, old self) }
+  spec place = (old self).seat_of(replacing) else old @guests.size
+  claim result == (old self).refusal(guest, replacing)
+
+  // Nobody else's writing is lost or changed.
+  claim if result is none {
+    @guests.size == max(old @guests.size, place + 1) and every seat, booked in @guests {
+      booked == if seat == place { guest } else { (old @guests)[seat] }
+    }
+  }
+
+  claim if @guests == old @guests { self == old self } else { is_unplayed(@notes) }
+  claim if result is not none { identical(self, old self) }
 
   if @refusal(guest, replacing) is some(refusal) { return refusal }
   var guests = copy @guests
@@ -91,18 +136,30 @@ pub fn Party.book(edit self, guest: Guest, replacing: Str?, seed: Int) -> Refusa
 }
 
 pub fn Party.dismiss(edit self, name: Str, seed: Int) {
+  claim match (old self).seat_of(name) {
+    some(gone) =>
+      @guests == (old @guests)[..gone] + (old @guests)[gone + 1..] and is_unplayed(@notes)
+    none => identical(self, old self)
+  }
+
   seat = @seat_of(name) else return
   var guests = copy @guests
   guests.remove(seat)
   self = Party(guests, seed)
 }
 
-pub fn Party.restart(edit self, seed: Int) { self = Party(@guests, seed) }
+pub fn Party.restart(edit self, seed: Int) {
+  claim @guests == old @guests and is_unplayed(@notes)
+
+  self = Party(@guests, seed)
+}
 
 // Nobody can change their vote once they've seen the page's guess.
 pub fn Party.vote(edit self, number: Size, vote: Seat?) {
-  claim every i, note in old @notes {
-    if note.stage != :open { @notes[i] == note }
+  spec is_valid = if vote is some(seat) { seat < old @guests.size }
+  claim keeps_the_rest(old self, self, number)
+  claim if (old @notes).get(number) is some(was) {
+    @notes[number] == if was.stage == :open and is_valid { Note { ..was, vote } } else { was }
   }
 
   if vote is some(seat) and seat >= @guests.size { return }
@@ -110,13 +167,19 @@ pub fn Party.vote(edit self, number: Size, vote: Seat?) {
 }
 
 pub fn Party.reveal_guess(edit self, number: Size) {
+  claim keeps_the_rest(old self, self, number)
+  claim if (old @notes).get(number) is some(was) {
+    @notes[number] == if was.stage == :open { Note { ..was, stage: :guessed } } else { was }
+  }
+
   if @notes.get(number)?.stage == Stage.open { @notes[number].stage = :guessed }
 }
 
 // An author can't be unmasked before the page has guessed.
 pub fn Party.confess(edit self, number: Size) {
-  claim every i, note in old @notes {
-    if note.stage == :open { @notes[i] == note }
+  claim keeps_the_rest(old self, self, number)
+  claim if (old @notes).get(number) is some(was) {
+    @notes[number] == if was.stage == :guessed { Note { ..was, stage: :confessed } } else { was }
   }
 
   if @notes.get(number)?.stage == Stage.guessed { @notes[number].stage = :confessed }
