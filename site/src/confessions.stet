@@ -24,6 +24,9 @@ pub view Confessions() {
           <p>
             "Each right answer is a point. This is a party trick, and proves nothing about anyone."
           </p>
+        } else if not state.party.is_lineup_over() {
+          <h2>"Not " <em>"yet"</em> "."</h2>
+          <p>"Nobody is unmasked until every note has been through the lineup."</p>
         } else {
           <h2>"Time to " <em>"own up"</em> "."</h2>
           <p>"Unmask the notes one at a time. Each right answer is a point."</p>
@@ -38,7 +41,7 @@ pub view Confessions() {
       for number, note in @notes key number { <Confession number={number} note={note}/> }
     </ul>
     <div class="row">
-      if @notes.any(note => note.stage == :open) {
+      if not state.party.is_lineup_over() {
         <Onward to={:lineup}>"Back to the lineup"</Onward>
       }
       if @is_over {
@@ -94,7 +97,11 @@ view Confession(number: Size, note: Note) {
         if @is_confessed {
           <span class="stamp">{state.names[note.author]}</span>
         } else {
-          <button class="primary" on.click={state.confess(number)}>
+          <button
+            class="primary"
+            disabled={not state.party.is_lineup_over()}
+            on.click={state.confess(number)}
+          >
             "Unmask note {letter(number)}"
           </button>
         }

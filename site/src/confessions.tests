@@ -60,6 +60,39 @@ test "a note that hasn't been through the lineup gives nothing away" {
   expect tab.texts(css(".envelope[aria-pressed=true]")) == ["Note B"]
 }
 
+test "nobody can be unmasked until the last note has been through the lineup" {
+  tab = play_sample(["Pip"])
+  for _ in ["B", "C", "D"] {
+    tab.click("Confessions")
+    expect tab.is_disabled("Unmask note A") and tab.texts(css("h2")) == ["Not yet."]
+    tab.click("Back to the lineup")
+    run_print(tab)
+  }
+
+  tab.click("Hear the confessions")
+  unmask(tab, "A")
+  expect tab.texts(css(".author .stamp")) == ["Pip"]
+}
+
+test "a party that an earlier version unmasked too soon is kept, and can be finished" {
+  tab = open_own_party()
+  tab.store(
+    :local,
+    "party",
+    """
+      \{"guests":[\{"name":"Ann","signed":"the end","unsigned":"one"},
+      \{"name":"Bo","signed":"but why","unsigned":"two"}],
+      "notes":[\{"author":1,"vote":1,"stage":"confessed"},\{"author":0,"stage":"open"}]}
+      """,
+  )
+  tab.reload()
+  tab.click("Lineup")
+  run_print(tab)
+  tab.click("Hear the confessions")
+  unmask(tab, "B")
+  expect tab.texts(css(".author .stamp")) == ["Bo", "Ann"] and score(tab) == ["1", "0"]
+}
+
 test "a party's own game is scored, and the score outlasts a reload" {
   tab = open_ann_and_bo()
   tab.click("Lineup")

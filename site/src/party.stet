@@ -37,6 +37,16 @@ pub type Party { pub readonly guests: List<Guest>, pub readonly notes: List<Note
   // Whatever is done to a party, even by a move that's added later, it keeps the order of play.
   claim every method { is_unplayed(@notes) or plays_on(old self, self) }
 
+  // Nobody is unmasked while any vote is open, or the room could get that note by elimination.
+  // This is a rule about moves, since a party that an earlier version saved may have both.
+  claim every method {
+    if any note in @notes { note.stage == :open } {
+      every number, note in @notes {
+        if note.stage == :confessed { (old @notes).get(number) == note }
+      }
+    }
+  }
+
 pub Party is Json
 
 spec fn is_unplayed(notes: [Note]) -> Bool {
@@ -175,13 +185,25 @@ pub fn Party.reveal_guess(edit self, number: Size) {
   if @notes.get(number)?.stage == Stage.open { @notes[number].stage = :guessed }
 }
 
-// An author can't be unmasked before the page has guessed.
+pub fn Party.is_lineup_over(self) -> Bool {
+  claim result == every note in @notes { note.stage != :open }
+
+  not @notes.any(note => note.stage == :open)
+}
+
+// An author can't be unmasked before the page has guessed at every note.
 pub fn Party.confess(edit self, number: Size) {
   claim keeps_the_rest(old self, self, number)
   claim if (old @notes).get(number) is some(was) {
-    @notes[number] == if was.stage == :guessed { Note { ..was, stage: :confessed } } else { was }
+    @notes[number]
+      == if was.stage == :guessed and (old self).is_lineup_over() {
+        Note { ..was, stage: :confessed }
+      } else {
+        was
+      }
   }
 
+  if not @is_lineup_over() { return }
   if @notes.get(number)?.stage == Stage.guessed { @notes[number].stage = :confessed }
 }
 

@@ -45,16 +45,20 @@ test "a guest who was dismissed while being edited is booked afresh" {
   expect party.book(guest("Di"), "Gone", 1) is none and names(party) == ["Ann", "Bo", "Cy", "Di"]
 }
 
-test "a note is voted on, then guessed, then confessed" {
+test "a note is voted on, then guessed, and confessed once the whole lineup is over" {
   var party = trio()
   party.confess(1)
   party.vote(1, 2)
   expect party.notes[1].stage == :open
   party.reveal_guess(1)
   party.vote(1, 0)
+  party.reveal_guess(0)
+  party.confess(1)
+  expect party.notes.map(note => note.stage) == [Stage.guessed, :guessed, :open]
+  party.reveal_guess(2)
   party.confess(1)
   party.reveal_guess(1)
-  expect party.notes.map(note => note.stage) == [Stage.open, :confessed, :open]
+  expect party.notes.map(note => note.stage) == [Stage.guessed, :confessed, :guessed]
   expect party.notes[1].vote == 2
 }
 
