@@ -141,7 +141,7 @@ pub view Booking(editing: Guest?, on.close) {
       <footer>
         if @refusal is some(refusal) {
           <p class="problem" role="alert">{refusal.message}</p>
-        } else if state.party.notes.any(note => note.stage != :open) {
+        } else if state.exhibits.any(note => note.stage != :open) {
           <p>"Any change starts the game again."</p>
         }
         <button type="button" on.click={cancel()}>"Cancel"</button>

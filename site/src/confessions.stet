@@ -2,19 +2,18 @@
 // nobody can get the last note by elimination.
 import ./comparison { Outcome, outcome_of }
 import ./fingerprint { Fingerprint }
-import ./party { Note, letter }
+import ./party { Exhibit, letter }
+import ./points { points }
 import ./screens { Onward }
 import ./state
 import ./verdict { Seat }
 
-fn page_guess(note: Note) -> Seat? { state.comparisons[note.author].guess() }
-
 pub view Confessions() {
-  live notes = state.party.notes
-  live confessed = @notes.filter(note => note.stage == :confessed)
-  live room = @confessed.count(note => note.vote == note.author)
-  live page = @confessed.count(note => page_guess(note) == note.author)
-  live is_over = @confessed.size == @notes.size
+  live notes = state.exhibits
+  live guesses = state.comparisons.map(comparison => comparison.guess())
+  live room = points(@notes.map(note => note.vote), @notes)
+  live page = points(@guesses, @notes)
+  live is_over = @notes.all(note => note.stage == :confessed)
 
   <section class="screen">
     <div class="summing-up">
@@ -72,18 +71,16 @@ fn play_again() {
   screens.go_to(:lineup)
 }
 
-view Confession(number: Size, note: Note) {
-  live is_confessed = note.stage == :confessed
-
+view Confession(number: Size, note: Exhibit) {
   <li class="file paper">
     <div class="exhibit">
       <Fingerprint
-        bends={state.comparisons[note.author].passage.bends}
+        bends={state.comparisons[number].passage.bends}
         label="Note {letter(number)}'s print"
       />
       <div>
         <h3>"Note {letter(number)}"</h3>
-        <p class="excerpt">{state.guests[note.author].unsigned.trim()}</p>
+        <p class="excerpt">{note.text.trim()}</p>
       </div>
     </div>
     if note.stage == :open {
@@ -91,11 +88,16 @@ view Confession(number: Size, note: Note) {
     } else {
       <dl class="answers">
         <Answer who="The room" guess={note.vote} note={note} otherwise="No vote"/>
-        <Answer who="The page" guess={page_guess(note)} note={note} otherwise="Undecided"/>
+        <Answer
+          who="The page"
+          guess={state.comparisons[number].guess()}
+          note={note}
+          otherwise="Undecided"
+        />
       </dl>
       <div class="author" role="status">
-        if @is_confessed {
-          <span class="stamp">{state.names[note.author]}</span>
+        if note.author is some(author) {
+          <span class="stamp">{state.names[author]}</span>
         } else {
           <button
             class="primary"
@@ -110,9 +112,9 @@ view Confession(number: Size, note: Note) {
   </li>
 }
 
-view Answer(who: Str, guess: Seat?, note: Note, otherwise: Str) {
-  live outcome: Outcome = if note.stage == :confessed {
-    outcome_of(guess, note.author)
+view Answer(who: Str, guess: Seat?, note: Exhibit, otherwise: Str) {
+  live outcome: Outcome = if note.author is some(author) {
+    outcome_of(guess, author)
   } else {
     :undecided
   }

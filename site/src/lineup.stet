@@ -5,7 +5,7 @@ import ./evidence { Evidence }
 import ./finding { Finding }
 import ./light_table { LightTable, Sweep }
 import ./marked_text { MarkedText }
-import ./party { Note, letter }
+import ./party { Exhibit, letter }
 import ./screens
 import ./state
 import ./track_record { TrackRecordLine }
@@ -15,7 +15,7 @@ pub view Lineup() {
   var chosen: Size = first_open_note() else 0
 
   // The chosen note may have been removed from another tab.
-  live number: Size = if @chosen < state.party.notes.size { @chosen } else { 0 }
+  live number: Size = if @chosen < state.exhibits.size { @chosen } else { 0 }
 
   fn move_on() {
     @chosen = first_open_note() else return screens.go_to(:confessions)
@@ -24,28 +24,28 @@ pub view Lineup() {
 
   <section class="screen">
     <div class="row" role="group" aria-label="Notes">
-      for at, note in state.party.notes key at {
+      for at, note in state.exhibits key at {
         <button class="envelope" aria-pressed={at == @number} on.click={@chosen = at}>
           <Icon name={if note.stage == :open { icons.mail } else { icons.mail_open }}/>
           "Note {letter(at)}"
         </button>
       }
     </div>
-    if state.party.notes.get(@number) is some(note) {
-      <Round key="{@number} {note.author}" number={@number} note={note} on.next={move_on()}/>
+    if state.exhibits.get(@number) is some(note) {
+      <Round key="{@number} {note.text}" number={@number} note={note} on.next={move_on()}/>
     }
   </section>
 }
 
-fn first_open_note() -> Size? { state.party.notes.find_where(note => note.stage == :open) }
+fn first_open_note() -> Size? { state.exhibits.find_where(note => note.stage == :open) }
 
 type Phase = voting | sweeping | revealed
 
-view Round(number: Size, note: Note, on.next) {
+view Round(number: Size, note: Exhibit, on.next) {
   var moving = Sweep {}
   var inspected: Seat? = none
 
-  live comparison: Comparison = state.comparisons[note.author]
+  live comparison: Comparison = state.comparisons[number]
   live phase: Phase = if note.stage == :open {
     :voting
   } else if run_print.running {
@@ -93,7 +93,7 @@ view Round(number: Size, note: Note, on.next) {
 
   <div class="round">
     <article class="note paper" tabindex="0" aria-label="The unsigned note">
-      <MarkedText text={state.guests[note.author].unsigned}/>
+      <MarkedText text={note.text}/>
     </article>
     <div class="table">
       <LightTable

@@ -17,11 +17,15 @@ pub type Stage = open | guessed | confessed
 Stage is Json
 
 // `vote` is the suspect whom the players accuse.
-pub data Note { author: Seat, vote: Seat? = none, stage: Stage = :open }
+data Note { author: Seat, vote: Seat? = none, stage: Stage = :open }
 Note is Json
 
-// The notes are shuffled, so that their order doesn't give their authors away.
-pub type Party { pub readonly guests: List<Guest>, pub readonly notes: List<Note> }
+// A note as the room may know it. It has no `author` until it's unmasked.
+pub data Exhibit { text: Text, vote: Seat?, stage: Stage, author: Seat? }
+
+// The notes are shuffled, so that their order doesn't give their authors away. They're private,
+// and other modules get them as exhibits.
+pub type Party { pub readonly guests: List<Guest>, notes: List<Note> }
   claim @guests.size <= max_guests
 
   // Every guest has exactly one note.
@@ -83,6 +87,42 @@ pub fn Party.new(guests: [Guest], seed: Int) -> Party {
   var rng = random.new(u64.wrap(seed))
   rng.shuffle(edit notes)
   Party { guests, notes }
+}
+
+pub fn Party.exhibits(self) -> List<Exhibit> {
+  claim result.size == @notes.size
+  claim every number, exhibit in result {
+    note = @notes[number]
+    exhibit.text == @guests[note.author].unsigned
+      and exhibit.vote == note.vote
+      and exhibit.stage == note.stage
+      and if note.stage == :confessed {
+        exhibit.author == note.author
+      } else {
+        exhibit.author is none
+      }
+  }
+
+  @notes.map(note => Exhibit {
+    text: @guests[note.author].unsigned,
+    vote: note.vote,
+    stage: note.stage,
+    author: if note.stage == :confessed { note.author } else { none },
+  })
+}
+
+// Two parties that differ only in who wrote the masked notes have the same exhibits.
+pub proof fn exhibits_keep_the_secret(one: Party, other: Party) {
+  require one.notes.size == other.notes.size
+  require every number, note in one.notes {
+    twin = other.notes[number]
+    one.guests[note.author].unsigned == other.guests[twin.author].unsigned
+      and note.vote == twin.vote
+      and note.stage == twin.stage
+      and if note.stage == :confessed { note.author == twin.author }
+  }
+
+  claim one.exhibits() == other.exhibits()
 }
 
 pub table Refusal  | message: Str {

@@ -3,7 +3,7 @@ import storage
 import ./comparison { Comparison, compare }
 import ./dry_run { TrackRecord, Trial, dry_run }
 import ./guest { Guest }
-import ./party { Party, Refusal }
+import ./party { Exhibit, Party, Refusal }
 import ./sample
 import ./verdict { Seat }
 import ./words { words_of }
@@ -20,9 +20,12 @@ pub live samples: List<List<Text>> = @guests.map(guest => words_of(guest.signed)
 pub live trials: List<Trial> = dry_run(@samples)
 pub live record = TrackRecord.of(@trials)
 
-// The test of each guest's note, by that guest's seat. No test is told whose note it has.
-pub live comparisons: List<Comparison> =
-  @guests.map(guest => compare(words_of(guest.unsigned), @samples))
+pub live exhibits: List<Exhibit> = @party.exhibits()
+
+// The test of each note, in the exhibits' order. It follows only their texts, so a move in the game
+// doesn't run the tests again.
+live texts: List<Text> = @exhibits.map(exhibit => exhibit.text)
+pub live comparisons: List<Comparison> = @texts.map(text => compare(words_of(text), @samples))
 
 pub fn show_party(is_own: Bool) { @saved_choice.set(is_own) }
 
