@@ -15,7 +15,7 @@ pub type Comparison {
   pub readonly candidates: List<Candidate>,
   pub readonly verdict: Verdict,
 }
-  // The verdict rests on the prints that are drawn, and on nothing else.
+  // The verdict rests on these prints, and on nothing else.
   claim every candidate in @candidates {
     candidate.likeness == likeness(@passage.bends, candidate.print.bends)
   }

@@ -10,7 +10,7 @@ import ./verdict { Seat }
 
 pub view Confessions() {
   live notes = state.exhibits
-  live guesses = state.comparisons.map(comparison => comparison.guess())
+  live guesses = state.reports.map(report => report.guess())
   live room = points(@notes.map(note => note.vote), @notes)
   live page = points(@guesses, @notes)
   live is_over = @notes.all(note => note.stage == :confessed)
@@ -75,7 +75,7 @@ view Confession(number: Size, note: Exhibit) {
   <li class="file paper">
     <div class="exhibit">
       <Fingerprint
-        bends={state.comparisons[number].passage.bends}
+        bends={state.reports[number].passage.bends}
         label="Note {letter(number)}'s print"
       />
       <div>
@@ -90,7 +90,7 @@ view Confession(number: Size, note: Exhibit) {
         <Answer who="The room" guess={note.vote} note={note} otherwise="No vote"/>
         <Answer
           who="The page"
-          guess={state.comparisons[number].guess()}
+          guess={state.reports[number].guess()}
           note={note}
           otherwise="Undecided"
         />

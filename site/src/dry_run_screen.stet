@@ -5,6 +5,7 @@ import ./dry_run { Trial, piece_words }
 import ./examination { Examination }
 import ./finding { Finding }
 import ./fingerprint { Fingerprint }
+import ./report { Report }
 import ./screens { Onward }
 import ./state
 import ./track_record { TrackRecordLine }
@@ -47,6 +48,7 @@ view Pile(name: Str, trials: List<Trial>) {
 
 view Scrap(trial: Trial, name: Str) {
   var is_open = false
+  live report = Report.full(trial.comparison)
   live range = "{trial.from + 1}–{trial.from + piece_words}"
   live title = "{name}, words {@range}"
 
@@ -69,8 +71,8 @@ view Scrap(trial: Trial, name: Str) {
               <Icon name={icons.x}/>
             </button>
           </header>
-          <Finding comparison={trial.comparison} names={state.names}/>
-          <Examination comparison={trial.comparison} title="The scrap"/>
+          <Finding report={@report} names={state.names}/>
+          <Examination report={@report} title="The scrap"/>
         </div>
       </dialog.Dialog>
     }

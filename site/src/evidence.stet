@@ -1,9 +1,9 @@
 // The counts behind a comparison, word by word.
 import fields
 import extra/data_table
-import ./comparison { Comparison }
 import ./little_words { WordIndex, little_words, word_count }
-import ./print { Print, agreement }
+import ./print { Print }
+import ./report { Report, Showing }
 import ./verdict { Seat }
 
 // Each rate is out of 100 words.
@@ -11,21 +11,21 @@ pub data Clue { word: Text, passage: F64, suspect: F64, usual: F64, ridges: Text
 pub Clue is fields.Fields
 
 // The words that bend the passage's print the most come first.
-fn clues(passage: Print, suspect: Print) -> List<Clue> {
+fn clues(passage: Print, suspect: Showing) -> List<Clue> {
   indexes: List<WordIndex> = List.filled_by(word_count, index => index)
   indexes.sorted_by(index => -passage.bends[index].abs()).map(index => Clue {
     word: little_words[index].label,
     passage: passage.tally.rate(index),
-    suspect: suspect.tally.rate(index),
+    suspect: suspect.print.tally.rate(index),
     usual: F64(little_words[index].usual) / 100.0,
-    ridges: agreement(passage.bends[index], suspect.bends[index]).label,
+    ridges: suspect.glow[index].label,
   })
 }
 
 // `over` is the suspect to compare with. If there's none, it's the closest one.
-pub view Evidence(comparison: Comparison, names: List<Text>, over: Seat?) {
+pub view Evidence(report: Report, names: List<Text>, over: Seat?) {
   var was_opened = false
-  live likenesses = comparison.candidates.map(candidate => candidate.likeness)
+  live likenesses = report.suspects.map(candidate => candidate.likeness)
   live seat: Seat = over else (@likenesses.find(@likenesses.max() else 0) else 0)
 
   <details class="evidence panel" on.toggle={@was_opened = true}>
@@ -35,10 +35,7 @@ pub view Evidence(comparison: Comparison, names: List<Text>, over: Seat?) {
       "suspect's print to slide the passage over it."
     </p>
     if @was_opened {
-      <Clues
-        clues={clues(comparison.passage, comparison.candidates[@seat].print)}
-        name={names[@seat]}
-      />
+      <Clues clues={clues(report.passage, report.suspects[@seat])} name={names[@seat]}/>
     }
   </details>
 }

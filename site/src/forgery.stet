@@ -1,8 +1,9 @@
 // A place to try any passage against the suspects, and watch its print move as it's typed.
-import ./comparison { Comparison, compare }
+import ./comparison { compare }
 import ./echoes { phrase_words }
 import ./examination { Examination }
 import ./finding { Finding }
+import ./report { Report }
 import ./state
 import ./track_record { TrackRecordLine }
 import ./verdict { min_passage_words }
@@ -21,7 +22,7 @@ task settle {
 }
 
 pub view Forgery() {
-  live comparison: Comparison = compare(words_of(@settled_draft), state.samples)
+  live report = Report.full(compare(words_of(@settled_draft), state.samples))
 
   <section class="screen">
     <div class="bench">
@@ -36,17 +37,17 @@ pub view Forgery() {
       </div>
       <div class="panel">
         <div role="status">
-          if @comparison.passage.tally.total == 0 {
+          if @report.passage.tally.total == 0 {
             <p class="muted">
               "Write at least {min_passage_words} words. Any {phrase_words} in a row that you take from a suspect are left out of their print."
             </p>
           } else {
-            <Finding comparison={@comparison} names={state.names}/>
+            <Finding report={@report} names={state.names}/>
           }
         </div>
         <TrackRecordLine/>
       </div>
     </div>
-    <Examination comparison={@comparison} title="Forgery"/>
+    <Examination report={@report} title="Forgery"/>
   </section>
 }

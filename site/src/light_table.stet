@@ -1,7 +1,7 @@
 // The suspects' prints in a row, with a mystery print that slides over them.
-import ./comparison { Candidate, Comparison }
 import ./fingerprint { Fingerprint }
-import ./print { Agreement, agreements }
+import ./print { Agreement }
+import ./report { Report }
 import ./verdict { Seat }
 
 // Where the mystery print is, and what it has shown so far.
@@ -17,14 +17,14 @@ pub data Sweep {
 }
 
 // The end of a sweep, with the print at rest on the page's guess or on a suspect who was chosen.
-pub fn Sweep.finished(comparison: Comparison, chosen: Seat? = none) -> Sweep {
-  over = if chosen is none { comparison.guess() } else { chosen }
-  Sweep { over, scanned: comparison.candidates.size }
+pub fn Sweep.finished(report: Report, chosen: Seat? = none) -> Sweep {
+  over = if chosen is none { report.guess() } else { chosen }
+  Sweep { over, scanned: report.suspects.size }
 }
 
 // `accused` is the suspect whom the players have voted for.
 pub view LightTable(
-  comparison: Comparison,
+  report: Report,
   names: List<Text>,
   title: Str,
   sweep: Sweep,
@@ -33,9 +33,9 @@ pub view LightTable(
 ) {
   fn glow_on(seat: Seat?) -> List<Agreement> {
     scanned = seat else return []
-    candidate = comparison.candidates.get(scanned) else return []
+    candidate = report.suspects.get(scanned) else return []
     if scanned >= sweep.scanned { return [] }
-    agreements(comparison.passage.bends, candidate.print.bends)
+    candidate.glow
   }
 
   // The mystery print's own place is slot 0, and the suspects follow.
@@ -43,12 +43,12 @@ pub view LightTable(
 
   <div id="light-table" class="light-table" style.--slots={names.size + 1}>
     <div class="slot home"><span class="outline"></span><strong>{title}</strong></div>
-    for seat, candidate in comparison.candidates key seat {
+    for seat, candidate in report.suspects key seat {
       name = names.get(seat) else continue
       <button
         class="slot candidate plain"
         class.covered={sweep.over == seat}
-        style.--likeness={F64(candidate.likeness) / 100.0}
+        style.--likeness={if seat < sweep.scanned { F64(candidate.likeness) / 100.0 } else { 0.0 }}
         aria-label={name}
         aria-pressed={accused == seat}
         aria-describedby="likeness-{seat}"
@@ -64,7 +64,7 @@ pub view LightTable(
     }
     <div class="slot mystery" class.drifting={sweep.is_drifting} style.--slot={@slot}>
       <Fingerprint
-        bends={comparison.passage.bends}
+        bends={report.passage.bends}
         label="The mystery print"
         glow={glow_on(sweep.over)}
       />

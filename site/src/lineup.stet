@@ -1,11 +1,11 @@
 // The game itself. The players accuse someone of a note, and then the page has its turn.
 import icons { Icon }
-import ./comparison { Comparison }
 import ./evidence { Evidence }
 import ./finding { Finding }
 import ./light_table { LightTable, Sweep }
 import ./marked_text { MarkedText }
 import ./party { Exhibit, letter }
+import ./report { Report }
 import ./screens
 import ./state
 import ./track_record { TrackRecordLine }
@@ -45,7 +45,7 @@ view Round(number: Size, note: Exhibit, on.next) {
   var moving = Sweep {}
   var inspected: Seat? = none
 
-  live comparison: Comparison = state.comparisons[number]
+  live report: Report = state.reports[number]
   live phase: Phase = if note.stage == :open {
     :voting
   } else if run_print.running {
@@ -57,7 +57,7 @@ view Round(number: Size, note: Exhibit, on.next) {
   live sweep = match @phase {
     :voting => Sweep {}
     :sweeping => @moving
-    :revealed => Sweep.finished(@comparison, @inspected)
+    :revealed => Sweep.finished(@report, @inspected)
   }
 
   // The vote is locked first, so leaving in the middle of a sweep doesn't buy a second one.
@@ -67,7 +67,7 @@ view Round(number: Size, note: Exhibit, on.next) {
     state.reveal_guess(number)
     @inspected = none
     Window.scroll_into_view("light-table")
-    for (sweep, pause) in choreography(@comparison) {
+    for (sweep, pause) in choreography(@report) {
       @moving = sweep
       await sleep(pause)
     }
@@ -97,7 +97,7 @@ view Round(number: Size, note: Exhibit, on.next) {
     </article>
     <div class="table">
       <LightTable
-        comparison={@comparison}
+        report={@report}
         names={state.names}
         title="Note {letter(number)}"
         sweep={@sweep}
@@ -113,7 +113,7 @@ view Round(number: Size, note: Exhibit, on.next) {
             <h3>"Comparing ridges…"</h3>
             <p>"They glow where a word is used in the same way."</p>
           }
-          :revealed => <Finding comparison={@comparison} names={state.names}/>
+          :revealed => <Finding report={@report} names={state.names}/>
         }
       </div>
       <TrackRecordLine/>
@@ -129,7 +129,7 @@ view Round(number: Size, note: Exhibit, on.next) {
     </div>
   </div>
   if @phase == :revealed {
-    <Evidence comparison={@comparison} names={state.names} over={@sweep.over}/>
+    <Evidence report={@report} names={state.names} over={@sweep.over}/>
   }
 }
 
@@ -143,20 +143,20 @@ view Prompt(vote: Seat?) {
 
 // The moves of a sweep, each with the time that it takes. The print visits every suspect, wavers if
 // two are close, and drifts to the page's guess, or back to its own place if there's none.
-fn choreography(comparison: Comparison) -> List<(Sweep, Duration)> {
-  everyone = comparison.candidates.size
+fn choreography(report: Report) -> List<(Sweep, Duration)> {
+  everyone = report.suspects.size
   var moves = List<(Sweep, Duration)>()
   for seat in 0..everyone {
     moves.push((Sweep { over: seat, scanned: seat }, 600ms))
     moves.push((Sweep { over: seat, scanned: seat + 1 }, 700ms))
   }
 
-  if comparison.verdict is :undecided(:close_match(leader, rival)) {
+  if report.conclusion is :told(:undecided(:close_match(leader, rival))) {
     for seat in [rival, leader, rival] {
       moves.push((Sweep { over: seat, scanned: everyone }, 750ms))
     }
   }
 
-  moves.push((Sweep { ..Sweep.finished(comparison), is_drifting: true }, 1500ms))
+  moves.push((Sweep { ..Sweep.finished(report), is_drifting: true }, 1500ms))
   moves
 }

@@ -22,6 +22,7 @@ test "the track record comes first, and nothing hints at the guess until the pri
     == ["Of 14 held-back pieces, the page got 14 right and 0 wrong, and left 0 undecided."]
   expect finding(tab) == [] and covered(tab) == [] and tab.count(css(".glow")) == 0
   expect not tab.has_text(css("main"), "% alike")
+  expect tab.attribute(css(".candidate[aria-label=Pip]"), "style") == "--likeness: 0.0;"
 
   always(() => tab.is_visible(css(".track-record")), () => run_print(tab))
   expect finding(tab)
@@ -95,6 +96,14 @@ test "a note that's in the signed writing is left out of the print, and the page
   tab.click("Lineup")
   run_print(tab)
   expect finding(tab)[0] == "The page points to Bo."
+  expect finding(tab)[2].starts_with("The test left out some signed words")
+  expect not tab.has_text(css(".finding"), "Ann")
+
+  tab.click("Next note")
+  run_print(tab)
+  tab.click("Hear the confessions")
+  tab.click("Unmask note A")
+  tab.click("Lineup")
   expect finding(tab)[2] == "Ann's print was taken without 400 words found in this passage too."
 }
 

@@ -4,6 +4,8 @@ import ./comparison { Comparison, compare }
 import ./dry_run { TrackRecord, Trial, dry_run }
 import ./guest { Guest }
 import ./party { Exhibit, Party, Refusal }
+import ./print { Print }
+import ./report { Report }
 import ./sample
 import ./verdict { Seat }
 import ./words { words_of }
@@ -16,6 +18,7 @@ pub live is_own: Bool = @saved_choice.value
 pub live party: Party = if @is_own { @saved_party.value } else { @sample_party }
 pub live guests: List<Guest> = @party.guests
 pub live names: List<Text> = @guests.map(guest => guest.name)
+pub live cards: List<Print> = @guests.map(guest => guest.print())
 pub live samples: List<List<Text>> = @guests.map(guest => words_of(guest.signed))
 pub live trials: List<Trial> = dry_run(@samples)
 pub live record = TrackRecord.of(@trials)
@@ -25,7 +28,13 @@ pub live exhibits: List<Exhibit> = @party.exhibits()
 // The test of each note, in the exhibits' order. It follows only their texts, so a move in the game
 // doesn't run the tests again.
 live texts: List<Text> = @exhibits.map(exhibit => exhibit.text)
-pub live comparisons: List<Comparison> = @texts.map(text => compare(words_of(text), @samples))
+live comparisons: List<Comparison> = @texts.map(text => compare(words_of(text), @samples))
+
+// The screens get only these, which are sealed until their notes are unmasked.
+pub live reports: List<Report> = List.filled_by(
+  @exhibits.size,
+  number => Report.on_note(@exhibits[number], @comparisons[number], @cards),
+)
 
 pub fn show_party(is_own: Bool) { @saved_choice.set(is_own) }
 

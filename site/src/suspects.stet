@@ -6,6 +6,7 @@ import ./fingerprint { Fingerprint }
 import ./guest { Guest }
 import ./little_words { little_words }
 import ./party { max_guests }
+import ./print { Print }
 import ./screens { Onward }
 import ./specimen { Specimen }
 import ./state
@@ -31,7 +32,12 @@ pub view Suspects() {
       <Introduction/>
       <ul class="cards" tabindex="-1" aria-label="Suspects">
         for seat, guest in state.guests key seat {
-          <Card guest={guest} is_chosen={seat == @chosen} on.choose={await examine(guest)}/>
+          <Card
+            guest={guest}
+            print={state.cards[seat]}
+            is_chosen={seat == @chosen}
+            on.choose={await examine(guest)}
+          />
         }
         if state.is_own and state.guests.size < max_guests {
           <li class="vacancy">
@@ -110,9 +116,8 @@ fn dismiss_everyone() {
   }
 }
 
-view Card(guest: Guest, is_chosen: Bool, on.choose) {
-  live print = guest.print()
-  live favorites = @print.favorites(3).map(word => little_words[word].label)
+view Card(guest: Guest, print: Print, is_chosen: Bool, on.choose) {
+  live favorites = print.favorites(3).map(word => little_words[word].label)
 
   <li class="suspect paper">
     <button
@@ -121,12 +126,12 @@ view Card(guest: Guest, is_chosen: Bool, on.choose) {
       aria-pressed={is_chosen}
       on.click={on.choose()}
     >
-      <Fingerprint bends={@print.bends} label="{guest.name}'s print"/>
+      <Fingerprint bends={print.bends} label="{guest.name}'s print"/>
       <strong>{guest.name}</strong>
     </button>
     <p class="tells">{@favorites.join(" · ")}</p>
-    <p class="size">{@print.tally.total.with_noun("word", "words")}</p>
-    if @print.tally.total < min_sample_words { <span class="stamp">"Too short"</span> }
+    <p class="size">{print.tally.total.with_noun("word", "words")}</p>
+    if print.tally.total < min_sample_words { <span class="stamp">"Too short"</span> }
     if state.is_own {
       <div class="tools light">
         <button

@@ -1,0 +1,114 @@
+// What the screen is told about a comparison.
+//
+// A note that repeats signed writing costs that suspect some words, and it's most likely their own
+// note. So until it's unmasked, its report is sealed. The test is the same, but the report has the
+// prints from the suspects' cards, and doesn't say who lost words.
+import ./comparison { Comparison }
+import ./party { Exhibit }
+import ./print { Agreement, Percent, Print, agreements }
+import ./verdict { Seat, Verdict, min_sample_words }
+
+// One suspect: the print to draw, and how the passage matched the print that was tested.
+pub data Showing { print: Print, likeness: Percent, glow: List<Agreement>, left_out: Int }
+
+// Someone `fell_short` if their sample was long enough until it lost words to the passage.
+pub type Conclusion = told(Verdict) | someone_fell_short
+
+pub data Report {
+  passage: Print,
+  suspects: List<Showing>,
+  conclusion: Conclusion,
+
+  // Whether some words were left out that the report doesn't put down to anyone.
+  hides_echoes: Bool,
+}
+
+pub fn Report.guess(self) -> Seat? {
+  claim every seat: Seat { (result == seat) == (@conclusion == :told(:named(seat))) }
+
+  if @conclusion is :told(:named(seat)) { seat } else { none }
+}
+
+// Sealed or not, a report has the guess, the likenesses and the glow of the test itself.
+spec fn is_faithful(report: Report, comparison: Comparison) -> Bool {
+  report.passage == comparison.passage
+    and report.guess() == comparison.guess()
+    and report.suspects.size == comparison.candidates.size
+    and every seat, tested in comparison.candidates {
+      report.suspects[seat].likeness == tested.likeness
+        and report.suspects[seat].glow == agreements(comparison.passage.bends, tested.print.bends)
+    }
+}
+
+pub fn Report.full(comparison: Comparison) -> Report {
+  claim is_faithful(result, comparison)
+  claim result.conclusion == :told(comparison.verdict) and not result.hides_echoes
+  claim every seat, tested in comparison.candidates {
+    result.suspects[seat].print == tested.print
+      and result.suspects[seat].left_out == tested.left_out
+  }
+
+  suspects = comparison.candidates.map(tested => Showing {
+    print: tested.print,
+    likeness: tested.likeness,
+    glow: agreements(comparison.passage.bends, tested.print.bends),
+    left_out: tested.left_out,
+  })
+
+  Report {
+    passage: comparison.passage,
+    suspects,
+    conclusion: :told(comparison.verdict),
+    hides_echoes: false,
+  }
+}
+
+// `cards` has the print of each suspect's whole sample.
+pub fn Report.on_note(note: Exhibit, comparison: Comparison, cards: [Print]) -> Report {
+  require cards.size == comparison.candidates.size
+  claim is_faithful(result, comparison)
+  claim if note.stage == :confessed { result == Report.full(comparison) }
+
+  // Nothing marks out a suspect who lost words to a masked note.
+  claim if note.stage != :confessed {
+    every seat, shown in result.suspects { shown.print == cards[seat] and shown.left_out == 0 }
+      and if result.conclusion is :told(:undecided(:short_sample(seat))) {
+        seat < cards.size
+          and cards[seat].tally.total < 200
+          and every earlier in 0..seat { cards[earlier].tally.total >= 200 }
+      }
+  }
+
+  // But the report owns up to what it hides, and gives any other verdict as it is.
+  claim if note.stage != :confessed {
+    result.hides_echoes == any tested in comparison.candidates { tested.left_out > 0 }
+  }
+
+  claim if comparison.verdict is :undecided(:short_sample(_)) {
+    result.conclusion is :someone_fell_short | :told(:undecided(:short_sample(_)))
+  } else {
+    result.conclusion == :told(comparison.verdict)
+  }
+
+  claim if result.conclusion == :someone_fell_short {
+    every card in cards { card.tally.total >= 200 }
+  }
+
+  var report = Report.full(comparison)
+  if note.stage == :confessed { return report }
+
+  report.hides_echoes = comparison.candidates.any(tested => tested.left_out > 0)
+  for seat, card in cards {
+    report.suspects[seat].print = card
+    report.suspects[seat].left_out = 0
+  }
+
+  if comparison.verdict is :undecided(:short_sample(_)) {
+    report.conclusion = match cards.find_where(card => card.tally.total < min_sample_words) {
+      some(seat) => :told(:undecided(:short_sample(seat)))
+      none => :someone_fell_short
+    }
+  }
+
+  report
+}

@@ -1,0 +1,30 @@
+import ./comparison { compare }
+import ./party { Stage }
+import ./writers { writing }
+
+const note_words: List<Text> = writing("but", "note", 100)
+
+fn report_at(stage: Stage, samples: [List<Text>]) -> Report {
+  note = Exhibit { text: "", vote: none, stage, author: if stage == :confessed { 0 } else { none } }
+  Report.on_note(note, compare(note_words, samples), samples.map(sample => Print.of(sample)))
+}
+
+test "a print that lost words is drawn whole until the note is unmasked" {
+  samples = [writing("but", "a", 200) + note_words[..8], writing("the", "b", 200)]
+  for stage in [Stage.open, :guessed] {
+    sealed = report_at(stage, samples)
+    expect sealed.suspects[0].print.tally.total == 208 and sealed.hides_echoes
+  }
+
+  full = report_at(:confessed, samples)
+  expect full.suspects[0].print.tally.total == 200 and full.suspects[0].left_out == 8
+}
+
+test "a sample is called short only if its card shows that it is" {
+  robbed = writing("but", "a", 199) + note_words
+  expect report_at(:guessed, [robbed, writing("the", "b", 200)]).conclusion == :someone_fell_short
+  expect report_at(:guessed, [robbed, writing("the", "b", 199)]).conclusion
+    == :told(:undecided(:short_sample(1)))
+  expect report_at(:confessed, [robbed, writing("the", "b", 199)]).conclusion
+    == :told(:undecided(:short_sample(0)))
+}
