@@ -1,0 +1,148 @@
+// Tests that the screens keep a note's author a secret.
+import json
+import test_tabs { BrowserTab, css, open_tab, wait }
+import ./guest { Guest }
+import ./verdict { Seat }
+import ./players { open_ann_and_bo, run_print }
+import ./writers { prose }
+
+with test_tabs
+
+// Cy has `own_words` signed, and then 20 more that note A repeats. Note A is in Bo's style.
+// `authors` says who wrote notes A, B and C.
+fn open_party(authors: [Seat], own_words: Size, browser: Str = "laptop") -> BrowserTab {
+  echo = prose("so", "echo", 20)
+  texts = [
+    "{prose("but", "first", 100)} {echo}",
+    prose("the", "second", 90),
+    prose("very", "third", 80),
+  ]
+  var guests: List<Guest> = [
+    Guest { name: "Ann", signed: prose("the", "ann", 300), unsigned: "" },
+    Guest { name: "Bo", signed: prose("but", "bo", 300), unsigned: "" },
+    Guest { name: "Cy", signed: "{prose("very", "cy", own_words)} {echo}", unsigned: "" },
+  ]
+  for number, author in authors { guests[author].unsigned = texts[number] }
+  notes = authors.map(author => "\{\"author\":{author}}").join(",")
+
+  tab = open_tab("/", browser: browser)
+  tab.store(:local, "party", "\{\"guests\":{json.encode(guests)},\"notes\":[{notes}]}")
+  tab.click("Your party")
+  tab
+}
+
+// Every patch of the print at `place`.
+fn drawing(tab: BrowserTab, place: Str) -> List<Text?> {
+  List.filled_by(
+    32,
+    patch => tab.attribute(css("{place} .fingerprint > path:nth-child({patch + 1})"), "d"),
+  )
+}
+
+// The words on the screen, and the light table's pictures if it's there.
+fn look(tab: BrowserTab) -> (Text, List<Text?>, Int) {
+  pictures = if tab.is_visible(css(".light-table")) {
+    [".mystery", "[aria-label=Ann]", "[aria-label=Bo]", "[aria-label=Cy]"].flat_map(
+      place => drawing(tab, place)
+    )
+  } else {
+    []
+  }
+
+  (tab.screen(), pictures, tab.count(css(".glow .agrees")))
+}
+
+test "until a note is unmasked, every screen is the same whoever wrote it" {
+  set_time_limit(180s)
+  one = open_party([2, 0, 1], 300)
+  other = open_party([1, 2, 0], 300, browser: "phone")
+  for step in [
+    "Examine Cy", "Edit Cy", "Cancel", "Dry run", "Forgery", "Confessions", "Lineup",
+    "Cy", "Run the print", "Skip ahead", "Cy", "Confessions", "Back to the lineup",
+    "Ann", "Run the print", "Skip ahead", "Next note",
+    "Run the print", "Skip ahead", "Hear the confessions",
+  ] {
+    one.click(step)
+    other.click(step)
+    expect look(one) == look(other)
+  }
+
+  one.click("Unmask note A")
+  other.click("Unmask note A")
+  expect one.texts(css(".author .stamp")) == ["Cy"] and other.texts(css(".author .stamp")) == ["Bo"]
+
+  // The other two notes are still masked.
+  expect one.texts(css(".file:not(:first-child)")) == other.texts(css(".file:not(:first-child)"))
+}
+
+test "a note that repeats Cy's signed writing doesn't mark Cy out until it's unmasked" {
+  set_time_limit(180s)
+  tab = open_party([2, 0, 1], 300)
+  card = drawing(tab, ".suspect:nth-child(3)")
+  tab.click("Lineup")
+  expect drawing(tab, "[aria-label=Cy]") == card
+  tab.click("Run the print")
+  wait(3500ms)
+  expect tab.texts(css(".covered strong")) == ["Cy"] and drawing(tab, ".covered") == card
+  tab.click("Skip ahead")
+  expect drawing(tab, "[aria-label=Cy]") == card
+  expect tab.is_visible("The page points to Bo.") and not tab.has_text(css(".finding"), "Cy")
+
+  // "So" is 10 of the 320 words on Cy's card, and none of the 300 that were tested.
+  tab.click("Cy")
+  tab.click("Word by word, against Cy")
+  expect rate_of_so(tab) == "3.1"
+
+  for _ in ["B", "C"] {
+    tab.click("Next note")
+    run_print(tab)
+  }
+
+  tab.click("Hear the confessions")
+  tab.click("Unmask note B")
+  tab.click("Lineup")
+  expect drawing(tab, "[aria-label=Cy]") == card and not tab.has_text(css(".finding"), "Cy")
+
+  tab.click("Confessions")
+  tab.click("Unmask note A")
+  tab.click("Lineup")
+  expect drawing(tab, "[aria-label=Cy]") != card
+  expect tab.texts(css(".left-out"))
+    == ["Cy's print was taken without 20 words found in this passage too."]
+  tab.click("Cy")
+  tab.click("Word by word, against Cy")
+  expect rate_of_so(tab) == "0.0"
+}
+
+// The suspect's column, in the evidence table.
+fn rate_of_so(tab: BrowserTab) -> Text {
+  cells = tab.texts(css(".evidence tr:has(i) td"))
+  row = cells.find("so") else panic("the table has no row for it")
+  cells[row + 2]
+}
+
+test "the page doesn't say whose sample a masked note made too short" {
+  tab = open_party([2, 0, 1], 199)
+  tab.click("Lineup")
+  run_print(tab)
+  expect tab.texts(css(".finding > *")) == [
+    "The page is undecided.",
+    "Someone's print rests on too few words, and it takes 200 to rule them in or out.",
+    "The test left out some signed words that are in this note too. To keep whose they are a secret, the prints are shown whole until the note is unmasked.",
+  ]
+}
+
+test "each booking shuffles the notes afresh, so their order doesn't follow the guests'" {
+  tab = open_ann_and_bo()
+  var first_notes = Set<Text>()
+  for round in 0..12 {
+    tab.click(css(".suspect:nth-child(2) .tools button:first-child"))
+    tab.type("Name", "Bo {round}")
+    tab.click("Take the print")
+    tab.click("Confessions")
+    first_notes.add(tab.texts(css(".excerpt"))[0])
+    tab.click("Suspects")
+  }
+
+  expect first_notes.size == 2
+}
