@@ -32,7 +32,13 @@ pub view Lineup() {
       }
     </div>
     if state.exhibits.get(@number) is some(note) {
-      <Round key="{@number} {note.text}" number={@number} note={note} on.next={move_on()}/>
+      // A round remembers seats, so it starts over if another tab adds or removes a suspect.
+      <Round
+        key="{@number} {state.names.size} {note.text}"
+        number={@number}
+        note={note}
+        on.next={move_on()}
+      />
     }
   </section>
 }

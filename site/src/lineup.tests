@@ -158,3 +158,19 @@ test "the lineup survives losing its note to another tab" {
   wait(10s)
   expect tab.is_visible("Who wrote it?") and tab.texts(css(".candidate strong")) == ["Ann", "Bo"]
 }
+
+test "a suspect who was being inspected can be removed from another tab" {
+  tab = open_own_party()
+
+  // The notes are all the same, so note A still is after the shuffle.
+  for name in ["Ann", "Bo", "Cy"] { book(tab, name, "by {name}", "it was me") }
+  tab.click("Lineup")
+  run_print(tab)
+  tab.click("Cy")
+  other = open_own_party()
+  other.click("Remove Cy")
+  other.click("Remove")
+  other.click("Lineup")
+  run_print(other)
+  expect covered(tab) == [] and tab.texts(css(".evidence summary")) == ["Word by word, against Ann"]
+}
