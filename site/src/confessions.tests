@@ -1,4 +1,8 @@
+import json
+import random
 import test_tabs { BrowserTab, css, open_tab }
+import ./guest { Guest }
+import ./party { Party }
 import ./players { book, open_ann_and_bo, open_own_party, run_print }
 import ./writers { prose }
 
@@ -119,4 +123,101 @@ test "the page gets no point when it's fooled" {
   tab.click("Hear the confessions")
   unmask(tab, "AB")
   expect score(tab) == ["0", "1"] and tab.texts(css(".is-wrong dd")) == ["Bo ✗"]
+}
+
+type Move = accuse(number: Size, suspect: Seat) | run(Size) | unmask(Size) | reload
+
+// Twelve moves at random, and then enough to play any game out.
+fn random_game(seed: u64) -> List<Move> {
+  var rng = random.new(seed), moves = List<Move>()
+  for _ in 0..12 {
+    number = rng.below(3)
+    moves.push(match rng.below(8) {
+      0..=3 => :accuse(number, rng.below(3))
+      4 | 5 => :run(number)
+      6 => :unmask(number)
+      else => :reload
+    })
+  }
+
+  moves + [:run(0), :run(1), :unmask(0), :run(2), :unmask(2), :unmask(0), :unmask(1)]
+}
+
+data ModelNote {
+  author: Text,
+  vote: Text = "No vote",
+  is_run: Bool = false,
+  is_unmasked: Bool = false,
+}
+
+// Each writes in their own style, so the page always guesses right.
+const trio: List<Guest> = [("Ann", "the"), ("Bo", "but"), ("Cy", "very")].map(
+  ((name, habit)) => Guest {
+    name,
+    signed: prose(habit, "{name}s", 200),
+    unsigned: prose(habit, "{name}u", 80),
+  }
+)
+
+fn make_move(tab: BrowserTab, edit model: List<ModelNote>, move: Move) {
+  match move {
+    :accuse(number, suspect) => {
+      name = trio[suspect].name
+      tab.click("Lineup")
+      tab.click("Note {letter(number)}")
+      tab.click(name)
+      edit note = model[number]
+      if not note.is_run {
+        note.vote = if note.vote == name { "No vote" } else { name }
+      }
+    }
+    :run(number) => {
+      tab.click("Lineup")
+      tab.click("Note {letter(number)}")
+      expect tab.is_visible("Run the print") == not model[number].is_run
+      if not model[number].is_run { tab.click("Run the print") }
+      model[number].is_run = true
+    }
+    :unmask(number) => {
+      button = "Unmask note {letter(number)}"
+      is_allowed = model.all(note => note.is_run) and not model[number].is_unmasked
+      expect (tab.is_visible(button) and tab.is_enabled(button)) == is_allowed
+      if is_allowed {
+        tab.click(button)
+        model[number].is_unmasked = true
+      }
+    }
+    :reload => tab.reload()
+  }
+
+  tab.click("Confessions")
+}
+
+fn expect_files(tab: BrowserTab, model: [ModelNote]) {
+  unmasked = model.filter(note => note.is_unmasked)
+  answers = model.filter(note => note.is_run).flat_map(note => {
+    if not note.is_unmasked { return [note.vote, note.author] }
+    mark = if note.vote == "No vote" { "" } else if note.vote == note.author { " ✓" } else { " ✗" }
+    ["{note.vote}{mark}", "{note.author} ✓"]
+  })
+
+  expect tab.texts(css(".answers dd")) == answers
+  expect tab.texts(css(".author .stamp")) == unmasked.map(note => note.author)
+  expect score(tab) == ["{unmasked.count(note => note.vote == note.author)}", "{unmasked.size}"]
+}
+
+test "a game played from two tabs, in any order, agrees with a plain list" {
+  set_time_limit(180s)
+  moves = random_game(each(1, 2, 3, 4))
+  tabs = [open_own_party(), open_own_party()]
+  tabs[0].store(:local, "party", json.encode(Party(trio, 1)))
+  for tab in tabs { tab.click("Confessions") }
+  var model = tabs[0].texts(css(".excerpt")).map(text => ModelNote {
+    author: (trio.first_where(guest => guest.unsigned == text) else panic("nobody wrote it")).name,
+  })
+
+  for turn, move in moves {
+    make_move(tabs[turn % 2], edit model, move)
+    for tab in tabs { expect_files(tab, model) }
+  }
 }
