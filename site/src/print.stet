@@ -57,6 +57,13 @@ const opposite_gaps = word_count * (2 * typical_bend) * (2 * typical_bend)
 
 // This is 100 for the same habits, about 50 for unrelated ones, and 0 for opposite ones.
 pub fn likeness(one: Bends, other: Bends) -> Percent {
+  spec squared_gaps = range_list(0, 32).sum(index => {
+    gap = one[index] - other[index]
+    gap * gap
+  })
+
+  claim result == max(0, 100 - (squared_gaps + 1024) / 2048)
+
   var gaps = 0
   for index in 0..word_count { gaps += (one[index] - other[index]).pow(2) }
   max(0, 100 - (100 * gaps + opposite_gaps / 2) / opposite_gaps)
@@ -70,6 +77,9 @@ pub table Agreement | label: Str {
 }
 
 pub fn agreement(one: Bend, other: Bend) -> Agreement {
+  spec gap = (one - other).abs()
+  claim (result == :agrees) == (gap <= 15) and (result == :differs) == (gap > 30)
+
   match (one - other).abs() {
     0..=15 => :agrees
     16..=30 => :near
@@ -78,6 +88,9 @@ pub fn agreement(one: Bend, other: Bend) -> Agreement {
 }
 
 pub fn agreements(one: Bends, other: Bends) -> List<Agreement> {
+  claim result.size == 32
+    and every index, glow in result { glow == agreement(one[index], other[index]) }
+
   List.filled_by(word_count, index => agreement(one[index], other[index]))
 }
 
