@@ -10,6 +10,10 @@ import ./screens { Screen, TooFewSuspects, switch_party }
 import ./state
 import ./suspects { Suspects }
 
+// Nobody's writing is removed unless the players have said yes.
+claim before state.dismiss(_) { dialog.confirm returned true }
+claim before state.dismiss_everyone() { dialog.confirm returned true }
+
 view Page() {
   <div id="top" class="desk dark">
     <header class="masthead">
