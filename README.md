@@ -7,7 +7,7 @@ It opens on a sample case, whose four writers are made up. Choose **Your party**
 1. **Suspects.** Each friend hands in 300 words or more of their own English, and an unsigned note of 80 or more.
 2. **Dry run.** The page holds back 100-word pieces of the signed writing, and shows how many it recognized.
 3. **Lineup.** The room accuses someone of each note. The note's print then visits every suspect, glows where the ridges agree, and drifts to its closest match.
-4. **Confessions.** The authors are unmasked, and the room is scored against the page.
+4. **Confessions.** Once every note has been through the lineup, the authors are unmasked, and the room is scored against the page.
 5. **Forgery.** Try to write like someone else, and watch your print move.
 
 A party is saved in the browser and sent nowhere. Changing its guests reshuffles the notes and starts the game again. The notes are hidden from the screen, but not from someone who opens the browser's storage.
@@ -19,11 +19,15 @@ The page is written in Stet, whose pages are experimental. It has only been trie
     stet prove          # proves the claims
     stet release        # writes the site to site/dist
 
+## An open question
+
+What should the lineup draw when a note repeats a suspect's signed writing? The print that's tested lacks those words, so drawing it would mark that suspect out, and they're probably the author. So until the note is unmasked, the lineup draws the print from their card, shared words and all, and the finding says so. The glow, the likeness and the verdict still come from the print without them. The other way would be to refuse such a note when it's booked.
+
 ## The rules
 
 **Identical word counts give identical prints, whatever the author is called.** It's proved that two guests who have the same number of words, and the same count of each little word, get the same bends and the same ridges (guest.stet). Splitting a text into words, and knowing which are little, are only tested.
 
-**A passage never contributes to a print that it's tested against.** Before a test, every run of eight words that a signed sample shares with the passage is left out of that sample. That removes a held-back piece, and also a paragraph that was pasted twice, or a note that was copied from signed writing. It's proved that exactly those words are left out, that they include every copy of the passage, and that the prints in a test are counted from the rest (echoes.stet, comparison.stet). It's also proved that each held-back piece gets that same test (dry_run.stet). A reworded copy isn't noticed.
+**A passage never contributes to a print that it's tested against.** Before a test, every run of eight words that a signed sample shares with the passage is left out of that sample. That removes a held-back piece, and also a paragraph that was pasted twice, or a note that was copied from signed writing. It's proved that exactly those words are left out, that they include every copy of the passage, that the prints in a test are counted from the rest, and that the number of words said to be left out is right (echoes.stet, comparison.stet). A reworded copy isn't noticed.
 
 **Short samples and close matches are undecided.** It's proved that a suspect is named exactly when all of these hold (verdict.stet, comparison.stet):
 
@@ -32,13 +36,40 @@ The page is written in Stet, whose pages are experimental. It has only been trie
 - Every suspect's print rests on at least 200 words, after any were left out.
 - That suspect's likeness is at least 6 points above every other's.
 
-The arithmetic that gives the bends and the likeness is only tested, against figures from a separate program.
+It's also proved that the reason for an undecided verdict is true, that neither of two suspects whose tested prints have the same counts is ever named, and that likeness and glow follow from the bends as described below (print.stet). The arithmetic that gives the bends is only tested, against figures from a separate program.
+
+**The track record is honest.** It's proved (dry_run.stet) that:
+
+- Each suspect is tried on one piece for each full 100 words that they signed, up to five.
+- The pieces are evenly spaced, by the sample's length alone, and never overlap. Writing that was pasted twice can still fall in two of them.
+- Each piece gets the same test as a note.
+- A piece counts as right if its author was named, wrong if someone else was, and otherwise undecided.
 
 **The track record comes before the guess.** It's beside the button that runs a print, so it shows even if the dry run is skipped. That's only tested.
 
-**Each note is voted on, then guessed, then unmasked.** It's proved that each guest has exactly one note, that voting can't change a note once the page has guessed, and that confessing can't unmask one before then (party.stet).
+**Each note is voted on, then guessed, and unmasked only after the whole lineup.** It's proved (party.stet) that:
 
-No proof covers what's on the screen. Page tests read back the figures, prints, glow, verdicts and scores. They also try half-filled forms, interrupted sweeps, reloads, two tabs, a phone and the largest party.
+- Each guest has exactly one note.
+- Every move, including any method that's added to Party later, either leaves a game with no votes or guesses, or keeps the guests and each note's author as they were. In that case no note goes back or skips a stage, and no vote changes once the page has guessed.
+- No move unmasks a note while another is still open. A party that an earlier version saved in that state is kept, and can be finished.
+- A valid vote, guess or unmasking is recorded, and changes nothing else.
+- Booking or removing a guest leaves the others' writing as it was, and starts the game again if anything changed. Which bookings are refused is only tested.
+
+The room and the page each get a point for a right answer to an unmasked note, and for nothing else (points.stet). That's proved of the answers that the screen passes in, and passing the right ones is only tested.
+
+**A note's author is a secret until it's unmasked.** It's proved that the list of notes which the screens get is the same whoever wrote the masked ones (party.stet). It's also proved that the report on a masked note has the prints from the cards, puts no lost words down to anyone, and calls a sample short only if its card shows that it is, while keeping the test's own guess, likenesses and glow (report.stet).
+
+A screen could still look an author up among the guests. So it's only tested that none does, by playing two parties that differ only in who wrote what, and comparing their screens. The shuffle is only tested too. And the page can't stop the room from working it out:
+
+- Anyone can read the signed writing and spot a repeated phrase, or paste the note into the forgery bench, which says whose print lost words.
+- The glow, the likenesses and an undecided verdict all reflect any words that were left out.
+- Someone who sees the notes before and after a guest is booked or removed can tell which is that guest's.
+
+**A party's writing stays in the browser, and is removed only after a yes.** The build refuses any Stet code that makes a request, loads a picture or has a link (package.stet). It's proved that the page removes a guest or clears the party only after a confirmation was accepted (app.stet). That proof rests on Stet's experimental model of a page, and doesn't cover editing an entry.
+
+No proof covers what's on the screen, or state.stet, which passes the party to these rules. Page tests read back the figures, prints, glow, verdicts and scores. They also try half-filled forms, interrupted sweeps, reloads, games played from two tabs, a phone and the largest party.
+
+Two things are checked as the page runs. A saved party is set aside if it has over eight guests, doesn't give each of them one note, or has a vote for someone who isn't there. And the proofs are about calls that return, so a bad index or an overflow is left to a check that stops that event or view.
 
 ## How a print is made
 
@@ -62,7 +93,7 @@ It's all in site/src.
 | Counting | words, little_words, tally, print |
 | Testing a passage | echoes, comparison, verdict, dry_run |
 | Tracing ridges | fingertip, ridges |
-| The game | guest, party, sample, state |
+| The game | guest, party, report, points, sample, state |
 | The screens | app, screens, suspects, booking, dry_run_screen, lineup, confessions, forgery |
 | Their parts | fingerprint, specimen, marked_text, light_table, examination, finding, evidence, track_record |
 
