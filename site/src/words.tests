@@ -8,6 +8,10 @@ test words_of {
   "'the dogs' "                => ["the", "dogs"]
 }
 
+test "a soft hyphen doesn't make a little word, and an odd apostrophe doesn't lose one" {
+  expect words_of("the\u{ad}atre don´t") == ["theatre", "don't"]
+}
+
 test "the spans of a text join up to give the text" (text: Text) {
   expect spans(text).map(span => span.text).join("") == text
 }
