@@ -15,3 +15,35 @@ test "a soft hyphen doesn't make a little word, and an odd apostrophe doesn't lo
 test "the spans of a text join up to give the text" (text: Text) {
   expect spans(text).map(span => span.text).join("") == text
 }
+
+const vocabulary: List<Text> = ["the", "theatre", "don't", "i'm", "café", "fine", "42"]
+const gaps: List<Text> = [" ", "\n", "\u{a0}", "—", "’ ‘", ", ", " ≠ ", " ❤️ "]
+const apostrophes: List<Text> = ["'", "’", "‘", "\u{2bc}", "´", "`", "′"]
+const unseen: List<Text> = ["", "\u{ad}", "\u{200b}", "\u{200e}\u{2060}", "\u{feff}"]
+
+// A word and how it's set. Each number picks from the list that it's named for.
+data Setting {
+  word: u8,
+  gap: u8,
+  apostrophe: u8,
+  unseen: u8,
+  has_ligatures: Bool,
+  has_loose_accents: Bool,
+  is_capitals: Bool,
+}
+
+fn pick(choices: [Text], number: u8) -> Text { choices[Int(number) % choices.size] }
+
+fn typeset(setting: Setting) -> Text {
+  var text = pick(vocabulary, setting.word).replace("'", pick(apostrophes, setting.apostrophe))
+  text += pick(gaps, setting.gap)
+  if setting.is_capitals { text = unicode.upper(text) }
+  if setting.has_ligatures { text = text.replace("fi", "\u{fb01}") }
+  if setting.has_loose_accents { text = unicode.nfd(text) }
+  text.chars.list().map(char => "{char}{pick(unseen, setting.unseen)}").join("")
+}
+
+test "a text has the words that a reader sees, however they're set" (settings: List<Setting>) {
+  expect words_of(settings.map(typeset).join(""))
+    == settings.map(setting => pick(vocabulary, setting.word))
+}
