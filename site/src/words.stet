@@ -10,7 +10,15 @@ pub fn spans(text: Str) -> List<Span> {
   chars = text.chars.list()
   var found = List<Span>()
   for at, char in chars {
-    is_word = is_letter_or_digit(char) or (is_apostrophe(char) and is_inside_word(chars, at))
+    follows_word = found.last()?.is_word == true
+    is_word = if takes_no_room(char) {
+      follows_word
+    } else if is_apostrophe(char) {
+      follows_word and begins_with_letter_or_digit(chars[at + 1..])
+    } else {
+      is_letter_or_digit(char)
+    }
+
     if found.last()?.is_word != is_word { found.push(Span { text: "", is_word }) }
     found[found.size - 1].text.push_char(char)
   }
@@ -18,22 +26,34 @@ pub fn spans(text: Str) -> List<Span> {
   found
 }
 
-// The form in which words are compared: in lower case, and with a plain apostrophe.
-pub fn spelling(word: Str) -> Text { unicode.lower(word).replace("’", "'") }
+// The form in which words are compared, which is the same however they were typed or typeset.
+// Folding the case also spells out ligatures.
+pub fn spelling(word: Str) -> Text {
+  var plain = ""
+  for char in word.chars {
+    if unicode.is_default_ignorable(char) { continue }
+    plain.push_char(if is_apostrophe(char) { '\'' } else { char })
+  }
+
+  unicode.nfc(unicode.fold_full(plain))
+}
 
 pub fn words_of(text: Str) -> List<Text> {
   spans(text).filter(span => span.is_word).map(span => spelling(span.text))
 }
 
-fn is_inside_word(chars: [Char], at: Size) -> Bool {
-  0 < at < chars.size - 1
-    and is_letter_or_digit(chars[at - 1])
-    and is_letter_or_digit(chars[at + 1])
+fn begins_with_letter_or_digit(chars: [Char]) -> Bool {
+  chars.first_where(char => not takes_no_room(char)) is some(first) and is_letter_or_digit(first)
 }
 
-fn is_apostrophe(char: Char) -> Bool { char is '\'' | '’' }
+// An accent that's a character of its own, or an unseen one such as a soft hyphen.
+fn takes_no_room(char: Char) -> Bool {
+  unicode.mark_category(char) is not none or unicode.is_default_ignorable(char)
+}
 
-// An accent that's typed as a character of its own belongs to its letter.
+fn is_apostrophe(char: Char) -> Bool { char is '\'' | '’' | '‘' | '\u{2bc}' | '´' | '`' | '′' }
+
+// Unicode counts one of the apostrophes as a letter.
 fn is_letter_or_digit(char: Char) -> Bool {
-  unicode.is_letter(char) or unicode.is_digit(char) or char is '\u{300}'..='\u{36f}'
+  (unicode.is_letter(char) or unicode.is_digit(char)) and not is_apostrophe(char)
 }

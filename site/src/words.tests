@@ -4,7 +4,7 @@ test words_of {
   "The END, the end."          => ["the", "end", "the", "end"]
   "Don’t—don't 'quote' me"     => ["don't", "don't", "quote", "me"]
   "out-of-date\n_and_\u{a0}42" => ["out", "of", "date", "and", "42"]
-  "Café the\u{301}"            => ["café", "the\u{301}"]
+  "Café the\u{301}"            => ["café", "thé"]
   "'the dogs' "                => ["the", "dogs"]
 }
 
