@@ -148,3 +148,17 @@ test "the form's print follows the signed writing, and is the one that goes on t
   tab.click("Take the print")
   expect previewed != blank and previewed == drawing(tab, 1)[0]
 }
+
+test "a form that was left open doesn't undo another tab's edit" {
+  (first, second) = (open_ann_and_bo(), open_own_party())
+  first.click("Edit Ann")
+  second.click("Edit Ann")
+  second.click("Write a new note")
+  second.type("Unsigned note", "a better alibi")
+  second.click("Take the print")
+  first.type("Name", "Annie")
+  first.click("Take the print")
+  expect first.stored(:local, "party") is some(saved) and saved.contains("a better alibi")
+  expect first.has_text(css(".problem"), "changed in another tab")
+    and first.value("Name") == "Annie"
+}
