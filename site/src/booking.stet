@@ -28,11 +28,7 @@ pub view Booking(editing: Guest?, on.close) {
   var file_problem = ""
 
   live draft = Guest { name: @name.trim(), signed: @signed, unsigned: @unsigned }
-  live refusal: Refusal? = if @has_tried {
-    state.party.refusal(@draft, editing?.name)
-  } else {
-    none
-  }
+  live refusal: Refusal? = if @has_tried { state.party.refusal(@draft, editing) } else { none }
 
   live signed_words = words_of(@signed)
   live unsigned_words = words_of(@unsigned)
@@ -49,7 +45,7 @@ pub view Booking(editing: Guest?, on.close) {
 
   fn save() {
     @has_tried = true
-    if state.book(@draft, editing?.name) is none { on.close() }
+    if state.book(@draft, editing) is none { on.close() }
   }
 
   action cancel() {

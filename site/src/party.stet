@@ -135,9 +135,10 @@ pub table Refusal  | message: Str {
   full             | "The lineup has room for {max_guests} suspects."
 }
 
-// Why a guest can't be booked, if there's a reason. `replacing` names the guest who's being edited.
-pub fn Party.refusal(self, guest: Guest, replacing: Str?) -> Refusal? {
-  seat = @seat_of(replacing)
+// Why a guest can't be booked, if there's a reason. `replacing` is the entry that's being edited,
+// as it was when its form was opened.
+pub fn Party.refusal(self, guest: Guest, replacing: Guest?) -> Refusal? {
+  seat = @seat_of(replacing?.name)
   key = unicode.name_key(guest.name)
   (signed, unsigned) = (words_of(guest.signed).size, words_of(guest.unsigned).size)
   if seat is none and @guests.size == max_guests { return :full }
@@ -164,8 +165,8 @@ pub fn Party.seat_of(self, name: Str?) -> Seat? {
 }
 
 // Any change to the guests starts the game again, since every guess depends on all of them.
-pub fn Party.book(edit self, guest: Guest, replacing: Str?, seed: Int) -> Refusal? {
-  spec place = (old self).seat_of(replacing) else old @guests.size
+pub fn Party.book(edit self, guest: Guest, replacing: Guest?, seed: Int) -> Refusal? {
+  spec place = (old self).seat_of(replacing?.name) else old @guests.size
   claim result == (old self).refusal(guest, replacing)
 
   // Nobody else's writing is lost or changed.
@@ -175,12 +176,15 @@ pub fn Party.book(edit self, guest: Guest, replacing: Str?, seed: Int) -> Refusa
     }
   }
 
+  // The only writing that can be lost is what the form was opened on.
+  claim every seat, booked in old @guests { replacing == booked or @guests.get(seat) == booked }
+
   claim if @guests == old @guests { self == old self } else { is_unplayed(@notes) }
   claim if result is not none { identical(self, old self) }
 
   if @refusal(guest, replacing) is some(refusal) { return refusal }
   var guests = copy @guests
-  if @seat_of(replacing) is some(seat) { guests[seat] = guest } else { guests.push(guest) }
+  if @seat_of(replacing?.name) is some(seat) { guests[seat] = guest } else { guests.push(guest) }
   if guests != @guests { self = Party(guests, seed) }
   none
 }

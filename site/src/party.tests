@@ -16,8 +16,8 @@ test "a guest needs a name of their own, and both kinds of writing" {
   expect party.refusal(guest("é".repeat(24)), none) is none
   expect party.refusal(guest("é".repeat(25)), none) == Refusal.long_name
   expect party.refusal(guest("ANN"), none) == Refusal.name_taken
-  expect party.refusal(guest("ANN"), "Bo") == Refusal.name_taken
-  expect party.refusal(guest("ANN"), "Ann") is none
+  expect party.refusal(guest("ANN"), guest("Bo")) == Refusal.name_taken
+  expect party.refusal(guest("ANN"), guest("Ann")) is none
   expect party.refusal(Guest { ..guest("Di"), signed: "?!" }, none) == Refusal.nothing_signed
   expect party.refusal(Guest { ..guest("Di"), unsigned: "" }, none) == Refusal.nothing_unsigned
   expect party.refusal(Guest { ..guest("Di"), signed: "a ".repeat(5000) }, none) is none
@@ -29,20 +29,21 @@ test "a guest needs a name of their own, and both kinds of writing" {
 test "a full party takes no more guests, but its own can be edited" {
   var party = Party(List.filled_by(8, n => guest("Guest {n}")), 1)
   expect party.book(guest("Di"), none, 1) == Refusal.full
-  expect party.book(guest("Di"), "Guest 7", 1) is none and names(party)[7] == "Di"
+  expect party.book(guest("Di"), guest("Guest 7"), 1) is none and names(party)[7] == "Di"
 }
 
 test "changing the guests starts the game again, and saving one unchanged doesn't" {
   var party = trio()
   party.reveal_guess(0)
-  expect party.book(guest("Bo"), "Bo", 2) is none and party.notes[0].stage == :guessed
+  expect party.book(guest("Bo"), guest("Bo"), 2) is none and party.notes[0].stage == :guessed
   party.dismiss("Bo", 2)
   expect names(party) == ["Ann", "Cy"] and party.notes.all(note => note.stage == :open)
 }
 
 test "a guest who was dismissed while being edited is booked afresh" {
   var party = trio()
-  expect party.book(guest("Di"), "Gone", 1) is none and names(party) == ["Ann", "Bo", "Cy", "Di"]
+  expect party.book(guest("Di"), guest("Gone"), 1) is none
+    and names(party) == ["Ann", "Bo", "Cy", "Di"]
 }
 
 test "a note is voted on, then guessed, and confessed once the whole lineup is over" {

@@ -38,7 +38,7 @@ pub live reports: List<Report> = List.filled_by(
 
 pub fn show_party(is_own: Bool) { @saved_choice.set(is_own) }
 
-pub fn book(guest: Guest, replacing: Text?) -> Refusal? {
+pub fn book(guest: Guest, replacing: Guest?) -> Refusal? {
   seed = new_seed()
   @saved_party.change(it => it.book(guest, replacing, seed))
 }
