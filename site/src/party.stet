@@ -133,6 +133,7 @@ pub table Refusal  | message: Str {
   nothing_unsigned | "Add an unsigned note."
   too_long         | "Keep each piece of writing to 5,000 words."
   full             | "The lineup has room for {max_guests} suspects."
+  outdated         | "This entry was changed in another tab. Copy what you need, cancel, and open it again."
 }
 
 // Why a guest can't be booked, if there's a reason. `replacing` is the entry that's being edited,
@@ -142,6 +143,7 @@ pub fn Party.refusal(self, guest: Guest, replacing: Guest?) -> Refusal? {
   key = unicode.name_key(guest.name)
   (signed, unsigned) = (words_of(guest.signed).size, words_of(guest.unsigned).size)
   if seat is none and @guests.size == max_guests { return :full }
+  if seat is some(place) and replacing != @guests[place] { return :outdated }
   if key.is_empty() { return :no_name }
   if unicode.grapheme_count(guest.name) > max_name_length { return :long_name }
   for other_seat, other in @guests {
