@@ -1,6 +1,6 @@
 // Tests of the page as a whole.
 import json
-import test_tabs { BrowserTab, css, open_tab }
+import test_tabs { BrowserTab, TabStorageArea, css, open_tab }
 import ./guest { Guest }
 import ./party { Party, max_guests, max_words }
 import ./players { book, open_own_party, run_print }
@@ -64,6 +64,22 @@ test "a saved party that breaks the rules is set aside, and a new one can be boo
   tab.reload()
   book(tab, "Ann", "the end", "but why")
   expect tab.texts(css(".suspect strong")) == ["Ann"]
+}
+
+fn is_stored(tab: BrowserTab, words: Str) -> Bool {
+  TabStorageArea.all.any(area => {
+    tab.stored_keys(area).any(key => tab.stored(area, key) is some(text) and text.contains(words))
+  })
+}
+
+test "clearing the party also deletes one that was set aside" {
+  tab = open_own_party()
+  tab.store(:local, "party", `{"guests":[{"name":"Zed","signed":"dear diary"}]}`)
+  book(tab, "Ann", "the end", "but why")
+  expect is_stored(tab, "dear diary")
+  tab.click("Clear the party")
+  tab.click("Clear")
+  expect not is_stored(tab, "dear diary")
 }
 
 test "a party can go on when the browser won't save it" {
