@@ -82,6 +82,27 @@ test "clearing the party also deletes one that was set aside" {
   expect not is_stored(tab, "dear diary")
 }
 
+test "writing that the page says it will delete is left nowhere, whichever version saved it" {
+  guests = `"guests":[{"name":"Zed","signed":"dear diary","unsigned":"it was me"}]`
+  current = `"notes":[{"author":0}]`
+  newer = `"notes":[{"author":0}],"theme":"noir"`
+  unreadable = `"notes":[{"author":0,"stage":"appealed"}]`
+  (rest, button, answer) = each(
+    (current, "Clear the party", "Clear"),
+    (current, "Remove Zed", "Remove"),
+    (newer, "Clear the party", "Clear"),
+    (newer, "Remove Zed", "Remove"),
+    (unreadable, "Clear the party", "Clear"),
+  )
+
+  tab = open_own_party()
+  tab.store(:local, "party", "\{{guests},{rest}}")
+  tab.click(button)
+  expect is_stored(tab, "dear diary")
+  tab.click(answer)
+  expect not is_stored(tab, "dear diary") and not is_stored(tab, "it was me")
+}
+
 test "a party can go on when the browser won't save it" {
   tab = open_own_party()
   tab.set_storage_full(true)
