@@ -62,8 +62,10 @@ test "a saved party that breaks the rules is set aside, and a new one can be boo
   tab = open_own_party()
   tab.store(:local, "party", `{"guests":[],"notes":[{"author":3}]}`)
   tab.reload()
+  expect tab.has_text(css(".roster"), "can't be read")
   book(tab, "Ann", "the end", "but why")
   expect tab.texts(css(".suspect strong")) == ["Ann"]
+  expect not tab.has_text(css(".roster"), "can't be read")
 }
 
 fn is_stored(tab: BrowserTab, words: Str) -> Bool {

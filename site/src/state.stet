@@ -10,11 +10,18 @@ import ./sample
 import ./verdict { Seat }
 import ./words { words_of }
 
-live saved_party = storage.slot("party", Party([], 0))
+const party_key = "party"
+
+// A slot keeps a copy of any text that it could read only in part, or not at all.
+const replaced_copy = "party.replaced"
+const unread_copy = "party.unread"
+
+live saved_party = storage.slot(party_key, Party([], 0))
 live saved_choice = storage.slot("shows own party", false, area: :session)
 var sample_party = Party(sample.guests, sample.seed)
 
 pub live is_own: Bool = @saved_choice.value
+pub live is_unreadable: Bool = @is_own and @saved_party.is_unreadable
 pub live party: Party = if @is_own { @saved_party.value } else { @sample_party }
 pub live guests: List<Guest> = @party.guests
 pub live names: List<Text> = @guests.map(guest => guest.name)
@@ -46,9 +53,18 @@ pub fn book(guest: Guest, replacing: Guest?) -> Refusal? {
 pub fn dismiss(name: Str) {
   seed = new_seed()
   @saved_party.change(it => it.dismiss(name, seed))
+  erase(replaced_copy)
 }
 
-pub fn dismiss_everyone() { @saved_party.set(Party([], 0)) }
+pub fn dismiss_everyone() {
+  @saved_party.set(Party([], 0))
+
+  // A party that can't be read already counts as empty, so `set` leaves its text where it is.
+  for key in [party_key, replaced_copy, unread_copy] { erase(key) }
+}
+
+// Removing a key fails only in a browser that allows no storage, and so has nothing to remove.
+fn erase(key: Str) { _ = Storage.set(:local, key, none) }
 
 pub fn vote(number: Size, seat: Seat?) { play(it => it.vote(number, seat)) }
 

@@ -30,6 +30,11 @@ pub view Suspects() {
   <div class="suspects">
     <div class="roster">
       <Introduction/>
+      if state.is_unreadable {
+        <p role="status">
+          "The party that's saved here can't be read. Booking a suspect starts a new one."
+        </p>
+      }
       <ul class="cards" tabindex="-1" aria-label="Suspects">
         for seat, guest in state.guests key seat {
           <Card
@@ -51,7 +56,7 @@ pub view Suspects() {
         if state.guests.size >= 2 { <Onward to={:dry_run}>"Open the case"</Onward> }
         if not state.is_own {
           <button on.click={state.show_party(true)}>"Play with your friends"</button>
-        } else if not state.guests.is_empty() {
+        } else if not state.guests.is_empty() or state.is_unreadable {
           <button class="ghost" on.click={await dismiss_everyone()}>"Clear the party"</button>
         }
       </div>
