@@ -6,6 +6,7 @@ import ./confessions { Confessions }
 import ./dry_run_screen { DryRun }
 import ./forgery { Forgery }
 import ./lineup { Lineup }
+import ./party { Party }
 import ./screens { Screen, TooFewSuspects, switch_party }
 import ./state
 import ./suspects { Suspects }
@@ -13,6 +14,20 @@ import ./suspects { Suspects }
 // Nobody's writing is removed unless the players have said yes.
 claim before state.dismiss(_) { dialog.confirm returned true }
 claim before state.dismiss_everyone() { dialog.confirm returned true }
+
+// And there's no way around those two.
+claim never uses Party.dismiss except [state.dismiss]
+
+claim never uses Storage.set except [
+  state.show_party,
+  state.book,
+  state.dismiss,
+  state.dismiss_everyone,
+  state.vote,
+  state.reveal_guess,
+  state.confess,
+  state.restart,
+]
 
 view Page() {
   <div id="top" class="desk dark">
