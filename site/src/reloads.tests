@@ -1,6 +1,6 @@
 // Tests that nothing which a player has typed is lost by leaving the page.
 import test_tabs { BrowserTab, css, wait }
-import ./players { book, open_ann_and_bo, open_own_party }
+import ./players { book, open_own_party }
 
 with test_tabs
 
@@ -10,4 +10,59 @@ test "a half-written note is still in its form after a reload" {
   tab.type("Unsigned note", "an hour's work")
   tab.reload()
   expect tab.value("Unsigned note") == "an hour's work"
+}
+
+fn open_pair() -> BrowserTab {
+  tab = open_own_party()
+  book(tab, "Ann", "the end", "sealed words")
+  book(tab, "Bo", "but why", "it was me")
+  tab
+}
+
+// Every field on the page, after the clicks that lead to it.
+const fields: List<(List<Text>, Text)> = [
+  (["Book a suspect"], "Name"),
+  (["Book a suspect"], "Signed writing"),
+  (["Book a suspect"], "Unsigned note"),
+  (["Edit Ann"], "Name"),
+  (["Edit Ann"], "Signed writing"),
+  (["Edit Ann", "Write a new note"], "Unsigned note"),
+  (["Forgery"], "Your forgery"),
+]
+
+test "with typing in any field, the browser asks before leaving, and a reload changes nothing" {
+  (clicks, field) = fields[each(0..fields.size)]
+  tab = open_pair()
+  for target in clicks { tab.click(target) }
+  tab.type(field, "an hour's work")
+  wait(1s)
+  before = tab.screen()
+  tab.reload()
+  if clicks == ["Forgery"] { tab.click("Forgery") }
+  wait(1s)
+  expect tab.browser_messages() == ["Leave site?"]
+  expect tab.value(field) == "an hour's work" and tab.screen() == before
+}
+
+test "the browser asks before leaving a party that it couldn't save" {
+  tab = open_pair()
+  tab.set_storage_full(true)
+  book(tab, "Cy", "and so", "not I")
+  tab.reload()
+  expect tab.browser_messages() == ["Leave site?"]
+}
+
+test "a form that was saved or thrown away doesn't come back, and nothing is asked" {
+  tab = open_pair()
+  tab.click("Edit Ann")
+  tab.type("Name", "Annie")
+  ending: List<Text> = if each(true, false) {
+    ["Take the print"]
+  } else {
+    ["Cancel", "Throw it away"]
+  }
+
+  for target in ending { tab.click(target) }
+  tab.reload()
+  expect tab.count(css(".booking")) == 0 and tab.browser_messages() == []
 }
