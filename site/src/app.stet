@@ -1,5 +1,6 @@
 // The page's frame.
 import icons { Icon }
+import router
 import widgets/dialog
 import widgets/tabs
 import ./confessions { Confessions }
@@ -10,6 +11,7 @@ import ./party { Party }
 import ./screens { Screen, TooFewSuspects, switch_party }
 import ./state
 import ./suspects { Suspects }
+import ./unfinished
 
 // Nobody's writing is removed unless the players have said yes.
 claim before state.dismiss(_) { dialog.confirm returned true }
@@ -27,7 +29,15 @@ claim never uses Storage.set except [
   state.reveal_guess,
   state.confess,
   state.restart,
+  unfinished.keep_form,
+  unfinished.keep_forgery,
 ]
+
+task guard_writing {
+  run while unfinished.has_typing or state.is_unsaved
+
+  await router.ask_before_leaving("Leave without saving what you've written?")
+}
 
 view Page() {
   <div id="top" class="desk dark">

@@ -84,6 +84,19 @@ test "clearing the party also deletes one that was set aside" {
   expect not is_stored(tab, "dear diary")
 }
 
+test "clearing the party also deletes a forgery" {
+  tab = open_own_party()
+  book(tab, "Ann", "the end", "but why")
+  book(tab, "Bo", "and so", "of course")
+  tab.click("Forgery")
+  tab.type("Your forgery", "dear diary")
+  expect is_stored(tab, "dear diary")
+  tab.click("Suspects")
+  tab.click("Clear the party")
+  tab.click("Clear")
+  expect not is_stored(tab, "dear diary") and not is_stored(tab, "of course")
+}
+
 test "writing that the page says it will delete is left nowhere, whichever version saved it" {
   guests = `"guests":[{"name":"Zed","signed":"dear diary","unsigned":"it was me"}]`
   current = `"notes":[{"author":0}]`

@@ -5,10 +5,10 @@ import widgets/dialog
 import ./dry_run { piece_words }
 import ./echoes { without_echoes }
 import ./fingerprint { Fingerprint }
-import ./guest { Guest }
 import ./party { Refusal, max_words }
 import ./print { Print }
 import ./state
+import ./unfinished { Form }
 import ./verdict { min_passage_words, min_sample_words }
 import ./words { words_of }
 
@@ -18,41 +18,45 @@ const testable_words: Int = min_sample_words + piece_words
 // No text within the limit on words is likely to be this large.
 const max_file_bytes = 200_000
 
-// `editing` is the guest whose entry is being changed, or none for a new one.
-pub view Booking(editing: Guest?, on.close) {
-  var name: Text = editing?.name else ""
-  var signed: Text = editing?.signed else ""
-  var unsigned: Text = editing?.unsigned else ""
-  var is_sealed = editing is not none
+pub view Booking(start: Form, on.close) {
+  var draft: Form = start
   var has_tried = false
   var file_problem = ""
 
-  live draft = Guest { name: @name.trim(), signed: @signed, unsigned: @unsigned }
-  live refusal: Refusal? = if @has_tried { state.party.refusal(@draft, editing) } else { none }
+  live refusal: Refusal? = if @has_tried {
+    state.party.refusal(@draft.guest(), @draft.editing)
+  } else {
+    none
+  }
 
-  live signed_words = words_of(@signed)
-  live unsigned_words = words_of(@unsigned)
+  live signed_words = words_of(@draft.typed.signed)
+  live unsigned_words = words_of(@draft.typed.unsigned)
 
   // Tracing a print takes too long to do at every key, so the preview waits for a pause.
   var preview = Print.of(@signed_words)
 
   task follow_typing {
-    restart on @signed
+    restart on @draft.typed.signed
 
     await sleep(150ms)
     @preview = Print.of(@signed_words)
   }
 
+  task keep_typing {
+    restart on @draft
+
+    unfinished.keep_form(@draft)
+  }
+
   fn save() {
     @has_tried = true
-    if state.book(@draft, editing) is none { on.close() }
+    if state.book(@draft.guest(), @draft.editing) is none { on.close() }
   }
 
   action cancel() {
     skip if running
 
-    is_untouched = @draft == (editing else Guest { name: "", signed: "", unsigned: "" })
-    if is_untouched
+    if not @draft.is_touched()
         or await dialog.confirm(
           "Throw away what you've typed?",
           accept: "Throw it away",
@@ -70,7 +74,11 @@ pub view Booking(editing: Guest?, on.close) {
     if Files.size(file) > max_file_bytes {
       @file_problem = "{Files.name(file)} is too long. Paste a part of it."
     } else if await Files.read_text(file) is some(text) {
-      @signed = if @signed.is_blank() { text } else { "{@signed}\n\n{text}" }
+      @draft.typed.signed = if @draft.typed.signed.is_blank() {
+        text
+      } else {
+        "{@draft.typed.signed}\n\n{text}"
+      }
     } else {
       @file_problem = "{Files.name(file)} isn't plain text. Copy the words from it instead."
     }
@@ -80,14 +88,14 @@ pub view Booking(editing: Guest?, on.close) {
     <form on.submit={save()}>
       <div class="fields">
         <h2>
-          if editing is none { "Book a suspect" } else { "Change an entry" }
+          if @draft.editing is none { "Book a suspect" } else { "Change an entry" }
         </h2>
-        <label>"Name" <input autofocus autocomplete="off" value={edit @name}/></label>
+        <label>"Name" <input autofocus autocomplete="off" value={edit @draft.typed.name}/></label>
         <uploads.DropZone class="signed" on.files={for file in value { add_file(file) }}>
           <label>
             "Signed writing"
             <textarea
-              value={edit @signed}
+              value={edit @draft.typed.signed}
               placeholder="Paste a few of your own emails, posts or diary entries, in English."
             ></textarea>
           </label>
@@ -106,11 +114,15 @@ pub view Booking(editing: Guest?, on.close) {
           </uploads.FileButton>
           if not @file_problem.is_empty() { <p class="problem" role="alert">{@file_problem}</p> }
         </uploads.DropZone>
-        if @is_sealed {
+        if @draft.is_sealed {
           <div class="sealed">
             <Icon name={icons.mail}/>
             "The unsigned note is sealed."
-            <button type="button" class="small" on.click={(@is_sealed, @unsigned) = (false, "")}>
+            <button
+              type="button"
+              class="small"
+              on.click={(@draft.is_sealed, @draft.typed.unsigned) = (false, "")}
+            >
               "Write a new note"
             </button>
           </div>
@@ -118,8 +130,8 @@ pub view Booking(editing: Guest?, on.close) {
           <label>
             "Unsigned note"
             <textarea
-              autofocus={editing is not none}
-              value={edit @unsigned}
+              autofocus={@draft.editing is not none}
+              value={edit @draft.typed.unsigned}
               placeholder="Everyone else, look away! Write something new. Stuck? Explain where you were when the trifle vanished."
             ></textarea>
           </label>

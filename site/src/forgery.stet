@@ -6,19 +6,18 @@ import ./finding { Finding }
 import ./report { Report }
 import ./state
 import ./track_record { TrackRecordLine }
+import ./unfinished
 import ./verdict { min_passage_words }
 import ./words { words_of }
 
-// These outlast the screen, so a forger can go and study a suspect, and come back.
-var draft = ""
 var settled_draft = ""
 
 // Comparing takes too long to do at every key, so it waits for a pause.
 task settle {
-  restart on @draft
+  restart on unfinished.forgery
 
   await sleep(250ms)
-  @settled_draft = @draft
+  @settled_draft = unfinished.forgery
 }
 
 pub view Forgery() {
@@ -31,7 +30,8 @@ pub view Forgery() {
         <textarea
           class="paper"
           aria-label="Your forgery"
-          value={edit @draft}
+          value={unfinished.forgery}
+          on.input={unfinished.keep_forgery(value)}
           placeholder="Write in a suspect's voice, or paste anything at all, and watch where its print goes."
         ></textarea>
       </div>

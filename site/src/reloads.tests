@@ -66,3 +66,16 @@ test "a form that was saved or thrown away doesn't come back, and nothing is ask
   tab.reload()
   expect tab.count(css(".booking")) == 0 and tab.browser_messages() == []
 }
+
+test "a form still closes, and the next is blank, if storage fills up while it's open" {
+  tab = open_own_party()
+  tab.click("Book a suspect")
+  tab.type("Unsigned note", "sealed words")
+  tab.set_storage_full(true)
+  tab.type("Name", "Ann")
+  tab.type("Signed writing", "the end")
+  tab.click("Take the print")
+  expect tab.count(css(".booking")) == 0 and tab.texts(css(".suspect strong")) == ["Ann"]
+  tab.click("Book a suspect")
+  expect tab.value("Unsigned note") == ""
+}

@@ -7,6 +7,7 @@ import ./party { Exhibit, Party, Refusal }
 import ./print { Print }
 import ./report { Report }
 import ./sample
+import ./unfinished
 import ./verdict { Seat }
 import ./words { words_of }
 
@@ -22,6 +23,7 @@ var sample_party = Party(sample.guests, sample.seed)
 
 pub live is_own: Bool = @saved_choice.value
 pub live is_unreadable: Bool = @is_own and @saved_party.is_unreadable
+pub live is_unsaved: Bool = @saved_party.has_failed
 pub live party: Party = if @is_own { @saved_party.value } else { @sample_party }
 pub live guests: List<Guest> = @party.guests
 pub live names: List<Text> = @guests.map(guest => guest.name)
@@ -57,6 +59,7 @@ pub fn dismiss(name: Str) {
 }
 
 pub fn dismiss_everyone() {
+  unfinished.keep_forgery("")
   @saved_party.set(Party([], 0))
 
   // A party that can't be read already counts as empty, so `set` leaves its text where it is.

@@ -10,11 +10,8 @@ import ./print { Print }
 import ./screens { Onward }
 import ./specimen { Specimen }
 import ./state
+import ./unfinished { Form }
 import ./verdict { Seat, min_sample_words }
-
-type Form = closed | new | editing(Guest)
-
-var form = Form.closed
 
 pub view Suspects() {
   var chosen_name: Text? = none
@@ -46,7 +43,7 @@ pub view Suspects() {
         }
         if state.is_own and state.guests.size < max_guests {
           <li class="vacancy">
-            <button class="plain" on.click={@form = :new}>
+            <button class="plain" on.click={unfinished.keep_form(Form(none))}>
               <Icon name={icons.plus}/>"Book a suspect"
             </button>
           </li>
@@ -67,10 +64,8 @@ pub view Suspects() {
       <HowToPlay/>
     }
   </div>
-  match @form {
-    :closed => {}
-    :new => <Booking editing={none} on.close={@form = :closed}/>
-    :editing(guest) => <Booking editing={guest} on.close={@form = :closed}/>
+  if unfinished.form is some(open) {
+    <Booking start={open} on.close={unfinished.keep_form(none)}/>
   }
 }
 
@@ -142,7 +137,7 @@ view Card(guest: Guest, print: Print, is_chosen: Bool, on.choose) {
         <button
           class="ghost icon small"
           aria-label="Edit {guest.name}"
-          on.click={@form = :editing(guest)}
+          on.click={unfinished.keep_form(Form(guest))}
         >
           <Icon name={icons.pencil}/>
         </button>

@@ -1,0 +1,31 @@
+// Writing that's still being typed. It's kept in the tab's own storage, since a phone may drop the
+// page without asking while its owner goes to copy an email.
+import json { Json }
+import storage
+import ./guest { Guest }
+
+const nobody = Guest { name: "", signed: "", unsigned: "" }
+
+// What a booking form holds. `editing` is the entry that it was opened on, or none for a new one.
+pub data Form { editing: Guest?, typed: Guest, is_sealed: Bool }
+pub Form is Json
+
+pub fn Form.new(editing: Guest?) -> Form {
+  Form { editing, typed: editing else nobody, is_sealed: editing is not none }
+}
+
+pub fn Form.guest(self) -> Guest { Guest { ..@typed, name: @typed.name.trim() } }
+
+pub fn Form.is_touched(self) -> Bool { @guest() != (@editing else nobody) }
+
+live saved_form = storage.slot<Form?>("booking form", none, area: :session)
+live saved_forgery = storage.slot<Text>("forgery", "", area: :session)
+
+// The booking form is open for as long as there's one here.
+pub live form: Form? = @saved_form.value
+pub live forgery: Text = @saved_forgery.value
+pub live has_typing: Bool = @form is some(open) and open.is_touched() or not @forgery.is_blank()
+
+pub fn keep_form(form: Form?) { @saved_form.set(form) }
+
+pub fn keep_forgery(text: Str) { @saved_forgery.set(text) }
