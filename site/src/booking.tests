@@ -162,3 +162,13 @@ test "a form that was left open doesn't undo another tab's edit" {
   expect first.has_text(css(".problem"), "changed in another tab")
     and first.value("Name") == "Annie"
 }
+
+test "a file that's refused is still reported when the next one is read" {
+  tab = open_own_party()
+  tab.add_file("diary.txt", "text/plain", "Dear diary".bytes)
+  tab.add_file("essay.doc", "application/msword", [208, 207, 17])
+  tab.click("Book a suspect")
+  tab.drop_files(css(".signed"), ["essay.doc", "diary.txt"])
+  expect tab.texts(css(".problem"))
+    == ["essay.doc isn't plain text. Copy the words from it instead."]
+}
