@@ -172,3 +172,24 @@ test "a file that's refused is still reported when the next one is read" {
   expect tab.texts(css(".problem"))
     == ["essay.doc isn't plain text. Copy the words from it instead."]
 }
+
+test "each file in a drop is either added or reported, whatever their order" {
+  tab = open_own_party()
+  tab.add_file("diary.txt", "text/plain", "Dear diary".bytes)
+  tab.add_file("photo.jpg", "image/jpeg", [255, 216, 255])
+  tab.add_file("novel.txt", "text/plain", "word ".repeat(50_000).bytes)
+  tab.click("Book a suspect")
+  files = ["diary.txt", "photo.jpg", "novel.txt"]
+  for first in files {
+    for second in files {
+      dropped = [first, second]
+      tab.type("Signed writing", "Hi")
+      tab.drop_files(css(".signed"), dropped)
+      refused = dropped.filter(name => name != "diary.txt")
+      problems = tab.texts(css(".problem"))
+      expect problems.size == refused.size
+      for at, name in refused { expect problems[at].starts_with(name) }
+      expect tab.value("Signed writing") == "Hi" + "\n\nDear diary".repeat(2 - refused.size)
+    }
+  }
+}
