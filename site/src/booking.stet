@@ -21,7 +21,7 @@ const max_file_bytes = 200_000
 pub view Booking(start: Form, on.close) {
   var draft: Form = start
   var has_tried = false
-  var file_problem = ""
+  var file_problems = List<Text>()
 
   live refusal: Refusal? = if @has_tried {
     state.party.refusal(@draft.guest(), @draft.editing)
@@ -67,20 +67,19 @@ pub view Booking(start: Form, on.close) {
     }
   }
 
-  action add_file(file: File) {
+  action add_files(files: List<File>) {
     queue if running
 
-    @file_problem = ""
-    if Files.size(file) > max_file_bytes {
-      @file_problem = "{Files.name(file)} is too long. Paste a part of it."
-    } else if await Files.read_text(file) is some(text) {
-      @draft.typed.signed = if @draft.typed.signed.is_blank() {
-        text
+    @file_problems = []
+    for file in files {
+      if Files.size(file) > max_file_bytes {
+        @file_problems.push("{Files.name(file)} is too long. Paste a part of it.")
+      } else if await Files.read_text(file) is some(text) {
+        signed = @draft.typed.signed
+        @draft.typed.signed = if signed.is_blank() { text } else { "{signed}\n\n{text}" }
       } else {
-        "{@draft.typed.signed}\n\n{text}"
+        @file_problems.push("{Files.name(file)} isn't plain text. Copy the words from it instead.")
       }
-    } else {
-      @file_problem = "{Files.name(file)} isn't plain text. Copy the words from it instead."
     }
   }
 
@@ -91,7 +90,7 @@ pub view Booking(start: Form, on.close) {
           if @draft.editing is none { "Book a suspect" } else { "Change an entry" }
         </h2>
         <label>"Name" <input autofocus autocomplete="off" value={edit @draft.typed.name}/></label>
-        <uploads.DropZone class="signed" on.files={for file in value { add_file(file) }}>
+        <uploads.DropZone class="signed" on.files={add_files(value)}>
           <label>
             "Signed writing"
             <textarea
@@ -107,12 +106,12 @@ pub view Booking(start: Form, on.close) {
           <uploads.FileButton
             class="small"
             accept=".txt,.md,text/plain"
-            on.files={for file in value { add_file(file) }}
+            on.files={add_files(value)}
           >
             <Icon name={icons.file_text}/>
             "Add a text file"
           </uploads.FileButton>
-          if not @file_problem.is_empty() { <p class="problem" role="alert">{@file_problem}</p> }
+          for at, problem in @file_problems key at { <p class="problem" role="alert">{problem}</p> }
         </uploads.DropZone>
         if @draft.is_sealed {
           <div class="sealed">
