@@ -193,3 +193,12 @@ test "each file in a drop is either added or reported, whatever their order" {
     }
   }
 }
+
+test "the form warns that the game will start again as soon as the room has voted" {
+  warning = "Any change starts the game again."
+  tab = open_ann_and_bo()
+  tab.click("Edit Ann")
+  expect not tab.is_visible(warning)
+  for target in ["Cancel", "Lineup", "Ann", "Suspects", "Edit Ann"] { tab.click(target) }
+  expect tab.is_visible(warning)
+}
