@@ -148,7 +148,7 @@ pub view Booking(start: Form, on.close) {
       <footer>
         if @refusal is some(refusal) {
           <p class="problem" role="alert">{refusal.message}</p>
-        } else if state.exhibits.any(note => note.stage != :open) {
+        } else if state.party.has_begun() {
           <p>"Any change starts the game again."</p>
         }
         <button type="button" on.click={cancel()}>"Cancel"</button>

@@ -231,6 +231,13 @@ pub fn Party.reveal_guess(edit self, number: Size) {
   if @notes.get(number)?.stage == Stage.open { @notes[number].stage = :guessed }
 }
 
+// Whether starting again would lose anything.
+pub fn Party.has_begun(self) -> Bool {
+  claim result == not is_unplayed(@notes)
+
+  @notes.any(note => note.stage != :open)
+}
+
 pub fn Party.is_lineup_over(self) -> Bool {
   claim result == every note in @notes { note.stage != :open }
 
