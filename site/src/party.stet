@@ -235,7 +235,7 @@ pub fn Party.reveal_guess(edit self, number: Size) {
 pub fn Party.has_begun(self) -> Bool {
   claim result == not is_unplayed(@notes)
 
-  @notes.any(note => note.stage != :open)
+  @notes.any(note => note.stage != :open or note.vote is not none)
 }
 
 pub fn Party.is_lineup_over(self) -> Bool {
