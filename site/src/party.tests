@@ -26,6 +26,12 @@ test "a guest needs a name of their own, and both kinds of writing" {
     == Refusal.too_long
 }
 
+test "a name can't look blank, or differ from another only in what can't be seen" {
+  party = Party([guest("Mary Ann")], 1)
+  expect party.refusal(guest("Mary  Ann"), none) == Refusal.name_taken
+  expect party.refusal(guest("\u{200b}"), none) == Refusal.no_name
+}
+
 test "a full party takes no more guests, but its own can be edited" {
   var party = Party(List.filled_by(8, n => guest("Guest {n}")), 1)
   expect party.book(guest("Di"), none, 1) == Refusal.full
