@@ -32,6 +32,18 @@ test "a name can't look blank, or differ from another only in what can't be seen
   expect party.refusal(guest("\u{200b}"), none) == Refusal.no_name
 }
 
+test "spacing and unseen characters make no new name, wherever they are" (marks: [u8; 4]) {
+  unseen = ["", "\u{ad}", "\u{200b}", "\u{200e}", "\u{202c}", "\u{feff}"]
+  blank = unseen[..] + [" ", "\t", "\u{a0}", "\u{2009}"]
+  gaps = marks.map(mark => blank[Int(mark) % blank.size])
+  inside = unseen[Int(marks[3]) % unseen.size]
+  party = Party([guest("Mary Ann")], 1)
+  expect party.refusal(guest("{gaps[0]}Ma{inside}ry{gaps[1]} Ann{gaps[2]}"), none)
+    == Refusal.name_taken
+  expect party.refusal(guest("{gaps[0]}Ma{inside}ry{gaps[1]} Anne{gaps[2]}"), none) is none
+  expect party.refusal(guest(gaps.join("")), none) == Refusal.no_name
+}
+
 test "a full party takes no more guests, but its own can be edited" {
   var party = Party(List.filled_by(8, n => guest("Guest {n}")), 1)
   expect party.book(guest("Di"), none, 1) == Refusal.full
