@@ -4,7 +4,7 @@ import random
 import unicode
 import ./guest { Guest }
 import ./verdict { Seat }
-import ./words { words_of }
+import ./words { visible, words_of }
 
 pub const max_guests = 8
 pub const max_name_length = 24
@@ -140,14 +140,14 @@ pub table Refusal  | message: Str {
 // as it was when its form was opened.
 pub fn Party.refusal(self, guest: Guest, replacing: Guest?) -> Refusal? {
   seat = @seat_of(replacing?.name)
-  key = unicode.name_key(guest.name)
+  key = name_key(guest.name)
   (signed, unsigned) = (words_of(guest.signed).size, words_of(guest.unsigned).size)
   if seat is none and @guests.size == max_guests { return :full }
   if seat is some(place) and replacing != @guests[place] { return :outdated }
   if key.is_empty() { return :no_name }
   if unicode.grapheme_count(guest.name) > max_name_length { return :long_name }
   for other_seat, other in @guests {
-    if seat != other_seat and unicode.name_key(other.name) == key { return :name_taken }
+    if seat != other_seat and name_key(other.name) == key { return :name_taken }
   }
 
   if signed == 0 { return :nothing_signed }
@@ -155,6 +155,9 @@ pub fn Party.refusal(self, guest: Guest, replacing: Guest?) -> Refusal? {
   if max(signed, unsigned) > max_words { return :too_long }
   none
 }
+
+// A browser shows any run of spaces as one.
+fn name_key(name: Str) -> Text { unicode.name_key(unicode.words(visible(name)).join(" ")) }
 
 pub fn Party.seat_of(self, name: Str?) -> Seat? {
   claim match result {

@@ -30,12 +30,21 @@ pub fn spans(text: Str) -> List<Span> {
 // Folding the case also spells out ligatures.
 pub fn spelling(word: Str) -> Text {
   var plain = ""
-  for char in word.chars {
-    if unicode.is_default_ignorable(char) { continue }
+  for char in visible(word).chars {
     plain.push_char(if is_apostrophe(char) { '\'' } else { char })
   }
 
   unicode.nfc(unicode.fold_full(plain))
+}
+
+// The text without its unseen characters, such as soft hyphens.
+pub fn visible(text: Str) -> Text {
+  var seen = ""
+  for char in text.chars {
+    if not unicode.is_default_ignorable(char) { seen.push_char(char) }
+  }
+
+  seen
 }
 
 pub fn words_of(text: Str) -> List<Text> {
