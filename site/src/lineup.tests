@@ -174,3 +174,19 @@ test "a suspect who was being inspected can be removed from another tab" {
   run_print(other)
   expect covered(tab) == [] and tab.texts(css(".evidence summary")) == ["Word by word, against Ann"]
 }
+
+test "a print can be run at once if another tab starts the game again, at any point in a sweep" {
+  tab = open_own_party()
+
+  // The notes are the same, so note A still is after the shuffle.
+  for name in ["Ann", "Bo"] { book(tab, name, "by {name}", "it was me") }
+  other = open_own_party()
+  other.click("Edit Bo")
+  other.type("Name", "Bob")
+  tab.click("Lineup")
+  tab.click("Run the print")
+  wait(each(100ms, 2s, 3s))
+  other.click("Take the print")
+  tab.click("Run the print")
+  expect tab.is_visible("Comparing ridges…") and covered(tab) == ["Ann"]
+}
