@@ -68,7 +68,7 @@ view Round(number: Size, note: Exhibit, on.next) {
 
   // The vote is locked first, so leaving in the middle of a sweep doesn't buy a second one.
   action run_print() {
-    skip if running
+    restart if running
 
     state.reveal_guess(number)
     @inspected = none
