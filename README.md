@@ -19,15 +19,22 @@ The page is written in Stet, whose pages are experimental. It has only been trie
     stet prove          # proves the claims
     stet release        # writes the site to site/dist
 
-## An open question
+## Open questions
 
-What should the lineup draw when a note repeats a suspect's signed writing? The print that's tested lacks those words, so drawing it would mark that suspect out, and they're probably the author. So until the note is unmasked, the lineup draws the print from their card, shared words and all, and the finding says so. The glow, the likeness and the verdict still come from the print without them. The other way would be to refuse such a note when it's booked.
+The first two touch the spec's own rules, so settle them before a release.
+
+1. **Should writing that's pasted twice count twice?** It does. So a 40-word note that's pasted twice gets a verdict, as do 100-word samples that are pasted twice. With each of the sample case's texts pasted five times, the dry run reports 20 right from only four different pieces. The other ways are to refuse such writing when it's booked, or to count a repeated phrase once toward the minimums and the dry run. Either would also catch an email's signature.
+2. **What should the lineup draw when a note repeats a suspect's signed writing?** The print that's tested lacks those words, so drawing it would mark that suspect out, and they're probably the author. So until the note is unmasked, the lineup shows the print and the rates from their card, shared words and all, and the finding says so. The glow, the likeness and the verdict still come from the print without them. With Pip's whole note in Pip's sample, 7 of the 32 patches glow otherwise than the drawn ridges would. The other way is to refuse such a note when it's booked.
+3. **How hard should the page work to keep an author secret?** The room can still find one out in the three ways that are listed under that rule, and the forgery bench gives the page's guess at a pasted note before the vote. Refusing notes that repeat signed writing would close the first two ways. The rest would take closing the bookings and the bench during a game.
+4. **Should a signed sample that has hardly any little words be undecided, as such a note is?** It isn't. Against Lady Ottoline and 300 words that have no little ones, Pip's note is put down to the latter, at 48% alike.
+5. **Should "Write a new note" ask first?** Whoever holds the device can replace anyone's sealed note by writing another and saving it. Until it's saved, Cancel brings the old one back.
+6. **Should a party outlast a browser that's killed?** It can lose its last minute of saves. Stet's `:unsent` storage wouldn't, but saved parties would have to be moved there, and an older version couldn't find them.
 
 ## The rules
 
-**Identical word counts give identical prints, whatever the author is called.** It's proved that two guests who have the same number of words, and the same count of each little word, get the same bends and the same ridges (guest.stet). Splitting a text into words, and knowing which are little, are only tested.
+**Identical word counts give identical prints, whatever the author is called.** It's proved that two guests who have the same number of words, and the same count of each little word, get the same bends and the same ridges (guest.stet). Splitting a text into words, and knowing which are little, are only tested. Capitals, ligatures, the style of an apostrophe and unseen characters such as soft hyphens make no difference. Any other punctuation ends a word, so "a.m." has an *a* in it.
 
-**A passage never contributes to a print that it's tested against.** Before a test, every run of eight words that a signed sample shares with the passage is left out of that sample. That removes a held-back piece, and also a paragraph that was pasted twice, or a note that was copied from signed writing. It's proved that exactly those words are left out, that they include every copy of the passage, that the prints in a test are counted from the rest, and that the number of words said to be left out is right (echoes.stet, comparison.stet). A reworded copy isn't noticed.
+**A passage never contributes to a print that it's tested against.** Before a test, every run of eight words that a signed sample shares with the passage is left out of that sample, and a passage of under eight words is looked for whole. That removes a held-back piece, and also a paragraph that was pasted twice, or a note that was copied from signed writing. It's proved that exactly those words are left out, that they include every copy of the passage, that the prints in a test are counted from the rest, and that the number of words said to be left out is right (echoes.stet, comparison.stet). A copy in which every eighth word was changed isn't noticed.
 
 **Short samples and close matches are undecided.** It's proved that a suspect is named exactly when all of these hold (verdict.stet, comparison.stet):
 
@@ -38,10 +45,10 @@ What should the lineup draw when a note repeats a suspect's signed writing? The 
 
 It's also proved that the reason for an undecided verdict is true, that neither of two suspects whose tested prints have the same counts is ever named, and that likeness and glow follow from the bends as described below (print.stet). The arithmetic that gives the bends is only tested, against figures from a separate program.
 
-**The track record is honest.** It's proved (dry_run.stet) that:
+**The track record's pieces aren't hand-picked, and are counted truly.** It's proved (dry_run.stet) that:
 
 - Each suspect is tried on one piece for each full 100 words that they signed, up to five.
-- The pieces are evenly spaced, by the sample's length alone, and never overlap. Writing that was pasted twice can still fall in two of them.
+- The pieces are evenly spaced, by the sample's length alone, and never overlap. Writing that was pasted again can still be counted again (question 1).
 - Each piece gets the same test as a note.
 - A piece counts as right if its author was named, wrong if someone else was, and otherwise undecided.
 
@@ -53,7 +60,7 @@ It's also proved that the reason for an undecided verdict is true, that neither 
 - Every move, including any method that's added to Party later, either leaves a game with no votes or guesses, or keeps the guests and each note's author as they were. In that case no note goes back or skips a stage, and no vote changes once the page has guessed.
 - No move unmasks a note while another is still open. A party that an earlier version saved in that state is kept, and can be finished.
 - A valid vote, guess or unmasking is recorded, and changes nothing else.
-- Booking or removing a guest leaves the others' writing as it was, and starts the game again if anything changed. Which bookings are refused is only tested.
+- Booking or removing a guest leaves the others' writing as it was, and starts the game again if anything changed. An edit can replace only the very entry that its form was opened on. Which bookings are refused is only tested.
 
 The room and the page each get a point for a right answer to an unmasked note, and for nothing else (points.stet). That's proved of the answers that the screen passes in, and passing the right ones is only tested.
 
@@ -65,11 +72,13 @@ A screen could still look an author up among the guests. So it's only tested tha
 - The glow, the likenesses and an undecided verdict all reflect any words that were left out.
 - Someone who sees the notes before and after a guest is booked or removed can tell which is that guest's.
 
-**A party's writing stays in the browser, and is removed only after a yes.** The build refuses any Stet code that makes a request, loads a picture or has a link (package.stet). It's proved that the page removes a guest or clears the party only after a confirmation was accepted (app.stet). That proof rests on Stet's experimental model of a page, and doesn't cover editing an entry.
+**A party's writing stays in the browser, and a guest is removed only after a yes.** The build refuses any Stet code that makes a request, loads a picture or has a link (package.stet). It's proved that the two functions which remove a guest and clear the party run only after a confirmation was accepted, and the build lets only a listed few write to storage (app.stet). That rests on Stet's experimental model of a page. That the others on the list remove nobody is only tested, and an edit takes no yes. It's also only tested that clearing the party deletes the stored copies of it, and this tab's forgery. What's being typed in another tab stays there.
+
+**Typing isn't lost by leaving the page.** An open form and a forgery come back after a reload, and the browser asks before leaving either, or a party that it couldn't save. A form is refused if another tab has since changed its entry's writing, and is booked as a new guest if that tab removed or renamed the entry. These are only tested.
 
 No proof covers what's on the screen, or state.stet, which passes the party to these rules. Page tests read back the figures, prints, glow, verdicts and scores. They also try half-filled forms, interrupted sweeps, reloads, games played from two tabs, a phone and the largest party.
 
-Two things are checked as the page runs. A saved party is set aside if it has over eight guests, doesn't give each of them one note, or has a vote for someone who isn't there. And the proofs are about calls that return, so a bad index or an overflow is left to a check that stops that event or view.
+Two things are checked as the page runs. A saved party is set aside, and the page says so, if it has over eight guests, doesn't give each of them one note, or has a vote for someone who isn't there. And the proofs are about calls that return, so a bad index or an overflow is left to a check that stops that event or view.
 
 ## How a print is made
 
@@ -93,7 +102,7 @@ It's all in site/src.
 | Counting | words, little_words, tally, print |
 | Testing a passage | echoes, comparison, verdict, dry_run |
 | Tracing ridges | fingertip, ridges |
-| The game | guest, party, report, points, sample, state |
+| The game | guest, party, report, points, sample, state, unfinished |
 | The screens | app, screens, suspects, booking, dry_run_screen, lineup, confessions, forgery |
 | Their parts | fingerprint, specimen, marked_text, light_table, examination, finding, evidence, track_record |
 

@@ -13,11 +13,12 @@ import ./state
 import ./suspects { Suspects }
 import ./unfinished
 
-// Nobody's writing is removed unless the players have said yes.
+// No guest is removed unless the players have said yes.
 claim before state.dismiss(_) { dialog.confirm returned true }
 claim before state.dismiss_everyone() { dialog.confirm returned true }
 
-// And there's no way around those two.
+// New code can't get around those two, unless it's inside one of the functions that are listed
+// here.
 claim never uses Party.dismiss except [state.dismiss]
 
 claim never uses Storage.set except [

@@ -29,7 +29,7 @@ pub fn dry_run(samples: Samples) -> List<Trial> {
       == piece_starts(sample.size)
   }
 
-  // No word is held back twice, so one easy piece can't be counted again.
+  // No place in a sample is held back twice, though the same words may be in several places.
   claim every later, trial in result {
     every earlier in result[..later] {
       earlier.author != trial.author or earlier.from + 100 <= trial.from
