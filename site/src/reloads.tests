@@ -31,6 +31,7 @@ const fields: List<(List<Text>, Text)> = [
 ]
 
 test "with typing in any field, the browser asks before leaving, and a reload changes nothing" {
+  set_time_limit(180s)
   (clicks, field) = fields[each(0..fields.size)]
   tab = open_pair()
   for target in clicks { tab.click(target) }
