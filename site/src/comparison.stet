@@ -1,6 +1,7 @@
 // Tests one passage against every suspect. The dry run and the lineup both come through here.
-import ./echoes { echo_count, without_echoes }
+import ./echoes { echo_count, is_echo, without_echoes }
 import ./print { Percent, Print, likeness }
+import ./repeats { is_little, is_repeat }
 import ./tally { Tally }
 import ./verdict { Score, Seat, Verdict, decide }
 
@@ -21,6 +22,18 @@ pub type Comparison {
   }
   claim @verdict == verdict_on(@passage, @candidates)
 
+// The places of the passage's words that count toward its minimums.
+spec fn counted_in_passage(passage: [Text]) -> [Int] {
+  range_list(0, passage.size).filter(at => not is_repeat(passage, at))
+}
+
+// The places of a sample's words that count, when it's tested against the passage.
+spec fn counted_in_sample(sample: [Text], passage: [Text]) -> [Int] {
+  range_list(0, sample.size)
+    .filter(at => not is_echo(sample, passage, at))
+    .filter(at => not is_repeat(sample, at))
+}
+
 pub fn compare(passage: [Text], samples: Samples) -> Comparison {
   claim result.passage.tally == Tally.of(passage)
   claim result.candidates.size == samples.size
@@ -34,6 +47,13 @@ pub fn compare(passage: [Text], samples: Samples) -> Comparison {
   claim every seat, candidate in result.candidates {
     candidate.left_out == echo_count(samples[seat], passage)
       and candidate.left_out + candidate.print.tally.total == samples[seat].size
+  }
+
+  // Nobody is named unless the passage and every sample reach their minimums without their repeats.
+  claim if result.verdict is :named(_) {
+    counted_in_passage(passage).size >= 80
+      and counted_in_passage(passage).count(at => is_little(passage, at)) >= 12
+      and every sample in samples { counted_in_sample(sample, passage).size >= 200 }
   }
 
   print = Print.of(passage)
