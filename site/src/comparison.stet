@@ -1,26 +1,27 @@
 // Tests one passage against every suspect. The dry run and the lineup both come through here.
-import ./echoes { echo_count, is_echo, without_echoes }
+import ./echoes { echo_count, kept_places, unshared, without_echoes }
 import ./print { Percent, Print, likeness }
-import ./repeats { is_little, is_repeat }
+import ./repeats { Measure, Writing, is_little, is_repeat }
 import ./tally { Tally }
 import ./verdict { Score, Seat, Verdict, decide }
 
-// Each suspect's signed words, by seat.
-pub type Samples = [List<Text>]
+// Each suspect's signed writing, by seat.
+pub type Samples = [Writing]
 
 // A suspect's print as it was tested. It lacks the `left_out` words that echo the passage.
-pub data Candidate { print: Print, likeness: Percent, left_out: Int }
+pub data Candidate { print: Print, measure: Measure, likeness: Percent, left_out: Int }
 
 pub type Comparison {
   pub readonly passage: Print,
+  pub readonly passage_measure: Measure,
   pub readonly candidates: List<Candidate>,
   pub readonly verdict: Verdict,
 }
-  // The verdict rests on these prints, and on nothing else.
+  // The verdict rests on these prints and their measures, and on nothing else.
   claim every candidate in @candidates {
     candidate.likeness == likeness(@passage.bends, candidate.print.bends)
   }
-  claim @verdict == verdict_on(@passage, @candidates)
+  claim @verdict == verdict_on(@passage_measure, @candidates)
 
 // The places of the passage's words that count toward its minimums.
 spec fn counted_in_passage(passage: [Text]) -> [Int] {
@@ -29,9 +30,14 @@ spec fn counted_in_passage(passage: [Text]) -> [Int] {
 
 // The places of a sample's words that count, when it's tested against the passage.
 spec fn counted_in_sample(sample: [Text], passage: [Text]) -> [Int] {
-  range_list(0, sample.size)
-    .filter(at => not is_echo(sample, passage, at))
-    .filter(at => not is_repeat(sample, at))
+  unshared(sample, passage).filter(at => not is_repeat(sample, at))
+}
+
+// Whether these are the figures for a text in which only the words at `counted` count.
+spec fn measures(measure: Measure, words: [Text], counted: [Int]) -> Bool {
+  measure.words == counted.size
+    and measure.little_words == counted.count(at => is_little(words, at))
+    and measure.repeats == range_list(0, words.size).count(at => is_repeat(words, at))
 }
 
 pub fn compare(passage: [Text], samples: Samples) -> Comparison {
@@ -40,67 +46,85 @@ pub fn compare(passage: [Text], samples: Samples) -> Comparison {
 
   // A passage never contributes to a print that it's tested against.
   claim every seat, candidate in result.candidates {
-    candidate.print.tally == Tally.of(without_echoes(samples[seat], passage))
+    candidate.print.tally == Tally.of(without_echoes(samples[seat].words, passage))
   }
 
   // The page says how many words each print lost.
   claim every seat, candidate in result.candidates {
-    candidate.left_out == echo_count(samples[seat], passage)
-      and candidate.left_out + candidate.print.tally.total == samples[seat].size
+    candidate.left_out == echo_count(samples[seat].words, passage)
+      and candidate.left_out + candidate.print.tally.total == samples[seat].words.size
+  }
+
+  // The prints have their repeats in them, but the figures that the verdict goes by don't.
+  claim measures(result.passage_measure, passage, counted_in_passage(passage))
+  claim every seat, candidate in result.candidates {
+    measures(
+      candidate.measure,
+      samples[seat].words,
+      counted_in_sample(samples[seat].words, passage),
+    )
   }
 
   // Nobody is named unless the passage and every sample reach their minimums without their repeats.
   claim if result.verdict is :named(_) {
     counted_in_passage(passage).size >= 80
       and counted_in_passage(passage).count(at => is_little(passage, at)) >= 12
-      and every sample in samples { counted_in_sample(sample, passage).size >= 200 }
+      and every sample in samples { counted_in_sample(sample.words, passage).size >= 200 }
   }
 
   print = Print.of(passage)
+  passage_measure = Writing.of(passage).measure()
   var candidates = List<Candidate>()
   for sample in samples {
-    kept = Print.of(without_echoes(sample, passage))
+    places = kept_places(sample.words, passage)
+    kept = Print.of(places.map(at => sample.words[at]))
     candidates.push(Candidate {
       print: kept,
+      measure: sample.measure_only(places),
       likeness: likeness(print.bends, kept.bends),
-      left_out: sample.size - kept.tally.total,
+      left_out: sample.words.size - kept.tally.total,
     })
   }
 
-  Comparison { passage: print, verdict: verdict_on(print, candidates), candidates }
+  Comparison {
+    passage: print,
+    passage_measure,
+    verdict: verdict_on(passage_measure, candidates),
+    candidates,
+  }
 }
 
-fn verdict_on(passage: Print, candidates: [Candidate]) -> Verdict {
-  scores = candidates.map(one => Score { words: one.print.tally.total, likeness: one.likeness })
-  decide(passage.tally.total, passage.tally.little_total(), scores)
+fn verdict_on(passage: Measure, candidates: [Candidate]) -> Verdict {
+  scores = candidates.map(one => Score { words: one.measure.words, likeness: one.likeness })
+  decide(passage.words, passage.little_words, scores)
 }
 
-// The rule about undecided verdicts, said of the prints themselves.
+// The rule about undecided verdicts, said of the comparison's own figures.
 pub proof fn naming_takes_good_evidence(comparison: Comparison, seat: Seat) {
-  spec passage = comparison.passage.tally
+  spec passage = comparison.passage_measure
   spec candidates = comparison.candidates
   spec is_good = candidates.size >= 2
-    and passage.total >= 80
-    and passage.counts.sum() >= 12
+    and passage.words >= 80
+    and passage.little_words >= 12
     and seat < candidates.size
     and every other, candidate in candidates {
-      candidate.print.tally.total >= 200
+      candidate.measure.words >= 200
         and (other == seat or candidates[seat].likeness >= candidate.likeness + 6)
     }
 
   claim (comparison.verdict == :named(seat)) == is_good
 }
 
-// The reason that the page gives for being undecided is true of the prints themselves.
+// The reason that the page gives for being undecided is true of the comparison's own figures.
 pub proof fn every_doubt_is_true(comparison: Comparison) {
-  spec passage = comparison.passage.tally
+  spec passage = comparison.passage_measure
   spec candidates = comparison.candidates
   claim if comparison.verdict is :undecided(doubt) {
     match doubt {
       :too_few_suspects => candidates.size < 2
-      :short_passage => passage.total < 80
-      :few_little_words => passage.counts.sum() < 12
-      :short_sample(seat) => seat < candidates.size and candidates[seat].print.tally.total < 200
+      :short_passage => passage.words < 80
+      :few_little_words => passage.little_words < 12
+      :short_sample(seat) => seat < candidates.size and candidates[seat].measure.words < 200
       :close_match(leader, rival) => leader != rival
         and leader < candidates.size
         and rival < candidates.size

@@ -20,13 +20,13 @@ pub fn Trial.outcome(self) -> Outcome {
 // Holds back each piece in turn, and tests it as if it were unsigned.
 pub fn dry_run(samples: Samples) -> List<Trial> {
   claim every trial in result { is_fair(trial, samples) }
-  claim result.size == samples.sum(sample => pieces_due(sample.size))
+  claim result.size == samples.sum(sample => pieces_due(sample.words.size))
 
   // Each suspect is tried on their own share of pieces. Only the sample's length decides where
   // those lie, so none can be picked for turning out well.
   claim every seat, sample in samples {
     result.filter(trial => trial.author == seat).map(trial => trial.from)
-      == piece_starts(sample.size)
+      == piece_starts(sample.words.size)
   }
 
   // No place in a sample is held back twice, though the same words may be in several places.
@@ -38,8 +38,8 @@ pub fn dry_run(samples: Samples) -> List<Trial> {
 
   var trials = List<Trial>()
   for author, sample in samples {
-    for from in piece_starts(sample.size) {
-      comparison = compare(sample[from..from + piece_words], samples)
+    for from in piece_starts(sample.words.size) {
+      comparison = compare(sample.words[from..from + piece_words], samples)
       trials.push(Trial { author, from, comparison })
     }
   }
@@ -52,8 +52,9 @@ spec fn pieces_due(words: Int) -> Int { min(words / 100, 5) }
 // The piece gets the same test that a note does, which leaves out its words as echoes.
 spec fn is_fair(trial: Trial, samples: Samples) -> Bool {
   trial.author < samples.size
-    and trial.from + 100 <= samples[trial.author].size
-    and trial.comparison == compare(samples[trial.author][trial.from..trial.from + 100], samples)
+    and trial.from + 100 <= samples[trial.author].words.size
+    and trial.comparison
+      == compare(samples[trial.author].words[trial.from..trial.from + 100], samples)
 }
 
 // No word of a held-back piece counts toward its own author's print.

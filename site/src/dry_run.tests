@@ -1,5 +1,5 @@
 import ./little_words { index_of }
-import ./writers { writing }
+import ./writers { signed, writing }
 
 test piece_starts {
   99   => []
@@ -9,7 +9,7 @@ test piece_starts {
 }
 
 test "each piece is tested against what's left of its own sample, and all of the others" {
-  trials = dry_run([writing("the", "a", 300), writing("but", "b", 400)])
+  trials = dry_run(signed([writing("the", "a", 300), writing("but", "b", 400)]))
   expect trials.map(trial => trial.author) == [0, 0, 0, 1, 1, 1, 1]
   expect trials.all(trial => trial.outcome() == :right)
   expect trials[0].comparison.candidates.map(one => one.print.tally.total) == [200, 400]
@@ -17,20 +17,22 @@ test "each piece is tested against what's left of its own sample, and all of the
 }
 
 test "a habit that shows only in the held-back piece can't give its author away" {
-  trials =
-    dry_run([writing("but", "odd", 100) + writing("the", "a", 200), writing("but", "b", 300)])
+  trials = dry_run(signed([
+    writing("but", "odd", 100) + writing("the", "a", 200),
+    writing("but", "b", 300),
+  ]))
   expect trials[0].comparison.candidates[0].print.tally.counts[index_of("but")] == 0
   expect trials.map(trial => trial.outcome())[..3] == [Outcome.wrong, :right, :right]
 }
 
 test "pasting one paragraph three times doesn't earn a track record" {
   paragraph = writing("the", "a", 100)
-  trials = dry_run([paragraph + paragraph + paragraph, writing("but", "b", 300)])
+  trials = dry_run(signed([paragraph + paragraph + paragraph, writing("but", "b", 300)]))
   expect trials[0].comparison.verdict == :undecided(:short_sample(0))
 }
 
 test "a track record counts each outcome" {
-  samples = [writing("the", "a", 200), writing("but", "b", 200)]
+  samples = signed([writing("the", "a", 200), writing("but", "b", 200)])
   named = compare(writing("but", "piece", 100), samples)
   right = Trial { author: 1, from: 0, comparison: named }
   wrong = Trial { ..right, author: 0 }

@@ -29,15 +29,9 @@ pub spec fn is_echo(sample: [Text], passage: [Text], at: Int) -> Bool {
   any start in at - phrase_size(passage) + 1..=at { is_shared(sample, passage, start) }
 }
 
-// The sample's words that are no part of a shared phrase.
-pub spec fn unshared(sample: [Text], passage: [Text]) -> [Text] {
-  unshared_before(sample, passage, sample.size)
-}
-
-spec fn unshared_before(sample: [Text], passage: [Text], end: Int) -> [Text] {
-  if not 0 < end <= sample.size { return [] }
-  earlier = unshared_before(sample, passage, end - 1)
-  if is_echo(sample, passage, end - 1) { earlier } else { earlier + [sample[end - 1]] }
+// The places of the sample's words that are no part of a shared phrase.
+pub spec fn unshared(sample: [Text], passage: [Text]) -> [Int] {
+  range_list(0, sample.size).filter(at => not is_echo(sample, passage, at))
 }
 
 // How many of the sample's words are part of a shared phrase.
@@ -46,13 +40,19 @@ pub spec fn echo_count(sample: [Text], passage: [Text]) -> Int {
 }
 
 pub fn without_echoes(sample: [Text], passage: [Text]) -> List<Text> {
+  claim result == unshared(sample, passage).map(at => sample[at])
+
+  kept_places(sample, passage).map(at => sample[at])
+}
+
+pub fn kept_places(sample: [Text], passage: [Text]) -> List<Int> {
   claim result == unshared(sample, passage)
   claim result.size == sample.size - echo_count(sample, passage)
 
   size = phrase_size(passage)
   phrases = phrases_of(passage, size)
-  var kept = List<Text>(), echo_end = 0
-  for at, word in sample {
+  var kept = List<Int>(), echo_end = 0
+  for at in 0..sample.size {
     // The last shared phrase so far ends at `echo_end`.
     invariant echo_end == 0
       or (echo_end - size < at and is_shared(sample, passage, echo_end - size))
@@ -61,11 +61,11 @@ pub fn without_echoes(sample: [Text], passage: [Text]) -> List<Text> {
     }
 
     // Each word so far was kept unless it's an echo.
-    invariant kept == unshared_before(sample, passage, at)
+    invariant kept == range_list(0, at).filter(done => not is_echo(sample, passage, done))
     invariant kept.size == at - range_list(0, at).count(done => is_echo(sample, passage, done))
 
     if at + size <= sample.size and phrases.has(sample[at..at + size]) { echo_end = at + size }
-    if at >= echo_end { kept.push(word) }
+    if at >= echo_end { kept.push(at) }
   }
 
   kept

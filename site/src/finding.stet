@@ -1,4 +1,5 @@
 // Puts a verdict into words.
+import ./repeats { Measure }
 import ./report { Report }
 import ./verdict { Doubt, Seat, min_lead, min_passage_words, min_sample_words }
 
@@ -47,9 +48,22 @@ fn describe_doubt(report: Report, names: [Text], doubt: Doubt) -> Text {
   candidates = report.suspects
   match doubt {
     :too_few_suspects => "A lineup takes two suspects."
-    :short_passage => "The passage has {report.passage.tally.total.with_noun("word", "words")}, and a verdict takes {min_passage_words}."
-    :few_little_words => "The passage has hardly any little words. Is it ordinary English?"
-    :short_sample(seat) => "{names[seat]}'s print rests on {candidates[seat].print.tally.total.with_noun("word", "words")}, and it takes {min_sample_words} to rule someone in or out."
+    :short_passage => "The passage has {describe_words(report.passage_measure)}, and a verdict takes {min_passage_words}.{describe_repeats(report.passage_measure)}"
+    :few_little_words => if report.passage_measure.repeats == 0 {
+      "The passage has hardly any little words. Is it ordinary English?"
+    } else {
+      "Apart from {report.passage_measure.repeats} words that are repeats, the passage has hardly any little words. Is it ordinary English?"
+    }
+    :short_sample(seat) => "{names[seat]}'s print rests on {describe_words(candidates[seat].measure)}, and it takes {min_sample_words} to rule someone in or out.{describe_repeats(candidates[seat].measure)}"
     :close_match(leader, rival) => "{names[leader]} ({candidates[leader].likeness}%) and {names[rival]} ({candidates[rival].likeness}%) are too close to call. It takes a lead of {min_lead} points."
   }
+}
+
+fn describe_words(measure: Measure) -> Text {
+  if measure.repeats == 0 { return measure.words.with_noun("word", "words") }
+  measure.words.with_noun("word that counts", "words that count")
+}
+
+fn describe_repeats(measure: Measure) -> Text {
+  if measure.repeats == 0 { "" } else { " Another {measure.repeats} words are repeats." }
 }

@@ -17,6 +17,8 @@ fn openings(text: Str, sizes: [Size]) -> Text {
   sizes.map(size => words[..size].join(" ")).join("\n\n")
 }
 
+fn long_words(size: Size) -> List<Text> { List.filled_by(size, at => "mot{at + 1}") }
+
 // The sample case's guests, with one entry changed.
 fn guests_with(changed: Guest) -> List<Guest> {
   sample.guests.map(guest => if guest.name == changed.name { changed } else { guest })
@@ -50,13 +52,15 @@ fn likenesses(tab: BrowserTab) -> Text {
 
 test "a short note that's pasted twice is undecided, in the lineup and as a forgery" {
   note = openings(pip.unsigned, [40, 40])
+  said: List<Text> = [
+    "The page is undecided.",
+    "The passage has 40 words that count, and a verdict takes 80. Another 40 words are repeats.",
+  ]
   tab = open_party(guests_with(Guest { ..pip, unsigned: note }))
   run_note_a(tab)
-  expect likenesses(tab) == "34 89 63 37"
-  expect finding(tab)[0] == "The page is undecided."
+  expect likenesses(tab) == "34 89 63 37" and finding(tab) == said
   forge(tab, note)
-  expect likenesses(tab) == "34 89 63 37"
-  expect finding(tab)[0] == "The page is undecided."
+  expect likenesses(tab) == "34 89 63 37" and finding(tab) == said
 }
 
 test "short samples that are pasted twice leave a note undecided" {
@@ -67,4 +71,51 @@ test "short samples that are pasted twice leave a note undecided" {
 
   run_note_a(tab)
   expect finding(tab)[0] == "The page is undecided."
+}
+
+test "a note takes 80 words that aren't repeats, and a repeat takes a run of eight" {
+  (first, again, heading, detail) = each(
+    (
+      79,
+      79,
+      "The page is undecided.",
+      "The passage has 79 words that count, and a verdict takes 80. Another 79 words are repeats.",
+    ),
+    (80, 80, "The page points to Pip.", "The prints are 92% alike, and the next best is 60%."),
+    (73, 7, "The page points to Pip.", "The prints are 91% alike"),
+    (
+      73,
+      8,
+      "The page is undecided.",
+      "The passage has 73 words that count, and a verdict takes 80. Another 8 words are repeats.",
+    ),
+  )
+
+  tab = open_party(guests_with(Guest { ..pip, unsigned: openings(pip.unsigned, [first, again]) }))
+  run_note_a(tab)
+  expect finding(tab)[0] == heading and finding(tab)[1].starts_with(detail)
+  if first == 80 { expect likenesses(tab) == "33 92 60 38" }
+}
+
+test "a sample of 199 words is too short, though it's pasted twice" {
+  tab = open_party(guests_with(Guest { ..colonel, signed: openings(colonel.signed, [199, 199]) }))
+  run_note_a(tab)
+  expect likenesses(tab) == "34 94 56 36"
+  expect finding(tab) == [
+    "The page is undecided.",
+    "The Colonel's print rests on 199 words that count, and it takes 200 to rule someone in or out. Another 199 words are repeats.",
+  ]
+}
+
+test "a sample of 200 words is long enough, though it's pasted twice" {
+  tab = open_party(guests_with(Guest { ..colonel, signed: openings(colonel.signed, [200, 200]) }))
+  run_note_a(tab)
+  expect likenesses(tab) == "34 94 55 36" and finding(tab)[0] == "The page points to Pip."
+}
+
+test "a forgery whose little words are mostly in its repeats is told so" {
+  tab = open_tab("/")
+  forge(tab, "{long_words(80).join(" ")} {"and so it was that I ".repeat(5)}")
+  expect finding(tab)[1]
+    == "Apart from 24 words that are repeats, the passage has hardly any little words. Is it ordinary English?"
 }

@@ -1,5 +1,6 @@
 // Finds the words that a text repeats from earlier in itself. They're no new evidence, so they
 // don't count toward any minimum.
+import ./echoes { phrase_words }
 import ./little_words { little_word }
 
 // Whether the run of eight words that begins at `start` also begins at an earlier word.
@@ -14,4 +15,61 @@ pub spec fn is_repeat(words: [Text], at: Int) -> Bool {
 
 pub spec fn is_little(words: [Text], at: Int) -> Bool {
   0 <= at < words.size and little_word(words[at]) is not none
+}
+
+// A text as it was handed in. Its repeats are found once, before any test leaves words out of it.
+pub type Writing { pub readonly words: List<Text>, repeats: List<Bool> }
+  claim @repeats.size == @words.size
+  claim every at in 0..@words.size { @repeats[at] == is_repeat(@words, at) }
+
+pub fn Writing.of(words: [Text]) -> Writing {
+  claim result.words == words
+
+  var seen = Set<List<Text>>(), repeats = List<Bool>(), repeat_end = 0
+  for at in 0..words.size {
+    // `seen` has the runs that begin at an earlier word.
+    invariant every start in 0..min(at, words.size - 7) { seen.has(words[start..start + 8]) }
+    invariant every phrase in seen {
+      any start in 0..min(at, words.size - 7) { words[start..start + 8] == phrase }
+    }
+
+    // The last repeated run so far ends at `repeat_end`.
+    invariant repeat_end == 0 or (repeat_end - 8 < at and is_rerun(words, repeat_end - 8))
+    invariant every start in 0..at {
+      if is_rerun(words, start) { start + 8 <= repeat_end }
+    }
+
+    invariant every done in 0..at { repeats[done] == is_repeat(words, done) }
+
+    if at + phrase_words <= words.size {
+      phrase = words[at..at + phrase_words]
+      if seen.has(phrase) { repeat_end = at + phrase_words } else { seen.add(phrase) }
+    }
+
+    repeats.push(at < repeat_end)
+  }
+
+  Writing { words, repeats }
+}
+
+// How many `words` count toward a minimum, and how many of those are little. `repeats` is how many
+// the whole text has.
+pub data Measure { words: Size, little_words: Size, repeats: Size }
+
+pub fn Writing.measure(self) -> Measure { @measure_only(List.filled_by(@words.size, at => at)) }
+
+// Measures the text when only the words at `places` are left in it.
+pub fn Writing.measure_only(self, places: [Int]) -> Measure {
+  require every at in places { 0 <= at < @words.size }
+  spec fresh = places.filter(at => not is_repeat(@words, at))
+  claim result.words == fresh.size
+  claim result.little_words == fresh.count(at => is_little(@words, at))
+  claim result.repeats == range_list(0, @words.size).count(at => is_repeat(@words, at))
+
+  counted = places.filter(at => not @repeats[at])
+  Measure {
+    words: counted.size,
+    little_words: counted.count(at => little_word(@words[at]) is not none),
+    repeats: @repeats.count(flag => flag),
+  }
 }

@@ -2,20 +2,32 @@
 //
 // A note that repeats signed writing costs that suspect some words, and it's most likely their own
 // note. So until it's unmasked, its report is sealed. The test is the same, but the report has the
-// prints from the suspects' cards, and doesn't say who lost words.
+// prints and figures from the suspects' cards, and doesn't say who lost words.
 import ./comparison { Comparison }
 import ./party { Exhibit }
 import ./print { Agreement, Percent, Print, agreements }
+import ./repeats { Measure }
 import ./verdict { Seat, Verdict, min_sample_words }
 
-// One suspect: the print to draw, and how the passage matched the print that was tested.
-pub data Showing { print: Print, likeness: Percent, glow: List<Agreement>, left_out: Int }
+// What anyone can know of a suspect's whole sample.
+pub data Card { print: Print, measure: Measure }
+
+// One suspect: the print to draw and its figures, and how the passage matched the print that was
+// tested.
+pub data Showing {
+  print: Print,
+  measure: Measure,
+  likeness: Percent,
+  glow: List<Agreement>,
+  left_out: Int,
+}
 
 // Someone `fell_short` if their sample was long enough until it lost words to the passage.
 pub type Conclusion = told(Verdict) | someone_fell_short
 
 pub data Report {
   passage: Print,
+  passage_measure: Measure,
   suspects: List<Showing>,
   conclusion: Conclusion,
 
@@ -32,6 +44,7 @@ pub fn Report.guess(self) -> Seat? {
 // Sealed or not, a report has the guess, the likenesses and the glow of the test itself.
 spec fn is_faithful(report: Report, comparison: Comparison) -> Bool {
   report.passage == comparison.passage
+    and report.passage_measure == comparison.passage_measure
     and report.guess() == comparison.guess()
     and report.suspects.size == comparison.candidates.size
     and every seat, tested in comparison.candidates {
@@ -45,11 +58,13 @@ pub fn Report.full(comparison: Comparison) -> Report {
   claim result.conclusion == :told(comparison.verdict) and not result.hides_echoes
   claim every seat, tested in comparison.candidates {
     result.suspects[seat].print == tested.print
+      and result.suspects[seat].measure == tested.measure
       and result.suspects[seat].left_out == tested.left_out
   }
 
   suspects = comparison.candidates.map(tested => Showing {
     print: tested.print,
+    measure: tested.measure,
     likeness: tested.likeness,
     glow: agreements(comparison.passage.bends, tested.print.bends),
     left_out: tested.left_out,
@@ -57,25 +72,29 @@ pub fn Report.full(comparison: Comparison) -> Report {
 
   Report {
     passage: comparison.passage,
+    passage_measure: comparison.passage_measure,
     suspects,
     conclusion: :told(comparison.verdict),
     hides_echoes: false,
   }
 }
 
-// `cards` has the print of each suspect's whole sample.
-pub fn Report.on_note(note: Exhibit, comparison: Comparison, cards: [Print]) -> Report {
+pub fn Report.on_note(note: Exhibit, comparison: Comparison, cards: [Card]) -> Report {
   require cards.size == comparison.candidates.size
   claim is_faithful(result, comparison)
   claim if note.stage == :confessed { result == Report.full(comparison) }
 
   // Nothing marks out a suspect who lost words to a masked note.
   claim if note.stage != :confessed {
-    every seat, shown in result.suspects { shown.print == cards[seat] and shown.left_out == 0 }
+    every seat, shown in result.suspects {
+      shown.print == cards[seat].print
+        and shown.measure == cards[seat].measure
+        and shown.left_out == 0
+    }
       and if result.conclusion is :told(:undecided(:short_sample(seat))) {
         seat < cards.size
-          and cards[seat].tally.total < 200
-          and every earlier in 0..seat { cards[earlier].tally.total >= 200 }
+          and cards[seat].measure.words < 200
+          and every earlier in 0..seat { cards[earlier].measure.words >= 200 }
       }
   }
 
@@ -91,7 +110,7 @@ pub fn Report.on_note(note: Exhibit, comparison: Comparison, cards: [Print]) -> 
   }
 
   claim if result.conclusion == :someone_fell_short {
-    every card in cards { card.tally.total >= 200 }
+    every card in cards { card.measure.words >= 200 }
   }
 
   var report = Report.full(comparison)
@@ -99,12 +118,13 @@ pub fn Report.on_note(note: Exhibit, comparison: Comparison, cards: [Print]) -> 
 
   report.hides_echoes = comparison.candidates.any(tested => tested.left_out > 0)
   for seat, card in cards {
-    report.suspects[seat].print = card
+    report.suspects[seat].print = card.print
+    report.suspects[seat].measure = card.measure
     report.suspects[seat].left_out = 0
   }
 
   if comparison.verdict is :undecided(:short_sample(_)) {
-    report.conclusion = match cards.find_where(card => card.tally.total < min_sample_words) {
+    report.conclusion = match cards.find_where(card => card.measure.words < min_sample_words) {
       some(seat) => :told(:undecided(:short_sample(seat)))
       none => :someone_fell_short
     }

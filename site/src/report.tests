@@ -1,12 +1,14 @@
 import ./comparison { compare }
 import ./party { Stage }
-import ./writers { writing }
+import ./writers { signed, writing }
 
 const note_words: List<Text> = writing("but", "note", 100)
 
 fn report_at(stage: Stage, samples: [List<Text>]) -> Report {
   note = Exhibit { text: "", vote: none, stage, author: if stage == :confessed { 0 } else { none } }
-  Report.on_note(note, compare(note_words, samples), samples.map(sample => Print.of(sample)))
+  cards =
+    signed(samples).map(sample => Card { print: Print.of(sample.words), measure: sample.measure() })
+  Report.on_note(note, compare(note_words, signed(samples)), cards)
 }
 
 test "a print that lost words is drawn whole until the note is unmasked" {

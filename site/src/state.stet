@@ -4,8 +4,8 @@ import ./comparison { Comparison, compare }
 import ./dry_run { TrackRecord, Trial, dry_run }
 import ./guest { Guest }
 import ./party { Exhibit, Party, Refusal }
-import ./print { Print }
-import ./report { Report }
+import ./repeats { Writing }
+import ./report { Card, Report }
 import ./sample
 import ./unfinished
 import ./verdict { Seat }
@@ -27,8 +27,13 @@ pub live is_unsaved: Bool = @saved_party.has_failed
 pub live party: Party = if @is_own { @saved_party.value } else { @sample_party }
 pub live guests: List<Guest> = @party.guests
 pub live names: List<Text> = @guests.map(guest => guest.name)
-pub live cards: List<Print> = @guests.map(guest => guest.print())
-pub live samples: List<List<Text>> = @guests.map(guest => words_of(guest.signed))
+pub live samples: List<Writing> = @guests.map(guest => Writing.of(words_of(guest.signed)))
+
+pub live cards: List<Card> = List.filled_by(@guests.size, seat => Card {
+  print: @guests[seat].print(),
+  measure: @samples[seat].measure(),
+})
+
 pub live trials: List<Trial> = dry_run(@samples)
 pub live record = TrackRecord.of(@trials)
 

@@ -36,7 +36,7 @@ pub view Suspects() {
         for seat, guest in state.guests key seat {
           <Card
             guest={guest}
-            print={state.cards[seat]}
+            print={state.cards[seat].print}
             is_chosen={seat == @chosen}
             on.choose={await examine(guest)}
           />

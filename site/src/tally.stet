@@ -18,8 +18,6 @@ pub fn Tally.of(words: [Text]) -> Tally {
   Tally { total: words.size, counts }
 }
 
-pub fn Tally.little_total(self) -> Int { @counts.sum() }
-
 // How often the word comes, in 100 words.
 pub fn Tally.rate(self, index: WordIndex) -> F64 {
   if @total == 0 { 0.0 } else { 100.0 * F64(@counts[index]) / F64(@total) }

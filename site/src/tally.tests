@@ -3,7 +3,7 @@ import ./words { words_of }
 
 test "a tally counts each little word, and all the words together" {
   tally = Tally.of(words_of("The cat and the owl didn't sail, but I'm an optimist."))
-  expect tally.total == 11 and tally.little_total() == 7
+  expect tally.total == 11 and tally.counts.sum() == 7
   expect ["the", "and", "n't", "but", "I", "a", "of"].map(label => tally.counts[index_of(label)])
     == [2, 1, 1, 1, 1, 1, 0]
 }

@@ -14,7 +14,8 @@ pub const min_lead = 6
 // A seat is a suspect's position in the lineup.
 pub type Seat = Size
 
-// What's known of one suspect: the size of their sample, and how like the passage it is.
+// What's known of one suspect: how many of their sample's words count, and how like the passage it
+// is.
 pub data Score { words: Size, likeness: Percent }
 
 pub type Doubt =
@@ -57,7 +58,7 @@ spec fn is_true(doubt: Doubt, words: Int, little_words: Int, scores: [Score]) ->
   }
 }
 
-// `words` and `little_words` are the passage's totals.
+// `words` and `little_words` are how many of the passage's count.
 pub fn decide(words: Size, little_words: Int, scores: [Score]) -> Verdict {
   // A suspect is named exactly when there's enough writing and they're clearly the closest.
   claim if result is :named(seat) {

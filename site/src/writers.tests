@@ -1,4 +1,5 @@
 // Made-up writers for the tests, whose habits are too plain to mistake.
+import ./repeats { Writing }
 
 // `size` words, of which every other one is `habit`. The rest all differ, and begin with `tag`, so
 // texts that have different tags share no phrase.
@@ -7,3 +8,5 @@ pub fn writing(habit: Str, tag: Str, size: Size) -> List<Text> {
 }
 
 pub fn prose(habit: Str, tag: Str, size: Size) -> Text { writing(habit, tag, size).join(" ") }
+
+pub fn signed(texts: [List<Text>]) -> List<Writing> { texts.map(words => Writing.of(words)) }
