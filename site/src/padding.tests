@@ -119,3 +119,17 @@ test "a forgery whose little words are mostly in its repeats is told so" {
   expect finding(tab)[1]
     == "Apart from 24 words that are repeats, the passage has hardly any little words. Is it ordinary English?"
 }
+
+fn track_record(tab: BrowserTab) -> Text { tab.texts(css(".track-record p"))[0] }
+
+test "samples that are pasted five times are tried on one piece each" {
+  tab = open_party(sample.guests.map(guest => Guest {
+    ..guest,
+    signed: "{guest.signed}\n".repeat(5),
+  }))
+
+  tab.click("Dry run")
+  expect track_record(tab)
+    == "Of 4 held-back pieces, the page got 4 right and 0 wrong, and left 0 undecided."
+  expect tab.texts(css(".pile small")) == List.filled(4, "Words 1–100")
+}
