@@ -1,6 +1,7 @@
 // Tries the method on pieces of the signed samples, whose writers are known.
 import ./comparison { Comparison, Outcome, Samples, compare, outcome_of }
 import ./echoes { a_copy_is_left_out, is_echo }
+import ./repeats { is_repeat }
 import ./verdict { Seat }
 
 // A piece is about as long as an unsigned note. Longer ones would flatter the method.
@@ -36,6 +37,18 @@ pub fn dry_run(samples: Samples) -> List<Trial> {
     }
   }
 
+  // Every piece that's tried is at least half new to its sample.
+  claim every trial in result { is_fresh(samples[trial.author].words, trial.from) }
+
+  // Nobody is tried twice on the same words.
+  claim every later, trial in result {
+    every earlier in result[..later] {
+      words = samples[trial.author].words
+      earlier.author != trial.author
+        or words[earlier.from..earlier.from + 100] != words[trial.from..trial.from + 100]
+    }
+  }
+
   var trials = List<Trial>()
   for author, sample in samples {
     for from in piece_starts(sample.words.size) {
@@ -48,6 +61,10 @@ pub fn dry_run(samples: Samples) -> List<Trial> {
 }
 
 spec fn pieces_due(words: Int) -> Int { min(words / 100, 5) }
+
+spec fn is_fresh(words: [Text], from: Int) -> Bool {
+  range_list(from, from + 100).count(at => is_repeat(words, at)) <= 50
+}
 
 // The piece gets the same test that a note does, which leaves out its words as echoes.
 spec fn is_fair(trial: Trial, samples: Samples) -> Bool {
