@@ -1,12 +1,15 @@
 // Tries the method on pieces of the signed samples, whose writers are known.
 import ./comparison { Comparison, Outcome, Samples, compare, outcome_of }
 import ./echoes { a_copy_is_left_out, is_echo }
-import ./repeats { is_repeat }
+import ./repeats { Writing, a_later_copy_is_repeats, is_repeat }
 import ./verdict { Seat }
 
 // A piece is about as long as an unsigned note. Longer ones would flatter the method.
 pub const piece_words = 100
 pub const max_pieces = 5
+
+// A piece that has more repeats than this is mostly writing that could be tried already.
+pub const max_piece_repeats = 50
 
 // A test of the piece that begins at word `from` of the author's sample.
 pub data Trial { author: Seat, from: Size, comparison: Comparison }
@@ -21,37 +24,28 @@ pub fn Trial.outcome(self) -> Outcome {
 // Holds back each piece in turn, and tests it as if it were unsigned.
 pub fn dry_run(samples: Samples) -> List<Trial> {
   claim every trial in result { is_fair(trial, samples) }
-  claim result.size == samples.sum(sample => pieces_due(sample.words.size))
+  claim result.size == samples.sum(sample => fresh_starts(sample).size)
 
   // Each suspect is tried on their own share of pieces. Only the sample's length decides where
-  // those lie, so none can be picked for turning out well.
+  // those lie, and only its repeats which are skipped, so none can be picked for turning out well.
   claim every seat, sample in samples {
-    result.filter(trial => trial.author == seat).map(trial => trial.from)
-      == piece_starts(sample.words.size)
+    result.filter(trial => trial.author == seat).map(trial => trial.from) == fresh_starts(sample)
   }
 
-  // No place in a sample is held back twice, though the same words may be in several places.
+  // Nobody is tried twice on the same place in their sample, or on the same words.
   claim every later, trial in result {
     every earlier in result[..later] {
-      earlier.author != trial.author or earlier.from + 100 <= trial.from
+      earlier.author != trial.author
+        or are_distinct(samples[trial.author].words, earlier.from, trial.from)
     }
   }
 
   // Every piece that's tried is at least half new to its sample.
   claim every trial in result { is_fresh(samples[trial.author].words, trial.from) }
 
-  // Nobody is tried twice on the same words.
-  claim every later, trial in result {
-    every earlier in result[..later] {
-      words = samples[trial.author].words
-      earlier.author != trial.author
-        or words[earlier.from..earlier.from + 100] != words[trial.from..trial.from + 100]
-    }
-  }
-
   var trials = List<Trial>()
   for author, sample in samples {
-    for from in piece_starts(sample.words.size) {
+    for from in fresh_starts(sample) {
       comparison = compare(sample.words[from..from + piece_words], samples)
       trials.push(Trial { author, from, comparison })
     }
@@ -64,6 +58,12 @@ spec fn pieces_due(words: Int) -> Int { min(words / 100, 5) }
 
 spec fn is_fresh(words: [Text], from: Int) -> Bool {
   range_list(from, from + 100).count(at => is_repeat(words, at)) <= 50
+}
+
+spec fn are_distinct(words: [Text], earlier: Size, later: Size) -> Bool {
+  earlier + 100 <= later
+    and later + 100 <= words.size
+    and words[earlier..earlier + 100] != words[later..later + 100]
 }
 
 // The piece gets the same test that a note does, which leaves out its words as echoes.
@@ -81,6 +81,44 @@ pub proof fn a_piece_is_held_back(sample: [Text], from: Size, at: Size) {
 
   // A piece is a copy of itself.
   a_copy_is_left_out(sample, sample[from..from + piece_words], from, at)
+}
+
+// Where the pieces that are tried begin.
+fn fresh_starts(sample: Writing) -> List<Size> {
+  claim result == piece_starts(sample.words.size).filter(from => is_fresh(sample.words, from))
+  claim every later, from in result {
+    every earlier in result[..later] { are_distinct(sample.words, earlier, from) }
+  }
+
+  var fresh = List<Size>()
+  for from in piece_starts(sample.words.size) {
+    if sample.repeats_between(from, from + piece_words) > max_piece_repeats { continue }
+    prove every earlier in fresh { are_distinct(sample.words, earlier, from) } by {
+      a_fresh_piece_is_no_copy(sample.words, earlier, from)
+    }
+
+    fresh.push(from)
+  }
+
+  fresh
+}
+
+proof fn a_fresh_piece_is_no_copy(words: [Text], earlier: Size, later: Size) {
+  require earlier + 100 <= later and later + 100 <= words.size and is_fresh(words, later)
+  claim are_distinct(words, earlier, later)
+
+  if words[earlier..earlier + 100] == words[later..later + 100] {
+    prove every at in later..later + 100 { is_repeat(words, at) } by {
+      a_later_copy_is_repeats(words, earlier, later, 100, at)
+    }
+  }
+}
+
+// How many of the sample's pieces aren't tried, since they're mostly repeats.
+pub fn skipped_pieces(sample: Writing) -> Int {
+  claim result == pieces_due(sample.words.size) - fresh_starts(sample).size
+
+  piece_starts(sample.words.size).size - fresh_starts(sample).size
 }
 
 // The pieces are spread along the sample, and don't overlap.

@@ -40,3 +40,11 @@ test "a track record counts each outcome" {
   record = TrackRecord.of([right, undecided, right, wrong, right, undecided])
   expect record == TrackRecord { right: 3, wrong: 1, undecided: 2 } and record.total() == 6
 }
+
+test "a piece's repeats are the whole sample's, but it's tested as a note would be" {
+  opening = writing("the", "a", 350)
+  samples = signed([opening + opening[..50], writing("but", "b", 200)])
+  last = dry_run(samples)[3]
+  expect last.from == 300 and samples[0].repeats_between(300, 400) == 50
+  expect last.comparison.passage_measure.words == 100 and last.outcome() == :right
+}

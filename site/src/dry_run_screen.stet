@@ -1,7 +1,7 @@
 // Shows each held-back piece, and whether the page knew whose it was.
 import icons { Icon }
 import widgets/dialog
-import ./dry_run { Trial, piece_words }
+import ./dry_run { Trial, max_piece_repeats, piece_words }
 import ./examination { Examination }
 import ./finding { Finding }
 import ./fingerprint { Fingerprint }
@@ -28,16 +28,25 @@ pub view DryRun() {
     </div>
     <div class="piles">
       for seat, guest in state.guests key seat {
-        <Pile name={guest.name} trials={state.trials.filter(trial => trial.author == seat)}/>
+        <Pile
+          name={guest.name}
+          trials={state.trials.filter(trial => trial.author == seat)}
+          skipped={state.skipped[seat]}
+        />
       }
     </div>
   </section>
 }
 
-view Pile(name: Str, trials: List<Trial>) {
+view Pile(name: Str, trials: List<Trial>, skipped: Int) {
   <section class="pile">
     <h3>"{name}: {trials.count(trial => trial.outcome() == :right)} of {trials.size}"</h3>
-    if trials.is_empty() {
+    if skipped > 0 {
+      <p class="muted">
+        "{skipped.with_noun("piece was", "pieces were")} skipped as repeats. "
+        "A piece isn't tried if over {max_piece_repeats} of its words repeat earlier writing."
+      </p>
+    } else if trials.is_empty() {
       <p class="muted">"There's too little writing to tear a piece from."</p>
     }
     <ul>

@@ -11,6 +11,9 @@ with test_tabs
 const pip: Guest = sample.guests[1]
 const colonel: Guest = sample.guests[2]
 
+const as_repeats =
+  "skipped as repeats. A piece isn't tried if over 50 of its words repeat earlier writing."
+
 // The text's first few words, once for each of `sizes`.
 fn openings(text: Str, sizes: [Size]) -> Text {
   words = words_of(text)
@@ -132,4 +135,37 @@ test "samples that are pasted five times are tried on one piece each" {
   expect track_record(tab)
     == "Of 4 held-back pieces, the page got 4 right and 0 wrong, and left 0 undecided."
   expect tab.texts(css(".pile small")) == List.filled(4, "Words 1–100")
+  expect tab.texts(css(".pile h3")) == sample.guests.map(guest => "{guest.name}: 1 of 1")
+  expect tab.texts(css(".pile p")) == List.filled(4, "4 pieces were {as_repeats}")
+}
+
+// The other three suspects have 3, 3 and 4 pieces, which are all right.
+test "a piece is tried if 50 of its words are repeats" {
+  tab = open_party(guests_with(Guest { ..pip, signed: openings(pip.signed, [250, 50]) }))
+  tab.click("Dry run")
+  expect track_record(tab)
+    == "Of 13 held-back pieces, the page got 10 right and 0 wrong, and left 3 undecided."
+  expect tab.texts(css(".pile:nth-child(2) .stamp")) == List.filled(3, "Undecided")
+  expect tab.texts(css(".pile p")) == []
+}
+
+test "a piece is skipped if 51 of its words are repeats" {
+  tab = open_party(guests_with(Guest { ..pip, signed: openings(pip.signed, [249, 51]) }))
+  tab.click("Dry run")
+  expect track_record(tab)
+    == "Of 12 held-back pieces, the page got 10 right and 0 wrong, and left 2 undecided."
+  expect tab.texts(css(".pile:nth-child(2) small")) == ["Words 1–100", "Words 101–200"]
+  expect tab.texts(css(".pile:nth-child(2) p")) == ["1 piece was {as_repeats}"]
+  expect tab.count(css(".pile p")) == 1
+}
+
+test "when every piece is skipped, the page doesn't blame the samples' length" {
+  tab = open_party([
+    Guest { ..pip, signed: openings(pip.signed, List.filled(20, 10)) },
+    Guest { ..colonel, signed: "The end" },
+  ])
+  tab.click("Dry run")
+  expect track_record(tab) == "Every piece was skipped as repeats, so the page is untested."
+  expect tab.texts(css(".pile p"))
+    == ["2 pieces were {as_repeats}", "There's too little writing to tear a piece from."]
 }

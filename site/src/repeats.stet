@@ -17,6 +17,19 @@ pub spec fn is_little(words: [Text], at: Int) -> Bool {
   0 <= at < words.size and little_word(words[at]) is not none
 }
 
+// Wherever eight words or more are pasted again, every word of the later copy is a repeat.
+pub proof fn a_later_copy_is_repeats(words: [Text], first: Size, later: Size, size: Size, at: Int) {
+  require first < later and size >= 8 and later + size <= words.size
+  require words[first..first + size] == words[later..later + size]
+  require later <= at < later + size
+  claim is_repeat(words, at)
+
+  // Some run of the copy covers the word.
+  offset = min(at - later, size - 8)
+  prove words[first + offset..first + offset + 8] == words[later + offset..later + offset + 8]
+  prove is_rerun(words, later + offset)
+}
+
 // A text as it was handed in. Its repeats are found once, before any test leaves words out of it.
 pub type Writing { pub readonly words: List<Text>, repeats: List<Bool> }
   claim @repeats.size == @words.size
@@ -52,6 +65,13 @@ pub fn Writing.of(words: [Text]) -> Writing {
   Writing { words, repeats }
 }
 
+pub fn Writing.repeats_between(self, from: Size, to: Size) -> Size {
+  require from <= to <= @words.size
+  claim result == range_list(from, to).count(at => is_repeat(@words, at))
+
+  @repeats[from..to].count(flag => flag)
+}
+
 // How many `words` count toward a minimum, and how many of those are little. `repeats` is how many
 // the whole text has.
 pub data Measure { words: Size, little_words: Size, repeats: Size }
@@ -70,6 +90,6 @@ pub fn Writing.measure_only(self, places: [Int]) -> Measure {
   Measure {
     words: counted.size,
     little_words: counted.count(at => little_word(@words[at]) is not none),
-    repeats: @repeats.count(flag => flag),
+    repeats: @repeats_between(0, @words.size),
   }
 }

@@ -1,7 +1,7 @@
 // The party that's on show. The players' own is saved in the browser, and the sample isn't.
 import storage
 import ./comparison { Comparison, compare }
-import ./dry_run { TrackRecord, Trial, dry_run }
+import ./dry_run { TrackRecord, Trial, dry_run, skipped_pieces }
 import ./guest { Guest }
 import ./party { Exhibit, Party, Refusal }
 import ./repeats { Writing }
@@ -35,6 +35,7 @@ pub live cards: List<Card> = List.filled_by(@guests.size, seat => Card {
 })
 
 pub live trials: List<Trial> = dry_run(@samples)
+pub live skipped: List<Int> = @samples.map(sample => skipped_pieces(sample))
 pub live record = TrackRecord.of(@trials)
 
 pub live exhibits: List<Exhibit> = @party.exhibits()
