@@ -169,3 +169,17 @@ test "when every piece is skipped, the page doesn't blame the samples' length" {
   expect tab.texts(css(".pile p"))
     == ["2 pieces were {as_repeats}", "There's too little writing to tear a piece from."]
 }
+
+// His sample is 300 long words, with "the" after each of the first few.
+fn stranger(little_words: Size) -> Guest {
+  words =
+    List.filled_by(300, at => if at < little_words { "mot{at + 1} the" } else { "mot{at + 1}" })
+  Guest { name: "Marcel", signed: words.join(" "), unsigned: pip.unsigned }
+}
+
+test "a sample that has no little words leaves a note undecided" {
+  tab = open_party([sample.guests[0], stranger(0)])
+  run_note_a(tab)
+  expect likenesses(tab) == "34 48"
+  expect finding(tab)[0] == "The page is undecided."
+}
