@@ -72,6 +72,13 @@ pub fn compare(passage: [Text], samples: Samples) -> Comparison {
       and every sample in samples { counted_in_sample(sample.words, passage).size >= 200 }
   }
 
+  // Nor on a sample that says next to nothing of its writer's habits.
+  claim if result.verdict is :named(_) {
+    every sample in samples {
+      counted_in_sample(sample.words, passage).count(at => is_little(sample.words, at)) >= 30
+    }
+  }
+
   print = Print.of(passage)
   passage_measure = Writing.of(passage).measure()
   var candidates = List<Candidate>()
