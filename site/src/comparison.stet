@@ -40,6 +40,10 @@ spec fn measures(measure: Measure, words: [Text], counted: [Int]) -> Bool {
     and measure.repeats == range_list(0, words.size).count(at => is_repeat(words, at))
 }
 
+spec fn reaches(min_words: Int, min_little: Int, words: [Text], counted: [Int]) -> Bool {
+  counted.size >= min_words and counted.count(at => is_little(words, at)) >= min_little
+}
+
 pub fn compare(passage: [Text], samples: Samples) -> Comparison {
   claim result.passage.tally == Tally.of(passage)
   claim result.candidates.size == samples.size
@@ -67,15 +71,8 @@ pub fn compare(passage: [Text], samples: Samples) -> Comparison {
 
   // Nobody is named unless the passage and every sample reach their minimums without their repeats.
   claim if result.verdict is :named(_) {
-    counted_in_passage(passage).size >= 80
-      and counted_in_passage(passage).count(at => is_little(passage, at)) >= 12
-      and every sample in samples { counted_in_sample(sample.words, passage).size >= 200 }
-  }
-
-  // Nor on a sample that says next to nothing of its writer's habits.
-  claim if result.verdict is :named(_) {
-    every sample in samples {
-      counted_in_sample(sample.words, passage).count(at => is_little(sample.words, at)) >= 30
+    reaches(80, 12, passage, counted_in_passage(passage)) and every sample in samples {
+      reaches(200, 30, sample.words, counted_in_sample(sample.words, passage))
     }
   }
 
@@ -102,7 +99,12 @@ pub fn compare(passage: [Text], samples: Samples) -> Comparison {
 }
 
 fn verdict_on(passage: Measure, candidates: [Candidate]) -> Verdict {
-  scores = candidates.map(one => Score { words: one.measure.words, likeness: one.likeness })
+  scores = candidates.map(one => Score {
+    words: one.measure.words,
+    little_words: one.measure.little_words,
+    likeness: one.likeness,
+  })
+
   decide(passage.words, passage.little_words, scores)
 }
 
@@ -116,6 +118,7 @@ pub proof fn naming_takes_good_evidence(comparison: Comparison, seat: Seat) {
     and seat < candidates.size
     and every other, candidate in candidates {
       candidate.measure.words >= 200
+        and candidate.measure.little_words >= 30
         and (other == seat or candidates[seat].likeness >= candidate.likeness + 6)
     }
 
@@ -132,6 +135,7 @@ pub proof fn every_doubt_is_true(comparison: Comparison) {
       :short_passage => passage.words < 80
       :few_little_words => passage.little_words < 12
       :short_sample(seat) => seat < candidates.size and candidates[seat].measure.words < 200
+      :sparse_sample(seat) => seat < candidates.size and candidates[seat].measure.little_words < 30
       :close_match(leader, rival) => leader != rival
         and leader < candidates.size
         and rival < candidates.size

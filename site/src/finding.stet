@@ -1,7 +1,9 @@
 // Puts a verdict into words.
 import ./repeats { Measure }
 import ./report { Report }
-import ./verdict { Doubt, Seat, min_lead, min_passage_words, min_sample_words }
+import ./verdict {
+  Doubt, Seat, min_lead, min_passage_words, min_sample_little_words, min_sample_words,
+}
 
 pub view Finding(report: Report, names: List<Text>) {
   <div class="finding">
@@ -18,6 +20,12 @@ pub view Finding(report: Report, names: List<Text>) {
         <h3>"The page is " <em>"undecided"</em> "."</h3>
         <p>
           "Someone's print rests on too few words, and it takes {min_sample_words} to rule them in or out."
+        </p>
+      }
+      :someone_fell_sparse => {
+        <h3>"The page is " <em>"undecided"</em> "."</h3>
+        <p>
+          "Someone's sample has too few little words, and it takes {min_sample_little_words} to rule them in or out."
         </p>
       }
     }
@@ -55,6 +63,7 @@ fn describe_doubt(report: Report, names: [Text], doubt: Doubt) -> Text {
       "Apart from {report.passage_measure.repeats} words that are repeats, the passage has hardly any little words. Is it ordinary English?"
     }
     :short_sample(seat) => "{names[seat]}'s print rests on {describe_words(candidates[seat].measure)}, and it takes {min_sample_words} to rule someone in or out.{describe_repeats(candidates[seat].measure)}"
+    :sparse_sample(seat) => "{names[seat]}'s sample has too few little words. It takes {min_sample_little_words} to rule someone in or out, and it has {describe_little_words(candidates[seat].measure)}."
     :close_match(leader, rival) => "{names[leader]} ({candidates[leader].likeness}%) and {names[rival]} ({candidates[rival].likeness}%) are too close to call. It takes a lead of {min_lead} points."
   }
 }
@@ -62,6 +71,11 @@ fn describe_doubt(report: Report, names: [Text], doubt: Doubt) -> Text {
 fn describe_words(measure: Measure) -> Text {
   if measure.repeats == 0 { return measure.words.with_noun("word", "words") }
   measure.words.with_noun("word that counts", "words that count")
+}
+
+fn describe_little_words(measure: Measure) -> Text {
+  if measure.repeats == 0 { return "{measure.little_words}" }
+  "{measure.little_words} apart from {measure.repeats} words that are repeats"
 }
 
 fn describe_repeats(measure: Measure) -> Text {

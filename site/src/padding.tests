@@ -170,6 +170,9 @@ test "when every piece is skipped, the page doesn't blame the samples' length" {
     == ["2 pieces were {as_repeats}", "There's too little writing to tear a piece from."]
 }
 
+const too_few_for_marcel =
+  "Marcel's sample has too few little words. It takes 30 to rule someone in or out, and it has"
+
 // His sample is 300 long words, with "the" after each of the first few.
 fn stranger(little_words: Size) -> Guest {
   words =
@@ -181,5 +184,53 @@ test "a sample that has no little words leaves a note undecided" {
   tab = open_party([sample.guests[0], stranger(0)])
   run_note_a(tab)
   expect likenesses(tab) == "34 48"
-  expect finding(tab)[0] == "The page is undecided."
+  expect finding(tab) == ["The page is undecided.", "{too_few_for_marcel} 0."]
+}
+
+test "a sample's 29 little words are too few" {
+  tab = open_party([sample.guests[0], pip, stranger(29)])
+  run_note_a(tab)
+  expect likenesses(tab) == "34 94 46"
+  expect finding(tab) == ["The page is undecided.", "{too_few_for_marcel} 29."]
+}
+
+test "a sample's 29 little words are still too few when they're pasted twice" {
+  twice = Guest { ..stranger(29), signed: openings(stranger(29).signed, [329, 329]) }
+  tab = open_party([sample.guests[0], pip, twice])
+  run_note_a(tab)
+  expect finding(tab)[1] == "{too_few_for_marcel} 29 apart from 329 words that are repeats."
+}
+
+test "a sample's 30 little words are enough" {
+  tab = open_party([sample.guests[0], pip, stranger(30)])
+  run_note_a(tab)
+  expect likenesses(tab) == "34 94 45" and finding(tab)[0] == "The page points to Pip."
+}
+
+test "a masked note's finding has no name or figure but those of a whole sample" {
+  (own, said) = each(
+    (
+      openings(stranger(30).signed, [199, 199]),
+      "Someone's print rests on too few words, and it takes 200 to rule them in or out.",
+    ),
+    (
+      openings(stranger(30).signed, [150, 150]),
+      "Pip's print rests on 170 words that count, and it takes 200 to rule someone in or out. Another 150 words are repeats.",
+    ),
+    (
+      stranger(29).signed,
+      "Someone's sample has too few little words, and it takes 30 to rule them in or out.",
+    ),
+    (
+      stranger(0).signed,
+      "Pip's sample has too few little words. It takes 30 to rule someone in or out, and it has 9.",
+    ),
+  )
+
+  // The test leaves these 20 words out of Pip's sample, and 9 of them are little.
+  echo = openings(pip.unsigned, [20])
+  tab = open_party([sample.guests[0], Guest { ..pip, signed: "{own} {echo}" }])
+  run_note_a(tab)
+  expect finding(tab).size == 3 and finding(tab)[1] == said
+  expect finding(tab)[2].starts_with("The test left out some signed words")
 }

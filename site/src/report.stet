@@ -7,7 +7,7 @@ import ./comparison { Comparison }
 import ./party { Exhibit }
 import ./print { Agreement, Percent, Print, agreements }
 import ./repeats { Measure }
-import ./verdict { Seat, Verdict, min_sample_words }
+import ./verdict { Seat, Verdict, min_sample_little_words, min_sample_words }
 
 // What anyone can know of a suspect's whole sample.
 pub data Card { print: Print, measure: Measure }
@@ -22,8 +22,9 @@ pub data Showing {
   left_out: Int,
 }
 
-// Someone `fell_short` if their sample was long enough until it lost words to the passage.
-pub type Conclusion = told(Verdict) | someone_fell_short
+// Someone `fell_short` if their sample was long enough until it lost words to the passage, and
+// `fell_sparse` if it had enough little words until then.
+pub type Conclusion = told(Verdict) | someone_fell_short | someone_fell_sparse
 
 pub data Report {
   passage: Print,
@@ -98,6 +99,13 @@ pub fn Report.on_note(note: Exhibit, comparison: Comparison, cards: [Card]) -> R
       }
   }
 
+  claim if note.stage != :confessed
+      and result.conclusion is :told(:undecided(:sparse_sample(seat))) {
+    seat < cards.size
+      and cards[seat].measure.little_words < 30
+      and every earlier in 0..seat { cards[earlier].measure.little_words >= 30 }
+  }
+
   // But the report owns up to what it hides, and gives any other verdict as it is.
   claim if note.stage != :confessed {
     result.hides_echoes == any tested in comparison.candidates { tested.left_out > 0 }
@@ -105,12 +113,18 @@ pub fn Report.on_note(note: Exhibit, comparison: Comparison, cards: [Card]) -> R
 
   claim if comparison.verdict is :undecided(:short_sample(_)) {
     result.conclusion is :someone_fell_short | :told(:undecided(:short_sample(_)))
+  } else if comparison.verdict is :undecided(:sparse_sample(_)) {
+    result.conclusion is :someone_fell_sparse | :told(:undecided(:sparse_sample(_)))
   } else {
     result.conclusion == :told(comparison.verdict)
   }
 
   claim if result.conclusion == :someone_fell_short {
     every card in cards { card.measure.words >= 200 }
+  }
+
+  claim if result.conclusion == :someone_fell_sparse {
+    every card in cards { card.measure.little_words >= 30 }
   }
 
   var report = Report.full(comparison)
@@ -127,6 +141,12 @@ pub fn Report.on_note(note: Exhibit, comparison: Comparison, cards: [Card]) -> R
     report.conclusion = match cards.find_where(card => card.measure.words < min_sample_words) {
       some(seat) => :told(:undecided(:short_sample(seat)))
       none => :someone_fell_short
+    }
+  } else if comparison.verdict is :undecided(:sparse_sample(_)) {
+    sparse = cards.find_where(card => card.measure.little_words < min_sample_little_words)
+    report.conclusion = match sparse {
+      some(seat) => :told(:undecided(:sparse_sample(seat)))
+      none => :someone_fell_sparse
     }
   }
 

@@ -30,3 +30,17 @@ test "a sample is called short only if its card shows that it is" {
   expect report_at(:confessed, [robbed, writing("the", "b", 199)]).conclusion
     == :told(:undecided(:short_sample(0)))
 }
+
+// A sample that's long enough, and has just `little` little words.
+fn sparse(tag: Str, little: Size) -> List<Text> {
+  writing("of", tag, 2 * little) + writing("mot", "{tag}x", 240)
+}
+
+test "a sample is said to lack little words only if its card shows that it does" {
+  robbed = sparse("a", 29) + note_words[..8]
+  expect report_at(:guessed, [robbed, sparse("b", 30)]).conclusion == :someone_fell_sparse
+  expect report_at(:guessed, [robbed, sparse("b", 29)]).conclusion
+    == :told(:undecided(:sparse_sample(1)))
+  expect report_at(:confessed, [robbed, sparse("b", 29)]).conclusion
+    == :told(:undecided(:sparse_sample(0)))
+}

@@ -4,9 +4,10 @@ import ./print { Percent }
 pub const min_passage_words = 80
 pub const min_sample_words = 200
 
-// English has about 35 little words in 80. A passage with very few is a list, or in another
+// English has about 35 little words in 80. A text with very few is a list, or in another
 // language, and its print says nothing about its writer.
-pub const min_little_words = 12
+pub const min_passage_little_words = 12
+pub const min_sample_little_words = 30
 
 // The closest suspect has to be this many points of likeness ahead of every other.
 pub const min_lead = 6
@@ -14,15 +15,17 @@ pub const min_lead = 6
 // A seat is a suspect's position in the lineup.
 pub type Seat = Size
 
-// What's known of one suspect: how many of their sample's words count, and how like the passage it
-// is.
-pub data Score { words: Size, likeness: Percent }
+// What's known of one suspect: how many of their sample's words count, how many of those are
+// little, and how like the passage it is.
+pub data Score { words: Size, little_words: Size, likeness: Percent }
 
+// A sample is sparse if it's long enough, but has too few little words.
 pub type Doubt =
   | too_few_suspects
   | short_passage
   | few_little_words
   | short_sample(Seat)
+  | sparse_sample(Seat)
   | close_match(leader: Seat, rival: Seat)
 
 pub type Verdict = named(Seat) | undecided(Doubt)
@@ -32,7 +35,7 @@ spec fn is_enough(words: Int, little_words: Int, scores: [Score]) -> Bool {
   scores.size >= 2
     and words >= 80
     and little_words >= 12
-    and every score in scores { score.words >= 200 }
+    and every score in scores { score.words >= 200 and score.little_words >= 30 }
 }
 
 spec fn leads_clearly(scores: [Score], seat: Int) -> Bool {
@@ -47,6 +50,7 @@ spec fn is_true(doubt: Doubt, words: Int, little_words: Int, scores: [Score]) ->
     :short_passage => words < 80
     :few_little_words => little_words < 12
     :short_sample(seat) => seat < scores.size and scores[seat].words < 200
+    :sparse_sample(seat) => seat < scores.size and scores[seat].little_words < 30
     :close_match(leader, rival) => leader != rival
       and leader < scores.size
       and rival < scores.size
@@ -58,7 +62,20 @@ spec fn is_true(doubt: Doubt, words: Int, little_words: Int, scores: [Score]) ->
   }
 }
 
-// `words` and `little_words` are how many of the passage's count.
+// Whether none of the reasons that come before this one applies.
+spec fn comes_first(doubt: Doubt, words: Int, little_words: Int, scores: [Score]) -> Bool {
+  has_passage = scores.size >= 2 and words >= 80 and little_words >= 12
+  match doubt {
+    :too_few_suspects => true
+    :short_passage => scores.size >= 2
+    :few_little_words => scores.size >= 2 and words >= 80
+    :short_sample(_) => has_passage
+    :sparse_sample(_) => has_passage and every score in scores { score.words >= 200 }
+    :close_match(_, _) => is_enough(words, little_words, scores)
+  }
+}
+
+// `words` and `little_words` are the passage's, without its repeats.
 pub fn decide(words: Size, little_words: Int, scores: [Score]) -> Verdict {
   // A suspect is named exactly when there's enough writing and they're clearly the closest.
   claim if result is :named(seat) {
@@ -76,14 +93,19 @@ pub fn decide(words: Size, little_words: Int, scores: [Score]) -> Verdict {
     every other, score in scores { other == seat or score.likeness < scores[seat].likeness }
   }
 
-  // A reason is given only when it's true.
+  // A reason is given only when it's true, and is the first that applies.
   claim if result is :undecided(doubt) { is_true(doubt, words, little_words, scores) }
+  claim if result is :undecided(doubt) { comes_first(doubt, words, little_words, scores) }
 
   if scores.size < 2 { return :undecided(:too_few_suspects) }
   if words < min_passage_words { return :undecided(:short_passage) }
-  if little_words < min_little_words { return :undecided(:few_little_words) }
+  if little_words < min_passage_little_words { return :undecided(:few_little_words) }
   if scores.find_where(score => score.words < min_sample_words) is some(seat) {
     return :undecided(:short_sample(seat))
+  }
+
+  if scores.find_where(score => score.little_words < min_sample_little_words) is some(seat) {
+    return :undecided(:sparse_sample(seat))
   }
 
   (leader, rival) = two_closest(scores)
