@@ -7,9 +7,10 @@ import ./echoes { without_echoes }
 import ./fingerprint { Fingerprint }
 import ./party { Refusal, max_words }
 import ./print { Print }
+import ./repeats { Measure, Writing }
 import ./state
 import ./unfinished { Form }
-import ./verdict { min_passage_words, min_sample_words }
+import ./verdict { min_passage_words, min_sample_little_words, min_sample_words }
 import ./words { words_of }
 
 // With this many words, a sample is still long enough when a piece is held back.
@@ -31,6 +32,8 @@ pub view Booking(start: Form, on.close) {
 
   live signed_words = words_of(@draft.typed.signed)
   live unsigned_words = words_of(@draft.typed.unsigned)
+  live signed_measure = Writing.of(@signed_words).measure()
+  live unsigned_measure = Writing.of(@unsigned_words).measure()
 
   // Tracing a print takes too long to do at every key, so the preview waits for a pause.
   var preview = Print.of(@signed_words)
@@ -99,9 +102,9 @@ pub view Booking(start: Form, on.close) {
             ></textarea>
           </label>
           <Gauge
-            words={@signed_words.size}
+            measure={@signed_measure}
             goal={testable_words}
-            advice={signed_advice(@signed_words.size)}
+            advice={signed_advice(@signed_words, @signed_measure)}
           />
           <uploads.FileButton
             class="small"
@@ -135,9 +138,9 @@ pub view Booking(start: Form, on.close) {
             ></textarea>
           </label>
           <Gauge
-            words={@unsigned_words.size}
+            measure={@unsigned_measure}
             goal={min_passage_words}
-            advice={note_advice(@signed_words, @unsigned_words)}
+            advice={note_advice(@signed_words, @unsigned_words, @unsigned_measure)}
           />
         }
       </div>
@@ -158,30 +161,40 @@ pub view Booking(start: Form, on.close) {
   </dialog.AlertDialog>
 }
 
-view Gauge(words: Size, goal: Int, advice: Str) {
+view Gauge(measure: Measure, goal: Int, advice: Str) {
   <p class="gauge">
-    <progress aria-hidden="true" max={goal} value={min(words, goal)}></progress>
-    "{words.with_noun("word", "words")}. {advice}"
+    <progress aria-hidden="true" max={goal} value={min(measure.words, goal)}></progress>
+    "{describe(measure)}. {advice}"
   </p>
 }
 
-fn signed_advice(words: Size) -> Text {
-  if words > max_words { return "That's {words - max_words} too many." }
-  if words < min_sample_words {
-    return "Add {min_sample_words - words} more, or every verdict will be undecided."
+fn describe(measure: Measure) -> Text {
+  if measure.repeats == 0 { return measure.words.with_noun("word", "words") }
+  "{measure.words.with_noun("word counts", "words count")}, and {measure.repeats.with_commas()} words are repeats"
+}
+
+// Repeats don't count toward a minimum, but they do count toward the limit.
+fn signed_advice(signed: [Text], measure: Measure) -> Text {
+  if signed.size > max_words { return "That's {signed.size - max_words} too many." }
+  if measure.words < min_sample_words {
+    return "Add {min_sample_words - measure.words} more, or every verdict will be undecided."
   }
 
-  if words < testable_words {
-    return "Add {testable_words - words} more for a proper dry run."
+  if measure.little_words < min_sample_little_words {
+    return "It has too few little words, so every verdict will be undecided. Add some ordinary English."
+  }
+
+  if measure.words < testable_words {
+    return "Add {testable_words - measure.words} more for a proper dry run."
   }
 
   "That's enough, and more is better."
 }
 
-fn note_advice(signed: [Text], note: [Text]) -> Text {
+fn note_advice(signed: [Text], note: [Text], measure: Measure) -> Text {
   if note.size > max_words { return "That's {note.size - max_words} too many." }
-  if note.size < min_passage_words {
-    return "Add {min_passage_words - note.size} more, or its verdict will be undecided."
+  if measure.words < min_passage_words {
+    return "Add {min_passage_words - measure.words} more, or its verdict will be undecided."
   }
 
   repeated = signed.size - without_echoes(signed, note).size

@@ -60,7 +60,7 @@ fn describe_doubt(report: Report, names: [Text], doubt: Doubt) -> Text {
     :few_little_words => if report.passage_measure.repeats == 0 {
       "The passage has hardly any little words. Is it ordinary English?"
     } else {
-      "Apart from {report.passage_measure.repeats} words that are repeats, the passage has hardly any little words. Is it ordinary English?"
+      "Apart from {report.passage_measure.repeats.with_commas()} words that are repeats, the passage has hardly any little words. Is it ordinary English?"
     }
     :short_sample(seat) => "{names[seat]}'s print rests on {describe_words(candidates[seat].measure)}, and it takes {min_sample_words} to rule someone in or out.{describe_repeats(candidates[seat].measure)}"
     :sparse_sample(seat) => "{names[seat]}'s sample has too few little words. It takes {min_sample_little_words} to rule someone in or out, and it has {describe_little_words(candidates[seat].measure)}."
@@ -75,9 +75,9 @@ fn describe_words(measure: Measure) -> Text {
 
 fn describe_little_words(measure: Measure) -> Text {
   if measure.repeats == 0 { return "{measure.little_words}" }
-  "{measure.little_words} apart from {measure.repeats} words that are repeats"
+  "{measure.little_words} apart from {measure.repeats.with_commas()} words that are repeats"
 }
 
 fn describe_repeats(measure: Measure) -> Text {
-  if measure.repeats == 0 { "" } else { " Another {measure.repeats} words are repeats." }
+  if measure.repeats == 0 { "" } else { " Another {measure.repeats.with_commas()} words are repeats." }
 }

@@ -2,7 +2,7 @@
 import json
 import test_tabs { BrowserTab, css, open_tab, wait }
 import ./guest { Guest }
-import ./players { run_print }
+import ./players { book, open_own_party, run_print }
 import ./sample
 import ./words { words_of }
 
@@ -233,4 +233,92 @@ test "a masked note's finding has no name or figure but those of a whole sample"
   run_note_a(tab)
   expect finding(tab).size == 3 and finding(tab)[1] == said
   expect finding(tab)[2].starts_with("The test left out some signed words")
+}
+
+// What the gauges say of this writing, in an open form.
+fn gauges(signed: Str, unsigned: Str) -> List<Text> {
+  tab = open_own_party()
+  tab.click("Book a suspect")
+  tab.paste("Signed writing", signed)
+  tab.paste("Unsigned note", unsigned)
+  tab.texts(css(".gauge"))
+}
+
+test "the form goes by the words that count, and says how many are repeats" {
+  tab = open_own_party()
+  tab.click("Book a suspect")
+  tab.paste("Signed writing", openings(colonel.signed, [199, 199]))
+  tab.paste("Unsigned note", openings(pip.unsigned, [40, 40]))
+  expect tab.texts(css(".gauge")) == [
+    "199 words count, and 199 words are repeats. Add 1 more, or every verdict will be undecided.",
+    "40 words count, and 40 words are repeats. Add 40 more, or its verdict will be undecided.",
+  ]
+  expect tab.attribute(css(".signed progress"), "value") == "199"
+  expect tab.attribute(css(".fields > .gauge progress"), "value") == "40"
+
+  // The booking is taken, and its sealed note's repeats are shown nowhere.
+  tab.type("Name", "Pip")
+  tab.click("Take the print")
+  expect tab.texts(css(".suspect .caution")) == ["199 words are repeats."]
+  tab.click("Edit Pip")
+  expect tab.count(css(".gauge")) == 1 and not tab.screen().contains("40 words")
+}
+
+test "the form's advice follows the words that count, but its limit is on all of them" {
+  expect gauges(openings(colonel.signed, [200, 200]), openings(pip.unsigned, [80, 80])) == [
+    "200 words count, and 200 words are repeats. Add 100 more for a proper dry run.",
+    "80 words count, and 80 words are repeats. That's enough, and more is better.",
+  ]
+  expect gauges(openings(colonel.signed, List.filled(17, 300)), "so ".repeat(5001)) == [
+    "300 words count, and 4,800 words are repeats. That's 100 too many.",
+    "1 word counts, and 5,000 words are repeats. That's 1 too many.",
+  ]
+}
+
+test "a card says how many words are repeats, and is stamped by the rest" {
+  (size, stamps) = each((199, 1), (200, 0))
+  tab = open_party(guests_with(Guest { ..colonel, signed: openings(colonel.signed, [size, size]) }))
+  expect tab.texts(css(".suspect:nth-child(3) :is(.size, .caution)"))
+    == ["{2 * size} words", "{size} words are repeats."]
+  expect tab.count(css(".caution")) == 1
+  expect tab.count(css(".suspect:nth-child(3) .stamp")) == stamps
+}
+
+test "the form and the card warn of a sample that's long enough, but has too few little words" {
+  warning = "It has too few little words, so every verdict will be undecided."
+  (signed, gauge, mark) = each(
+    (stranger(0).signed, "300 words. {warning} Add some ordinary English.", warning),
+    (stranger(29).signed, "329 words. {warning} Add some ordinary English.", warning),
+    (stranger(30).signed, "330 words. That's enough, and more is better.", ""),
+    (long_words(200).join(" "), "200 words. {warning} Add some ordinary English.", warning),
+    (
+      long_words(199).join(" "),
+      "199 words. Add 1 more, or every verdict will be undecided.",
+      "Too short",
+    ),
+  )
+
+  expect gauges(signed, pip.unsigned)[0] == gauge
+  tab = open_own_party()
+  book(tab, "Marcel", signed, pip.unsigned)
+  expect tab.count(css(".suspect")) == 1
+  expect tab.texts(css(".suspect :is(.caution, .stamp)")).join(" ") == mark
+}
+
+test "no screen speaks of repeats when the writing has none" {
+  tab = open_party(sample.guests)
+  for step in [
+    "Edit Pip", "Cancel", "Dry run", "Lineup", "Run the print", "Skip ahead", "Confessions",
+    "Forgery",
+  ] {
+    tab.click(step)
+    expect not tab.screen().contains("repeat")
+  }
+
+  expect track_record(tab)
+    == "Of 14 held-back pieces, the page got 14 right and 0 wrong, and left 0 undecided."
+  for guest in sample.guests {
+    expect gauges(guest.signed, guest.unsigned)
+      .all(gauge => gauge.ends_with(" words. That's enough, and more is better."))
+  }
 }

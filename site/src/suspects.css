@@ -54,6 +54,8 @@ strong {
 
 .size { font-size: 0.8rem; color: var(--faded-ink); }
 
+.caution { font-size: 0.8rem; line-height: 1.3; color: var(--red); }
+
 .stamp { position: absolute; top: 30%; left: 50%; translate: -50%; pointer-events: none; }
 
 .tools { margin: 0.2rem 0 -0.4rem; background: none; }

@@ -7,11 +7,12 @@ import ./guest { Guest }
 import ./little_words { little_words }
 import ./party { max_guests }
 import ./print { Print }
+import ./repeats { Measure }
 import ./screens { Onward }
 import ./specimen { Specimen }
 import ./state
 import ./unfinished { Form }
-import ./verdict { Seat, min_sample_words }
+import ./verdict { Seat, min_sample_little_words, min_sample_words }
 
 pub view Suspects() {
   var chosen_name: Text? = none
@@ -37,6 +38,7 @@ pub view Suspects() {
           <Card
             guest={guest}
             print={state.cards[seat].print}
+            measure={state.cards[seat].measure}
             is_chosen={seat == @chosen}
             on.choose={await examine(guest)}
           />
@@ -116,7 +118,7 @@ fn dismiss_everyone() {
   }
 }
 
-view Card(guest: Guest, print: Print, is_chosen: Bool, on.choose) {
+view Card(guest: Guest, print: Print, measure: Measure, is_chosen: Bool, on.choose) {
   live favorites = print.favorites(3).map(word => little_words[word].label)
 
   <li class="suspect paper">
@@ -131,7 +133,14 @@ view Card(guest: Guest, print: Print, is_chosen: Bool, on.choose) {
     </button>
     <p class="tells">{@favorites.join(" · ")}</p>
     <p class="size">{print.tally.total.with_noun("word", "words")}</p>
-    if print.tally.total < min_sample_words { <span class="stamp">"Too short"</span> }
+    if measure.repeats > 0 {
+      <p class="caution">"{measure.repeats.with_commas()} words are repeats."</p>
+    }
+    if measure.words < min_sample_words {
+      <span class="stamp">"Too short"</span>
+    } else if measure.little_words < min_sample_little_words {
+      <p class="caution">"It has too few little words, so every verdict will be undecided."</p>
+    }
     if state.is_own {
       <div class="tools light">
         <button
