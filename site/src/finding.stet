@@ -79,5 +79,9 @@ fn describe_little_words(measure: Measure) -> Text {
 }
 
 fn describe_repeats(measure: Measure) -> Text {
-  if measure.repeats == 0 { "" } else { " Another {measure.repeats.with_commas()} words are repeats." }
+  if measure.repeats == 0 {
+    ""
+  } else {
+    " Another {measure.repeats.with_commas()} words are repeats."
+  }
 }

@@ -30,10 +30,12 @@ pub proof fn a_later_copy_is_repeats(words: [Text], first: Size, later: Size, si
   prove is_rerun(words, later + offset)
 }
 
-// A text as it was handed in. Its repeats are found once, before any test leaves words out of it.
-pub type Writing { pub readonly words: List<Text>, repeats: List<Bool> }
-  claim @repeats.size == @words.size
+// A text as it was handed in. Its repeats and its little words are marked once, before any test
+// leaves words out of it.
+pub type Writing { pub readonly words: List<Text>, repeats: List<Bool>, littles: List<Bool> }
+  claim @repeats.size == @words.size and @littles.size == @words.size
   claim every at in 0..@words.size { @repeats[at] == is_repeat(@words, at) }
+  claim every at in 0..@words.size { @littles[at] == is_little(@words, at) }
 
 pub fn Writing.of(words: [Text]) -> Writing {
   claim result.words == words
@@ -62,7 +64,7 @@ pub fn Writing.of(words: [Text]) -> Writing {
     repeats.push(at < repeat_end)
   }
 
-  Writing { words, repeats }
+  Writing { words, repeats, littles: words.map(word => little_word(word) is not none) }
 }
 
 pub fn Writing.repeats_between(self, from: Size, to: Size) -> Size {
@@ -89,7 +91,7 @@ pub fn Writing.measure_only(self, places: [Int]) -> Measure {
   counted = places.filter(at => not @repeats[at])
   Measure {
     words: counted.size,
-    little_words: counted.count(at => little_word(@words[at]) is not none),
+    little_words: counted.count(at => @littles[at]),
     repeats: @repeats_between(0, @words.size),
   }
 }
