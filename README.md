@@ -19,16 +19,9 @@ The page is written in Stet, whose pages are experimental. It has only been trie
     stet prove          # proves the claims
     stet release        # writes the site to site/dist
 
-## Open questions
+## An open question
 
-The first two touch the spec's own rules, so settle them before a release.
-
-1. **Should writing that's pasted twice count twice?** It does. So a 40-word note that's pasted twice gets a verdict, as do 100-word samples that are pasted twice. With each of the sample case's texts pasted five times, the dry run reports 20 right from only four different pieces. The other ways are to refuse such writing when it's booked, or to count a repeated phrase once toward the minimums and the dry run. Either would also catch an email's signature.
-2. **What should the lineup draw when a note repeats a suspect's signed writing?** The print that's tested lacks those words, so drawing it would mark that suspect out, and they're probably the author. So until the note is unmasked, the lineup shows the print and the rates from their card, shared words and all, and the finding says so. The glow, the likeness and the verdict still come from the print without them. With Pip's whole note in Pip's sample, 7 of the 32 patches glow otherwise than the drawn ridges would. The other way is to refuse such a note when it's booked.
-3. **How hard should the page work to keep an author secret?** The room can still find one out in the three ways that are listed under that rule, and the forgery bench gives the page's guess at a pasted note before the vote. Refusing notes that repeat signed writing would close the first two ways. The rest would take closing the bookings and the bench during a game.
-4. **Should a signed sample that has hardly any little words be undecided, as such a note is?** It isn't. Against Lady Ottoline and 300 words that have no little ones, Pip's note is put down to the latter, at 48% alike.
-5. **Should "Write a new note" ask first?** Whoever holds the device can replace anyone's sealed note by writing another and saving it. Until it's saved, Cancel brings the old one back.
-6. **Should a party outlast a browser that's killed?** It can lose its last minute of saves. Stet's `:unsent` storage wouldn't, but saved parties would have to be moved there, and an older version couldn't find them.
+**Should a piece's repeats in its sample also count against the piece's own 80 words?** They don't. They decide whether it's tried, and it then gets the same test as a note, which loses only what it repeats within itself. The other way would leave every piece undecided that has 21 to 50 such repeats, as one with an email's long signature may.
 
 ## The rules
 
@@ -36,19 +29,24 @@ The first two touch the spec's own rules, so settle them before a release.
 
 **A passage never contributes to a print that it's tested against.** Before a test, every run of eight words that a signed sample shares with the passage is left out of that sample, and a passage of under eight words is looked for whole. That removes a held-back piece, and also a paragraph that was pasted twice, or a note that was copied from signed writing. It's proved that exactly those words are left out, that they include every copy of the passage, that the prints in a test are counted from the rest, and that the number of words said to be left out is right (echoes.stet, comparison.stet). A copy in which every eighth word was changed isn't noticed.
 
+**Repeats don't count toward any minimum.** A repeat is a word that lies in a run of eight words which also begins at an earlier word of the same text, as it was handed in. So the first copy of a paragraph counts, and later copies don't. Shorter or reworded repeats go unnoticed. It's proved that exactly those words are found, that they include all of any later copy of eight words or more, and that a verdict's figures leave them out, while its prints keep them (repeats.stet, comparison.stet). So rates, likenesses and glow come from every word, and so does the limit of 5,000.
+
+The form, the card and a finding that calls a text short go by the words that count, and say how many are repeats. The form and the card also warn of a sample that's long enough but has too few little words. No booking is refused for either. These are only tested.
+
 **Short samples and close matches are undecided.** It's proved that a suspect is named exactly when all of these hold (verdict.stet, comparison.stet):
 
 - There are at least two suspects.
-- The passage has at least 80 words, and at least 12 of them are little.
-- Every suspect's print rests on at least 200 words, after any were left out.
+- The passage has at least 80 words that aren't repeats, and at least 12 of them are little.
+- Every sample has at least 200 words that are neither repeats nor left out of this test, and at least 30 of them are little.
 - That suspect's likeness is at least 6 points above every other's.
 
-It's also proved that the reason for an undecided verdict is true, that neither of two suspects whose tested prints have the same counts is ever named, and that likeness and glow follow from the bends as described below (print.stet). The arithmetic that gives the bends is only tested, against figures from a separate program.
+It's also proved that the reason for an undecided verdict is true, and is the first in that list to apply, with any short sample coming before one that lacks little words. And it's proved that neither of two suspects whose tested prints have the same counts is ever named, and that likeness and glow follow from the bends as described below (print.stet). The arithmetic that gives the bends is only tested, against figures from a separate program.
 
 **The track record's pieces aren't hand-picked, and are counted truly.** It's proved (dry_run.stet) that:
 
-- Each suspect is tried on one piece for each full 100 words that they signed, up to five.
-- The pieces are evenly spaced, by the sample's length alone, and never overlap. Writing that was pasted again can still be counted again (question 1).
+- Each sample is cut into one piece for each full 100 words, repeats included, up to five.
+- The pieces are evenly spaced, by the sample's length alone, and never overlap.
+- A piece is tried unless more than 50 of its words are repeats in its sample, so nobody is tried twice on the same 100 words. The number that were skipped is right, and that their pile shows it is only tested.
 - Each piece gets the same test as a note.
 - A piece counts as right if its author was named, wrong if someone else was, and otherwise undecided.
 
@@ -64,17 +62,19 @@ It's also proved that the reason for an undecided verdict is true, that neither 
 
 The room and the page each get a point for a right answer to an unmasked note, and for nothing else (points.stet). That's proved of the answers that the screen passes in, and passing the right ones is only tested.
 
-**A note's author is a secret until it's unmasked.** It's proved that the list of notes which the screens get is the same whoever wrote the masked ones (party.stet). It's also proved that the report on a masked note has the prints from the cards, puts no lost words down to anyone, and calls a sample short only if its card shows that it is, while keeping the test's own guess, likenesses and glow (report.stet).
+**A note's author is a secret until it's unmasked.** It's proved that the list of notes which the screens get is the same whoever wrote the masked ones (party.stet). It's also proved that the report on a masked note has the prints and figures from the cards, puts no lost words down to anyone, and says whose sample is short, or lacks little words, only if that's so before any words are left out, while keeping the test's own guess, likenesses and glow (report.stet).
 
-A screen could still look an author up among the guests. So it's only tested that none does, by playing two parties that differ only in who wrote what, and comparing their screens. The shuffle is only tested too. And the page can't stop the room from working it out:
+So if a masked note shares words with a sample, the lineup draws the card's print and rates, shared words and all, and the finding says so. The print that's tested is still clean, and some patches may glow otherwise than the drawn ridges would.
+
+A screen could still look an author up among the guests. So it's only tested that none does, by playing two parties that differ only in who wrote what, and comparing their screens. The shuffle is only tested too. The page gives no author away in ordinary play, but it doesn't stop players who set out to find one:
 
 - Anyone can read the signed writing and spot a repeated phrase, or paste the note into the forgery bench, which says whose print lost words.
 - The glow, the likenesses and an undecided verdict all reflect any words that were left out.
 - Someone who sees the notes before and after a guest is booked or removed can tell which is that guest's.
 
-**A party's writing stays in the browser, and a guest is removed only after a yes.** The build refuses any Stet code that makes a request, loads a picture or has a link (package.stet). It's proved that the two functions which remove a guest and clear the party run only after a confirmation was accepted, and the build lets only a listed few write to storage (app.stet). That rests on Stet's experimental model of a page. That the others on the list remove nobody is only tested, and an edit takes no yes. It's also only tested that clearing the party deletes the stored copies of it, and this tab's forgery. What's being typed in another tab stays there.
+**A party's writing stays in the browser, and a guest is removed only after a yes.** The build refuses any Stet code that makes a request, loads a picture or has a link (package.stet). It's proved that the two functions which remove a guest and clear the party run only after a confirmation was accepted, and the build lets only a listed few write to storage (app.stet). That rests on Stet's experimental model of a page. That the others on the list remove nobody is only tested, and an edit takes no yes. So whoever holds the device can replace a sealed note. "Write a new note" doesn't ask first, since Cancel undoes it until it's saved. It's also only tested that clearing the party deletes the stored copies of it, and this tab's forgery. What's being typed in another tab stays there.
 
-**Typing isn't lost by leaving the page.** An open form and a forgery come back after a reload, and the browser asks before leaving either, or a party that it couldn't save. A form is refused if another tab has since changed its entry's writing, and is booked as a new guest if that tab removed or renamed the entry. These are only tested.
+**Typing isn't lost by leaving the page.** An open form and a forgery come back after a reload, and the browser asks before leaving either, or a party that it couldn't save. A form is refused if another tab has since changed its entry's writing, and is booked as a new guest if that tab removed or renamed the entry. These are only tested. A browser that's killed may lose its last minute of saves.
 
 No proof covers what's on the screen, or state.stet, which passes the party to these rules. Page tests read back the figures, prints, glow, verdicts and scores. They also try half-filled forms, interrupted sweeps, reloads, games played from two tabs, a phone and the largest party.
 
@@ -99,7 +99,7 @@ It's all in site/src.
 
 | Part | Files |
 |-|-|
-| Counting | words, little_words, tally, print |
+| Counting | words, little_words, tally, repeats, print |
 | Testing a passage | echoes, comparison, verdict, dry_run |
 | Tracing ridges | fingertip, ridges |
 | The game | guest, party, report, points, sample, state, unfinished |
