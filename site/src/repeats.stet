@@ -27,7 +27,6 @@ pub proof fn a_later_copy_is_repeats(words: [Text], first: Size, later: Size, si
   // Some run of the copy covers the word.
   offset = min(at - later, size - 8)
   prove words[first + offset..first + offset + 8] == words[later + offset..later + offset + 8]
-  prove is_rerun(words, later + offset)
 }
 
 // A text as it was handed in. Its repeats and its little words are marked once, before any test
