@@ -41,6 +41,7 @@ pub spec fn echo_count(sample: [Text], passage: [Text]) -> Int {
 
 pub fn without_echoes(sample: [Text], passage: [Text]) -> List<Text> {
   claim result == unshared(sample, passage).map(at => sample[at])
+  claim result.size == sample.size - echo_count(sample, passage)
 
   kept_places(sample, passage).map(at => sample[at])
 }
