@@ -10,7 +10,7 @@ It opens on a sample case, whose four writers are made up. Choose **Your party**
 4. **Confessions.** Once every note has been through the lineup, the authors are unmasked, and the room is scored against the page.
 5. **Forgery.** Try to write like someone else, and watch your print move.
 
-A party is saved in the browser and sent nowhere. Changing its guests reshuffles the notes and starts the game again. The notes are hidden from the screen, but not from someone who opens the browser's storage.
+A party is saved in the browser and sent nowhere. Changing its guests reshuffles the notes and starts the round again. The notes and ballots are hidden from the screen, but not from someone who opens the browser's storage.
 
 The page is written in Stet, whose pages are experimental. It has only been tried in Chromium.
 
@@ -19,9 +19,28 @@ The page is written in Stet, whose pages are experimental. It has only been trie
     stet prove          # proves the claims
     stet release        # writes the site to site/dist
 
-## An open question
+## An evening's game
 
-**Should a piece's repeats in its sample also count against the piece's own 80 words?** They don't. They decide whether it's tried, and it then gets the same test as a note, which loses only what it repeats within itself. The other way would leave every piece undecided that has 21 to 50 such repeats, as one with an email's long signature may.
+Your party has all of this, and the sample case has none of it.
+
+**Ballots.** Until a round's first print is run, each guest may choose their name in the lineup and fill in a secret ballot. It has all the notes, and for each they name any suspect, even themselves, or leave it blank. Handing it in seals it. The page shows who has handed one in, and shows a note's answers once it's unmasked. A second ballot starts blank, and replaces the first only when it's handed in. A half-filled one doesn't survive a reload.
+
+The first print closes the box, and asks first if some guests have voted and others haven't. A ballot is refused if another tab has closed the box or restarted the round since it was opened.
+
+**Points.** When a note is unmasked:
+
+- Each other guest who named its author gets 2.
+- Its author gets 1 for each other guest who named someone else, and 2 if the page named someone else.
+- A blank, an undecided verdict and the author's own answer earn nobody anything.
+- A note that has under 80 words that count, or under 12 little ones, earns its author nothing. The form warns of each.
+
+The standings go by total. Ties share a place, in booking order, so two guests who are 2nd are followed by the 4th. The room and the page get totals too.
+
+**Rounds.** A round is finished when its last note is unmasked. **Next round** then keeps the totals, and **New game** asks first, zeroes them and goes back to round 1. Both keep the signed writing, and ask every guest for a new note. No new note can be read, voted on or run until all are in, and then they're shuffled.
+
+Booking, changing or removing a guest in an unfinished round restarts that round. It keeps the notes that are in, and loses its ballots, votes and points. After a finished round, such a change begins the next one, and a note that's handed in with it counts for the new round. A renamed guest keeps their total, a new one starts at 0, and a removed one's goes with them.
+
+Rounds, ballots and totals survive a reload, and go when the party is cleared. A party that an earlier version saved opens as round 1.
 
 ## The rules
 
@@ -47,7 +66,7 @@ It's also proved that the reason for an undecided verdict is true, and is the fi
 - Each sample is cut into one piece for each full 100 words, repeats included, up to five.
 - The pieces are evenly spaced, by the sample's length alone, and never overlap.
 - A piece is tried unless more than 50 of its words are repeats in its sample, so nobody is tried twice on the same 100 words. The number that were skipped is right, and that their pile shows it is only tested.
-- Each piece gets the same test as a note.
+- Each piece gets the same test as a note, so only what it repeats within itself counts against its own 80 words.
 - A piece counts as right if its author was named, wrong if someone else was, and otherwise undecided.
 
 **The track record comes before the guess.** It's beside the button that runs a print, so it shows even if the dry run is skipped. That's only tested.
