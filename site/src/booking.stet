@@ -10,7 +10,9 @@ import ./print { Print }
 import ./repeats { Measure, Writing }
 import ./state
 import ./unfinished { Form }
-import ./verdict { min_passage_words, min_sample_little_words, min_sample_words }
+import ./verdict {
+  min_passage_little_words, min_passage_words, min_sample_little_words, min_sample_words,
+}
 import ./words { words_of }
 
 // With this many words, a sample is still long enough when a piece is held back.
@@ -194,7 +196,11 @@ fn signed_advice(signed: [Text], measure: Measure) -> Text {
 fn note_advice(signed: [Text], note: [Text], measure: Measure) -> Text {
   if note.size > max_words { return "That's {note.size - max_words} too many." }
   if measure.words < min_passage_words {
-    return "Add {min_passage_words - measure.words} more, or its verdict will be undecided."
+    return "Add {min_passage_words - measure.words} more, or its verdict will be undecided and it will earn you nothing."
+  }
+
+  if measure.little_words < min_passage_little_words {
+    return "It has too few little words, so its verdict will be undecided and it will earn you nothing. Add some ordinary English."
   }
 
   repeated = signed.size - without_echoes(signed, note).size

@@ -1,6 +1,6 @@
 import test_tabs { BrowserTab, css, wait }
 import ./players { book, open_ann_and_bo, open_own_party }
-import ./writers { prose }
+import ./writers { mots, prose }
 
 with test_tabs
 
@@ -68,7 +68,7 @@ test "the form counts words, and warns of a note that's copied from the signed w
   tab.paste("Unsigned note", prose("the", "b", 79))
   expect tab.texts(css(".gauge")) == [
     "150 words. Add 50 more, or every verdict will be undecided.",
-    "79 words. Add 1 more, or its verdict will be undecided.",
+    "79 words. Add 1 more, or its verdict will be undecided and it will earn you nothing.",
   ]
 
   tab.type("Signed writing", "")
@@ -79,6 +79,16 @@ test "the form counts words, and warns of a note that's copied from the signed w
     "280 words. Add 20 more for a proper dry run.",
     "90 words. It repeats 90 words of your signed writing, which won't count toward your print.",
   ]
+}
+
+test "the form warns of a note that has under 12 little words" {
+  tab = open_own_party()
+  tab.click("Book a suspect")
+  tab.type("Unsigned note", mots(11))
+  expect tab.texts(css(".gauge"))[1]
+    == "91 words. It has too few little words, so its verdict will be undecided and it will earn you nothing. Add some ordinary English."
+  tab.type("Unsigned note", mots(12))
+  expect tab.texts(css(".gauge"))[1] == "92 words. That's enough, and more is better."
 }
 
 test "editing an entry keeps its note, and never shows it" {

@@ -251,7 +251,7 @@ test "the form goes by the words that count, and says how many are repeats" {
   tab.paste("Unsigned note", openings(pip.unsigned, [40, 40]))
   expect tab.texts(css(".gauge")) == [
     "199 words count, and 199 words are repeats. Add 1 more, or every verdict will be undecided.",
-    "40 words count, and 40 words are repeats. Add 40 more, or its verdict will be undecided.",
+    "40 words count, and 40 words are repeats. Add 40 more, or its verdict will be undecided and it will earn you nothing.",
   ]
   expect tab.attribute(css(".signed progress"), "value") == "199"
   expect tab.attribute(css(".fields > .gauge progress"), "value") == "40"
