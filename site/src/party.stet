@@ -20,12 +20,23 @@ Stage is Json
 data Note { author: Seat, vote: Seat? = none, stage: Stage = :open }
 Note is Json
 
-// A note as the room may know it. It has no `author` until it's unmasked.
-pub data Exhibit { text: Text, vote: Seat?, stage: Stage, author: Seat? }
+// A note as the room may know it. It has no `author` and no `answers` until it's unmasked. Then
+// `answers` has the suspect whom each guest named, or none for a blank or a missing ballot.
+pub data Exhibit { text: Text, vote: Seat?, stage: Stage, author: Seat?, answers: List<Seat?> = [] }
 
-// The notes are shuffled, so that their order doesn't give their authors away. They're private,
-// and other modules get them as exhibits.
-pub type Party { pub readonly guests: List<Guest>, notes: List<Note> }
+// One guest's answer for each note, or none for a blank. `deal` is the party's when it was opened.
+pub data Ballot { voter: Seat, answers: List<Seat?>, deal: Int }
+
+// The notes are shuffled, so that their order doesn't give their authors away. They and the
+// ballots are private, and other modules get them as exhibits.
+pub type Party {
+  pub readonly guests: List<Guest>,
+  notes: List<Note>,
+  ballots: Map<Seat, List<Seat?>> = Map(),
+
+  // This changes at every shuffle, so a ballot can't be taken for one on other notes or suspects.
+  pub readonly deal: Int = 0,
+}
   claim @guests.size <= max_guests
 
   // Every guest has exactly one note.
@@ -38,8 +49,17 @@ pub type Party { pub readonly guests: List<Guest>, notes: List<Note> }
     if note.vote is some(seat) { seat < @guests.size }
   }
 
+  claim every voter, answers in @ballots { fits(voter, answers, @guests.size) }
+
   // Whatever is done to a party, even by a move that's added later, it keeps the order of play.
-  claim every method { is_unplayed(@notes) or plays_on(old self, self) }
+  claim every method { starts_afresh(old self, self) or plays_on(old self, self) }
+
+  // No ballot changes after the first print, unless the notes are dealt again.
+  claim every method {
+    if any note in old @notes { note.stage != :open } {
+      starts_afresh(old self, self) or identical(@ballots, old @ballots)
+    }
+  }
 
   // Nobody is unmasked while any vote is open, or the room could get that note by elimination.
   // This is a rule about moves, since a party that an earlier version saved may have both.
@@ -53,14 +73,21 @@ pub type Party { pub readonly guests: List<Guest>, notes: List<Note> }
 
 pub Party is Json
 
-spec fn is_unplayed(notes: [Note]) -> Bool {
-  every note in notes { note.stage == :open and note.vote is none }
+fn fits(voter: Seat, answers: [Seat?], seats: Size) -> Bool {
+  voter < seats and answers.size == seats and answers.all(answer => (answer else 0) < seats)
 }
+
+spec fn is_unplayed(party: Party) -> Bool {
+  party.ballots.size == 0
+    and every note in party.notes { note.stage == :open and note.vote is none }
+}
+
+spec fn starts_afresh(was: Party, now: Party) -> Bool { is_unplayed(now) and now.deal > was.deal }
 
 // The guests and the authors stay as they were. A note goes forward by one stage at most, and its
 // vote changes only while it stays open.
 spec fn plays_on(was: Party, now: Party) -> Bool {
-  now.guests == was.guests and every number, note in now.notes {
+  now.guests == was.guests and now.deal == was.deal and every number, note in now.notes {
     earlier = was.notes[number]
     note.author == earlier.author and match (earlier.stage, note.stage) {
       (:open, :open) => true
@@ -75,18 +102,24 @@ spec fn plays_on(was: Party, now: Party) -> Bool {
 
 // Only the note `number` may differ.
 spec fn keeps_the_rest(was: Party, now: Party, number: Size) -> Bool {
-  now.guests == was.guests
+  identical(now, Party { ..was, notes: now.notes })
     and every other, note in was.notes { other == number or now.notes[other] == note }
 }
 
-pub fn Party.new(guests: [Guest], seed: Int) -> Party {
+pub fn Party.new(guests: [Guest], seed: Size) -> Party {
   require guests.size <= max_guests
-  claim result.guests == guests and is_unplayed(result.notes)
+  claim result.guests == guests and is_unplayed(result)
 
   var notes = List.filled_by(guests.size, author => Note { author })
   var rng = random.new(u64.wrap(seed))
   rng.shuffle(edit notes)
   Party { guests, notes }
+}
+
+// The next deal goes up by the seed, and not just by one, so a party that was cleared and booked
+// again doesn't repeat the last one's deals.
+fn Party.dealt_again(self, guests: [Guest], seed: Size) -> Party {
+  Party { ..Party(guests, seed), deal: @deal + 1 + seed }
 }
 
 pub fn Party.exhibits(self) -> List<Exhibit> {
@@ -98,20 +131,34 @@ pub fn Party.exhibits(self) -> List<Exhibit> {
       and exhibit.stage == note.stage
       and if note.stage == :confessed {
         exhibit.author == note.author
+          and exhibit.answers.size == @guests.size
+          and every voter, answer in exhibit.answers {
+            answer == if @ballots.get(voter) is some(answers) { answers[number] } else { none }
+          }
       } else {
-        exhibit.author is none
+        exhibit.author is none and exhibit.answers.is_empty()
       }
   }
 
-  @notes.map(note => Exhibit {
-    text: @guests[note.author].unsigned,
-    vote: note.vote,
-    stage: note.stage,
-    author: if note.stage == :confessed { note.author } else { none },
+  List.filled_by(@notes.size, number => {
+    note = @notes[number]
+    is_unmasked = note.stage == :confessed
+    Exhibit {
+      text: @guests[note.author].unsigned,
+      vote: note.vote,
+      stage: note.stage,
+      author: if is_unmasked { note.author } else { none },
+      answers: if is_unmasked { @answers_for(number) } else { [] },
+    }
   })
 }
 
-// Two parties that differ only in who wrote the masked notes have the same exhibits.
+fn Party.answers_for(self, number: Size) -> List<Seat?> {
+  List.filled_by(@guests.size, voter => (try @ballots.get(voter))[number])
+}
+
+// Two parties that differ only in who wrote the masked notes, and in what the ballots say of them,
+// have the same exhibits.
 pub proof fn exhibits_keep_the_secret(one: Party, other: Party) {
   require one.notes.size == other.notes.size
   require every number, note in one.notes {
@@ -119,7 +166,9 @@ pub proof fn exhibits_keep_the_secret(one: Party, other: Party) {
     one.guests[note.author].unsigned == other.guests[twin.author].unsigned
       and note.vote == twin.vote
       and note.stage == twin.stage
-      and if note.stage == :confessed { note.author == twin.author }
+      and if note.stage == :confessed {
+        note.author == twin.author and one.answers_for(number) == other.answers_for(number)
+      }
   }
 
   claim one.exhibits() == other.exhibits()
@@ -170,7 +219,7 @@ pub fn Party.seat_of(self, name: Str?) -> Seat? {
 }
 
 // Any change to the guests starts the game again, since every guess depends on all of them.
-pub fn Party.book(edit self, guest: Guest, replacing: Guest?, seed: Int) -> Refusal? {
+pub fn Party.book(edit self, guest: Guest, replacing: Guest?, seed: Size) -> Refusal? {
   spec place = (old self).seat_of(replacing?.name) else old @guests.size
   claim result == (old self).refusal(guest, replacing)
 
@@ -184,33 +233,64 @@ pub fn Party.book(edit self, guest: Guest, replacing: Guest?, seed: Int) -> Refu
   // The only writing that can be lost is what the form was opened on.
   claim every seat, booked in old @guests { replacing == booked or @guests.get(seat) == booked }
 
-  claim if @guests == old @guests { self == old self } else { is_unplayed(@notes) }
+  claim if @guests == old @guests { self == old self } else { is_unplayed(self) }
   claim if result is not none { identical(self, old self) }
 
   if @refusal(guest, replacing) is some(refusal) { return refusal }
   var guests = copy @guests
   if @seat_of(replacing?.name) is some(seat) { guests[seat] = guest } else { guests.push(guest) }
-  if guests != @guests { self = Party(guests, seed) }
+  if guests != @guests { self = @dealt_again(guests, seed) }
   none
 }
 
-pub fn Party.dismiss(edit self, name: Str, seed: Int) {
+pub fn Party.dismiss(edit self, name: Str, seed: Size) {
   claim match (old self).seat_of(name) {
-    some(gone) =>
-      @guests == (old @guests)[..gone] + (old @guests)[gone + 1..] and is_unplayed(@notes)
+    some(gone) => @guests == (old @guests)[..gone] + (old @guests)[gone + 1..] and is_unplayed(self)
     none => identical(self, old self)
   }
 
   seat = @seat_of(name) else return
   var guests = copy @guests
   guests.remove(seat)
-  self = Party(guests, seed)
+  self = @dealt_again(guests, seed)
 }
 
-pub fn Party.restart(edit self, seed: Int) {
-  claim @guests == old @guests and is_unplayed(@notes)
+pub fn Party.has_voted(self, seat: Seat) -> Bool { @ballots.has(seat) }
 
-  self = Party(@guests, seed)
+// The first print closes the box.
+pub fn Party.is_box_open(self) -> Bool {
+  claim result == every note in @notes { note.stage == :open }
+
+  @notes.all(note => note.stage == :open)
+}
+
+pub table BallotRefusal | message: Str {
+  restarted             | "The round was started again in another tab, so this ballot can't be counted."
+  closed                | "A print was run in another tab, which closed the box, so this ballot can't be counted."
+}
+
+pub fn Party.hand_in_ballot(edit self, ballot: Ballot) -> BallotRefusal? {
+  spec is_current =
+    ballot.deal == old @deal and fits(ballot.voter, ballot.answers, old @guests.size)
+  claim (result == BallotRefusal.restarted) == not is_current
+  claim (result is none) == (is_current and (old self).is_box_open())
+  claim if result is not none { identical(self, old self) }
+
+  // It replaces the voter's own ballot, and changes nothing else.
+  claim if result is none { @ballots.get(ballot.voter) == ballot.answers }
+  claim every other: Seat {
+    other == ballot.voter or @ballots.get(other) == (old @ballots).get(other)
+  }
+
+  claim identical(self, Party { ..old self, ballots: @ballots })
+
+  if ballot.deal != @deal or not fits(ballot.voter, ballot.answers, @guests.size) {
+    return :restarted
+  }
+
+  if not @is_box_open() { return :closed }
+  @ballots[ballot.voter] = ballot.answers
+  none
 }
 
 // Nobody can change their vote once they've seen the page's guess.
@@ -236,9 +316,9 @@ pub fn Party.reveal_guess(edit self, number: Size) {
 
 // Whether starting again would lose anything.
 pub fn Party.has_begun(self) -> Bool {
-  claim result == not is_unplayed(@notes)
+  claim result == not is_unplayed(self)
 
-  @notes.any(note => note.stage != :open or note.vote is not none)
+  not @ballots.is_empty() or @notes.any(note => note.stage != :open or note.vote is not none)
 }
 
 pub fn Party.is_lineup_over(self) -> Bool {

@@ -1,6 +1,6 @@
 fn guest(name: Str) -> Guest { Guest { name, signed: "by {name}", unsigned: "from nobody" } }
 
-fn trio(seed: Int = 1) -> Party { Party([guest("Ann"), guest("Bo"), guest("Cy")], seed) }
+fn trio(seed: Size = 1) -> Party { Party([guest("Ann"), guest("Bo"), guest("Cy")], seed) }
 
 fn names(party: Party) -> List<Text> { party.guests.map(one => one.name) }
 
@@ -79,6 +79,43 @@ test "a note is voted on, then guessed, and confessed once the whole lineup is o
   party.reveal_guess(1)
   expect party.notes.map(note => note.stage) == [Stage.guessed, :confessed, :guessed]
   expect party.notes[1].vote == 2
+}
+
+fn ballot(party: Party, voter: Seat, answers: List<Seat?>) -> Ballot {
+  Ballot { voter, answers, deal: party.deal }
+}
+
+test "a ballot replaces its voter's last one, and shows only with an unmasked note" {
+  var party = trio()
+  expect party.hand_in_ballot(ballot(party, 2, [0, 0, 0])) is none and party.has_begun()
+  expect party.hand_in_ballot(ballot(party, 0, [1, none, 0])) is none
+  expect party.hand_in_ballot(ballot(party, 2, [1, 2, none])) is none
+  expect [0, 1, 2].map(seat => party.has_voted(seat)) == [true, false, true]
+  for number in 0..3 { party.reveal_guess(number) }
+  party.confess(1)
+  expect party.exhibits().map(note => note.answers) == [[], [none, none, 2], []]
+}
+
+test "a ballot is refused after the first print, or if the notes have been dealt again" {
+  var party = trio()
+  late = ballot(party, 0, [1, 1, 1])
+  party.reveal_guess(2)
+  expect party.hand_in_ballot(late) == BallotRefusal.closed
+
+  // The same seed gives the very same shuffle.
+  expect party.book(guest("Bob"), guest("Bo"), 1) is none
+  expect party.hand_in_ballot(late) == BallotRefusal.restarted and not party.has_begun()
+}
+
+test "a ballot that doesn't fit the lineup is refused" {
+  var party = trio()
+  for misfit in [
+    ballot(party, 3, [0, 0, 0]),
+    ballot(party, 0, [0, 0]),
+    ballot(party, 0, [0, 3, 0]),
+  ] {
+    expect party.hand_in_ballot(misfit) is not none
+  }
 }
 
 expect "{letter(0)}{letter(7)}" == "AH"

@@ -83,11 +83,11 @@ pub fn confess(number: Size) { play(it => it.confess(number)) }
 
 pub fn restart() {
   seed = new_seed()
-  play(it => it.restart(seed))
+  play(it => it = Party(it.guests, seed))
 }
 
 fn play(move: pure fn(edit Party)) {
   if @is_own { @saved_party.change(move) } else { move(edit @sample_party) }
 }
 
-fn new_seed() -> Int { Random.below(1_000_000_000) }
+fn new_seed() -> Size { Random.below(1_000_000_000) }
