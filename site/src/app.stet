@@ -3,6 +3,7 @@ import icons { Icon }
 import router
 import widgets/dialog
 import widgets/tabs
+import ./ballot_box { OpenBallot }
 import ./confessions { Confessions }
 import ./dry_run_screen { DryRun }
 import ./forgery { Forgery }
@@ -26,6 +27,7 @@ claim never uses Storage.set except [
   state.book,
   state.dismiss,
   state.dismiss_everyone,
+  state.hand_in_ballot,
   state.vote,
   state.reveal_guess,
   state.confess,
@@ -65,6 +67,7 @@ view Page() {
         <div id="screen" tabindex="-1"><CurrentScreen/></div>
       </tabs.Panel>
     </main>
+    <OpenBallot/>
     <dialog.ConfirmDialog/>
   </div>
 }

@@ -2,7 +2,7 @@
 
 .envelope[aria-pressed="true"] { color: var(--ink); background: var(--paper); }
 
-.round {
+.hearing {
   display: grid;
   grid-template: "note controls" minmax(15rem, auto) "table table" / minmax(0, 1fr) 27rem;
   gap: 1.25rem;
@@ -33,7 +33,7 @@ h3 { margin: 0 0 0.3rem; font: normal 1.7rem/1.15 var(--font-heading); }
 p { margin: 0; color: var(--faded-chalk); }
 
 @media (width < 58rem) {
-  .round { grid-template: "note" "table" "controls" / minmax(0, 1fr); }
+  .hearing { grid-template: "note" "table" "controls" / minmax(0, 1fr); }
   .note { max-height: 30rem; padding: 1rem; font-size: 0.92rem; }
 }
 

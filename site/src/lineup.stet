@@ -1,5 +1,6 @@
 // The game itself. The players accuse someone of a note, and then the page has its turn.
 import icons { Icon }
+import ./ballot_box { BallotBox, confirm_closing, is_half_voted }
 import ./evidence { Evidence }
 import ./finding { Finding }
 import ./light_table { LightTable, Sweep }
@@ -23,6 +24,7 @@ pub view Lineup() {
   }
 
   <section class="screen">
+    if state.is_own { <BallotBox/> }
     <div class="row" role="group" aria-label="Notes">
       for at, note in state.exhibits key at {
         <button class="envelope" aria-pressed={at == @number} on.click={@chosen = at}>
@@ -32,9 +34,10 @@ pub view Lineup() {
       }
     </div>
     if state.exhibits.get(@number) is some(note) {
-      // A round remembers seats, so it starts over if another tab adds or removes a suspect.
-      <Round
-        key="{@number} {state.names.size} {note.text}"
+      // A hearing remembers seats and may be asking a question, so it starts over if another tab
+      // deals the notes again.
+      <Hearing
+        key="{@number} {state.party.deal} {state.names.size} {note.text}"
         number={@number}
         note={note}
         on.next={move_on()}
@@ -47,9 +50,10 @@ fn first_open_note() -> Size? { state.exhibits.find_where(note => note.stage == 
 
 type Phase = voting | sweeping | revealed
 
-view Round(number: Size, note: Exhibit, on.next) {
+view Hearing(number: Size, note: Exhibit, on.next) {
   var moving = Sweep {}
   var inspected: Seat? = none
+  var is_asking = false
 
   live report: Report = state.reports[number]
   live phase: Phase = if note.stage == :open {
@@ -89,15 +93,23 @@ view Round(number: Size, note: Exhibit, on.next) {
     }
   }
 
+  // A task stops with its view, which takes the question away if the round is restarted meanwhile.
+  task ask_first {
+    run while @is_asking
+
+    if await confirm_closing() { run_print() }
+    @is_asking = false
+  }
+
   fn advance() {
     match @phase {
-      :voting => run_print()
+      :voting => if is_half_voted() { @is_asking = true } else { run_print() }
       :sweeping => run_print.stop()
       :revealed => on.next()
     }
   }
 
-  <div class="round">
+  <div class="hearing">
     <article class="note paper" tabindex="0" aria-label="The unsigned note">
       <MarkedText text={note.text}/>
     </article>

@@ -3,7 +3,7 @@ import storage
 import ./comparison { Comparison, compare }
 import ./dry_run { TrackRecord, Trial, dry_run, skipped_pieces }
 import ./guest { Guest }
-import ./party { Exhibit, Party, Refusal }
+import ./party { Ballot, BallotRefusal, Exhibit, Party, Refusal }
 import ./repeats { Writing }
 import ./report { Card, Report }
 import ./sample
@@ -74,6 +74,10 @@ pub fn dismiss_everyone() {
 
 // Removing a key fails only in a browser that allows no storage, and so has nothing to remove.
 fn erase(key: Str) { _ = Storage.set(:local, key, none) }
+
+pub fn hand_in_ballot(ballot: Ballot) -> BallotRefusal? {
+  @saved_party.change(it => it.hand_in_ballot(ballot))
+}
 
 pub fn vote(number: Size, seat: Seat?) { play(it => it.vote(number, seat)) }
 

@@ -1,0 +1,39 @@
+p { margin: 0; overflow-wrap: anywhere; }
+
+.ballot-box { display: grid; grid-template-columns: minmax(0, 1fr); gap: 0.75rem; }
+
+.ballot-box p { color: var(--faded-chalk); }
+
+b, .turnout { color: var(--chalk); }
+
+.voters { display: flex; flex-wrap: wrap; gap: 0.5rem; }
+
+.voters button { min-height: 2.5rem; max-width: 100%; white-space: normal; overflow-wrap: anywhere; }
+
+.ballot {
+  width: min(40rem, 100vw - 1.5rem);
+  max-width: none;
+  color: var(--ink);
+  background: var(--paper);
+}
+
+form, .question { display: grid; grid-template-columns: minmax(0, 1fr); max-width: none; }
+
+h2 { overflow-wrap: anywhere; }
+
+.question { gap: 0.6rem; padding-top: 1rem; border-top: 1px dashed var(--rule); }
+
+h3 { margin: 0; font: bold 1.1rem var(--font-typed); }
+
+.text {
+  max-height: 60dvh;
+  overflow-y: auto;
+  font: 0.9rem/1.45 var(--font-typed);
+  white-space: pre-line;
+}
+
+select { width: 100%; min-width: 0; }
+
+footer { justify-content: end; }
+
+.problem { flex-basis: 100%; font-weight: bold; color: var(--red); }

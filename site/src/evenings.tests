@@ -1,0 +1,39 @@
+// The evening that the tests of ballots, points and rounds share. It has the sample case's texts.
+import json
+import test_tabs { BrowserTab, css, open_tab }
+import ./guest { Guest }
+import ./party { Ballot, Party, letter }
+import ./sample
+import ./verdict { Seat }
+
+// With the sample's seed, notes A to D are by Pip, Lady Ottoline, Aunt Dot and the Colonel.
+pub fn booked(guests: [Guest] = sample.guests) -> Party { Party(guests, sample.seed) }
+
+// Everyone has voted but Aunt Dot.
+pub fn voted() -> Party {
+  var party = booked()
+  ballots: List<List<Seat?>> = [[1, 0, 2, 3], [2, 3, 0, 2], [1, 0, 0, none]]
+  for voter, answers in ballots {
+    expect party.hand_in_ballot(Ballot { voter, answers, deal: party.deal }) is none
+  }
+
+  party
+}
+
+pub fn open_at(screen: Str, party: Party) -> BrowserTab {
+  tab = open_tab("/")
+  tab.store(:local, "party", json.encode(party))
+  tab.click("Your party")
+  tab.click(screen)
+  tab
+}
+
+// `answers` has a name, or nothing, for each note in turn.
+pub fn fill_ballot(tab: BrowserTab, voter: Str, answers: [Str]) {
+  tab.click("{voter}'s ballot")
+  for number, name in answers {
+    if not name.is_empty() { tab.type("Who wrote note {letter(number)}?", name) }
+  }
+}
+
+pub fn problems(tab: BrowserTab) -> List<Text> { tab.texts(css(".problem")) }
