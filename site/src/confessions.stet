@@ -1,6 +1,7 @@
 // Unmasks the authors one at a time, and keeps score. This comes after the whole lineup, so that
 // nobody can get the last note by elimination.
 import ./comparison { Outcome, outcome_of }
+import ./earnings { Earnings }
 import ./fingerprint { Fingerprint }
 import ./party { Exhibit, letter }
 import ./points { points }
@@ -108,6 +109,9 @@ view Confession(number: Size, note: Exhibit) {
           </button>
         }
       </div>
+      if state.is_own and note.author is some(author) {
+        <Earnings note={note} author={author} reading={state.readings[number]}/>
+      }
     }
   </li>
 }

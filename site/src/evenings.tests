@@ -9,14 +9,23 @@ import ./verdict { Seat }
 // With the sample's seed, notes A to D are by Pip, Lady Ottoline, Aunt Dot and the Colonel.
 pub fn booked(guests: [Guest] = sample.guests) -> Party { Party(guests, sample.seed) }
 
+pub fn with_ballot(take party: Party, voter: Seat, answers: List<Seat?>) -> Party {
+  expect party.hand_in_ballot(Ballot { voter, answers, deal: party.deal }) is none
+  party
+}
+
 // Everyone has voted but Aunt Dot.
 pub fn voted() -> Party {
   var party = booked()
   ballots: List<List<Seat?>> = [[1, 0, 2, 3], [2, 3, 0, 2], [1, 0, 0, none]]
-  for voter, answers in ballots {
-    expect party.hand_in_ballot(Ballot { voter, answers, deal: party.deal }) is none
-  }
+  for voter, answers in ballots { party = with_ballot(party, voter, answers) }
+  party
+}
 
+// Runs every print, and unmasks these notes.
+pub fn played(take party: Party, unmasked: [Size] = [0, 1, 2, 3]) -> Party {
+  for number in 0..party.guests.size { party.reveal_guess(number) }
+  for number in unmasked { party.confess(number) }
   party
 }
 

@@ -4,6 +4,7 @@ import ./comparison { Comparison, compare }
 import ./dry_run { TrackRecord, Trial, dry_run, skipped_pieces }
 import ./guest { Guest }
 import ./party { Ballot, BallotRefusal, Exhibit, Party, Refusal }
+import ./points { Reading }
 import ./repeats { Writing }
 import ./report { Card, Report }
 import ./sample
@@ -50,6 +51,8 @@ pub live reports: List<Report> = List.filled_by(
   @exhibits.size,
   number => Report.on_note(@exhibits[number], @comparisons[number], @cards),
 )
+
+pub live readings: List<Reading> = @comparisons.map(comparison => Reading.of(comparison))
 
 pub fn show_party(is_own: Bool) { @saved_choice.set(is_own) }
 
