@@ -4,16 +4,15 @@ import ./comparison { Outcome, outcome_of }
 import ./earnings { Earnings }
 import ./fingerprint { Fingerprint }
 import ./party { Exhibit, letter }
-import ./points { points }
 import ./screens { Onward }
+import ./standings { Standings }
 import ./state
 import ./verdict { Seat }
 
 pub view Confessions() {
   live notes = state.exhibits
-  live guesses = state.reports.map(report => report.guess())
-  live room = points(@notes.map(note => note.vote), @notes)
-  live page = points(@guesses, @notes)
+  live room = state.scores.room
+  live page = state.scores.page
   live is_over = @notes.all(note => note.stage == :confessed)
 
   <section class="screen">
@@ -40,6 +39,7 @@ pub view Confessions() {
     <ul class="files" tabindex="-1" aria-label="Notes">
       for number, note in @notes key number { <Confession number={number} note={note}/> }
     </ul>
+    if state.is_own { <Standings/> }
     <div class="row">
       if not state.party.is_lineup_over() {
         <Onward to={:lineup}>"Back to the lineup"</Onward>

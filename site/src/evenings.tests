@@ -46,3 +46,10 @@ pub fn fill_ballot(tab: BrowserTab, voter: Str, answers: [Str]) {
 }
 
 pub fn problems(tab: BrowserTab) -> List<Text> { tab.texts(css(".problem")) }
+
+// Each line of the standings, as "place | name | round | total".
+pub fn standings(tab: BrowserTab) -> List<Text> {
+  tab.texts(css(".standings td")).chunks(4).map(cells => cells.join(" | "))
+}
+
+pub fn room_and_page(tab: BrowserTab) -> Text { tab.texts(css(".standings > p"))[0] }

@@ -8,6 +8,7 @@ import ./points { Reading }
 import ./repeats { Writing }
 import ./report { Card, Report }
 import ./sample
+import ./scores { Scores }
 import ./unfinished
 import ./verdict { Seat }
 import ./words { words_of }
@@ -53,6 +54,8 @@ pub live reports: List<Report> = List.filled_by(
 )
 
 pub live readings: List<Reading> = @comparisons.map(comparison => Reading.of(comparison))
+pub live scores = Scores.of_round(@exhibits, @readings)
+pub live totals: Scores = @scores
 
 pub fn show_party(is_own: Bool) { @saved_choice.set(is_own) }
 
