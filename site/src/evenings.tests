@@ -5,6 +5,7 @@ import ./guest { Guest }
 import ./party { Ballot, Party, letter }
 import ./sample
 import ./verdict { Seat }
+import ./words { words_of }
 
 // With the sample's seed, notes A to D are by Pip, Lady Ottoline, Aunt Dot and the Colonel.
 pub fn booked(guests: [Guest] = sample.guests) -> Party { Party(guests, sample.seed) }
@@ -53,3 +54,29 @@ pub fn standings(tab: BrowserTab) -> List<Text> {
 }
 
 pub fn room_and_page(tab: BrowserTab) -> Text { tab.texts(css(".standings > p"))[0] }
+
+// After round 1, Lady Ottoline and Pip swap notes, and the Colonel cuts his own to 79 words.
+pub const new_notes: List<Text> = [
+  sample.guests[1].unsigned,
+  sample.guests[0].unsigned,
+  words_of(sample.guests[2].unsigned)[..79].join(" "),
+  sample.guests[3].unsigned,
+]
+
+// Round 2, with the notes of the first few guests in. They're in the same order as in round 1.
+pub fn second_round(notes_in: Size = 4) -> Party {
+  var party = played(voted())
+  party.next_round(sample.seed)
+  for seat in 0..notes_in {
+    expect party.hand_in_note(party.guests[seat].name, new_notes[seat], sample.seed) is none
+  }
+
+  party
+}
+
+// Only Aunt Dot has voted, and the room accuses Lady Ottoline of her own note.
+pub fn second_round_voted() -> Party {
+  var party = with_ballot(second_round(), 3, [1, 1, none, 0])
+  party.vote(1, 0)
+  party
+}

@@ -5,8 +5,11 @@ import ./print { Print }
 import ./ridges
 import ./words { words_of }
 
+// `unsigned` is this round's note, and is empty until it's handed in.
 pub data Guest { name: Text, signed: Text, unsigned: Text }
 Guest is Json
+
+pub fn Guest.has_note(self) -> Bool { not @unsigned.is_empty() }
 
 pub fn Guest.print(self) -> Print { Print.of(words_of(@signed)) }
 

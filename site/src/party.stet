@@ -1,8 +1,12 @@
-// Who is playing, and how far the game has got with each of their notes.
+// Who is playing, what they've scored, and how far this round has got with each of their notes.
 import json { Json }
 import random
 import unicode
+import ./comparison { compare }
 import ./guest { Guest }
+import ./points { Reading }
+import ./repeats { Writing }
+import ./scores { Scores }
 import ./verdict { Seat }
 import ./words { visible, words_of }
 
@@ -33,6 +37,10 @@ pub type Party {
   pub readonly guests: List<Guest>,
   notes: List<Note>,
   ballots: Map<Seat, List<Seat?>> = Map(),
+  pub readonly round: Int = 1,
+
+  // What was earned in the rounds before this one.
+  pub readonly banked: Scores = Scores {},
 
   // This changes at every shuffle, so a ballot can't be taken for one on other notes or suspects.
   pub readonly deal: Int = 0,
@@ -50,6 +58,14 @@ pub type Party {
   }
 
   claim every voter, answers in @ballots { fits(voter, answers, @guests.size) }
+
+  // No points are left over for a new guest to find.
+  claim @banked.guests.size <= @guests.size
+
+  // Nothing is played until every note is in.
+  claim if any guest in @guests { not guest.has_note() } {
+    @ballots.size == 0 and every note in @notes { note.stage == :open and note.vote is none }
+  }
 
   // Whatever is done to a party, even by a move that's added later, it keeps the order of play.
   claim every method { starts_afresh(old self, self) or plays_on(old self, self) }
@@ -69,6 +85,18 @@ pub type Party {
         if note.stage == :confessed { (old @notes).get(number) == note }
       }
     }
+  }
+
+  // A finished round stays just as it is until the next begins, and is banked once, at that moment.
+  // An unfinished one banks nothing. `dismiss` says what it does with the guests' totals.
+  claim every method except [new_game] {
+    identical(self, old self)
+      or (@round == old @round + (if (old self).is_finished() { 1 } else { 0 })
+        and @banked.room == (old self).settled().room
+        and @banked.page == (old self).settled().page)
+  }
+  claim every method except [new_game, dismiss] {
+    identical(self, old self) or @banked.guests == (old self).settled().guests
   }
 
 pub Party is Json
@@ -119,11 +147,18 @@ pub fn Party.new(guests: [Guest], seed: Size) -> Party {
 // The next deal goes up by the seed, and not just by one, so a party that was cleared and booked
 // again doesn't repeat the last one's deals.
 fn Party.dealt_again(self, guests: [Guest], seed: Size) -> Party {
-  Party { ..Party(guests, seed), deal: @deal + 1 + seed }
+  Party { ..Party(guests, seed), round: @round, banked: copy @banked, deal: @deal + 1 + seed }
 }
 
+pub fn Party.has_every_note(self) -> Bool {
+  claim result == every guest in @guests { guest.unsigned != "" }
+
+  @guests.all(guest => guest.has_note())
+}
+
+// There are none until every note is in, or the first to be handed in would have a known author.
 pub fn Party.exhibits(self) -> List<Exhibit> {
-  claim result.size == @notes.size
+  claim result.size == if @has_every_note() { @notes.size } else { 0 }
   claim every number, exhibit in result {
     note = @notes[number]
     exhibit.text == @guests[note.author].unsigned
@@ -140,6 +175,7 @@ pub fn Party.exhibits(self) -> List<Exhibit> {
       }
   }
 
+  if not @has_every_note() { return [] }
   List.filled_by(@notes.size, number => {
     note = @notes[number]
     is_unmasked = note.stage == :confessed
@@ -160,7 +196,7 @@ fn Party.answers_for(self, number: Size) -> List<Seat?> {
 // Two parties that differ only in who wrote the masked notes, and in what the ballots say of them,
 // have the same exhibits.
 pub proof fn exhibits_keep_the_secret(one: Party, other: Party) {
-  require one.notes.size == other.notes.size
+  require one.notes.size == other.notes.size and one.has_every_note() == other.has_every_note()
   require every number, note in one.notes {
     twin = other.notes[number]
     one.guests[note.author].unsigned == other.guests[twin.author].unsigned
@@ -252,6 +288,7 @@ pub fn Party.dismiss(edit self, name: Str, seed: Size) {
   seat = @seat_of(name) else return
   var guests = copy @guests
   guests.remove(seat)
+  if seat < @banked.guests.size { @banked.guests.remove(seat) }
   self = @dealt_again(guests, seed)
 }
 
@@ -259,9 +296,9 @@ pub fn Party.has_voted(self, seat: Seat) -> Bool { @ballots.has(seat) }
 
 // The first print closes the box.
 pub fn Party.is_box_open(self) -> Bool {
-  claim result == every note in @notes { note.stage == :open }
+  claim result == (@has_every_note() and every note in @notes { note.stage == :open })
 
-  @notes.all(note => note.stage == :open)
+  @has_every_note() and @notes.all(note => note.stage == :open)
 }
 
 pub table BallotRefusal | message: Str {
@@ -295,12 +332,13 @@ pub fn Party.hand_in_ballot(edit self, ballot: Ballot) -> BallotRefusal? {
 
 // Nobody can change their vote once they've seen the page's guess.
 pub fn Party.vote(edit self, number: Size, vote: Seat?) {
-  spec is_valid = if vote is some(seat) { seat < old @guests.size }
+  spec is_valid = (old self).has_every_note() and if vote is some(seat) { seat < old @guests.size }
   claim keeps_the_rest(old self, self, number)
   claim if (old @notes).get(number) is some(was) {
     @notes[number] == if was.stage == :open and is_valid { Note { ..was, vote } } else { was }
   }
 
+  if not @has_every_note() { return }
   if vote is some(seat) and seat >= @guests.size { return }
   if @notes.get(number)?.stage == Stage.open { @notes[number].vote = vote }
 }
@@ -308,9 +346,15 @@ pub fn Party.vote(edit self, number: Size, vote: Seat?) {
 pub fn Party.reveal_guess(edit self, number: Size) {
   claim keeps_the_rest(old self, self, number)
   claim if (old @notes).get(number) is some(was) {
-    @notes[number] == if was.stage == :open { Note { ..was, stage: :guessed } } else { was }
+    @notes[number]
+      == if was.stage == :open and (old self).has_every_note() {
+        Note { ..was, stage: :guessed }
+      } else {
+        was
+      }
   }
 
+  if not @has_every_note() { return }
   if @notes.get(number)?.stage == Stage.open { @notes[number].stage = :guessed }
 }
 
@@ -341,6 +385,87 @@ pub fn Party.confess(edit self, number: Size) {
 
   if not @is_lineup_over() { return }
   if @notes.get(number)?.stage == Stage.guessed { @notes[number].stage = :confessed }
+}
+
+pub fn Party.is_finished(self) -> Bool {
+  claim result == (@notes.size > 0 and every note in @notes { note.stage == :confessed })
+
+  not @notes.is_empty() and @notes.all(note => note.stage == :confessed)
+}
+
+// This tests the notes afresh, so what's banked can't come from a tab that's out of date.
+fn Party.round_scores(self) -> Scores {
+  claim result.guests.size <= @guests.size
+
+  samples = @guests.map(guest => Writing.of(words_of(guest.signed)))
+  notes = @exhibits()
+  Scores.of_round(notes, notes.map(note => Reading.of(compare(words_of(note.text), samples))))
+}
+
+// All that was earned in finished rounds.
+fn Party.settled(self) -> Scores {
+  if @is_finished() { @banked.plus(@round_scores()) } else { @banked }
+}
+
+spec fn awaits_every_note(was: Party, now: Party) -> Bool {
+  now.guests.size == was.guests.size and every seat, guest in now.guests {
+    guest.name == was.guests[seat].name
+      and guest.signed == was.guests[seat].signed
+      and guest.unsigned == ""
+  }
+}
+
+fn Party.without_notes(self, seed: Size) -> Party {
+  @dealt_again(@guests.map(guest => Guest { ..guest, unsigned: "" }), seed)
+}
+
+pub fn Party.next_round(edit self, seed: Size) {
+  claim if (old self).is_finished() {
+    awaits_every_note(old self, self) and @round == old @round + 1
+  } else {
+    identical(self, old self)
+  }
+
+  if not @is_finished() { return }
+  self = Party { ..@without_notes(seed), round: @round + 1, banked: @settled() }
+}
+
+pub fn Party.new_game(edit self, seed: Size) {
+  claim if (old self).is_finished() {
+    awaits_every_note(old self, self) and @round == 1 and @banked == Scores {}
+  } else {
+    identical(self, old self)
+  }
+
+  if not @is_finished() { return }
+  self = Party { ..@without_notes(seed), round: 1, banked: Scores {} }
+}
+
+// Takes a note from a guest who has yet to write one.
+pub fn Party.hand_in_note(edit self, name: Str, text: Str, seed: Size) -> Refusal? {
+  spec place = (old self).seat_of(name)
+  claim (result is none)
+    == (place is some(seat)
+      and not (old @guests)[seat].has_note()
+      and 1 <= words_of(text).size <= 5000)
+
+  claim if result is not none { identical(self, old self) }
+  claim @guests.size == old @guests.size and every seat, was in old @guests {
+    @guests[seat].name == was.name
+      and @guests[seat].signed == was.signed
+      and @guests[seat].unsigned
+        == if result is none and place == seat { text } else { was.unsigned[..] }
+  }
+
+  seat = @seat_of(name) else return :outdated
+  if @guests[seat].has_note() { return :outdated }
+  words = words_of(text).size
+  if words == 0 { return :nothing_unsigned }
+  if words > max_words { return :too_long }
+  var guests = copy @guests
+  guests[seat].unsigned = text
+  self = @dealt_again(guests, seed)
+  none
 }
 
 // Notes are known by letters, beginning with A.

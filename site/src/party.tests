@@ -1,3 +1,5 @@
+import ./evenings { played, second_round, second_round_voted, voted }
+
 fn guest(name: Str) -> Guest { Guest { name, signed: "by {name}", unsigned: "from nobody" } }
 
 fn trio(seed: Size = 1) -> Party { Party([guest("Ann"), guest("Bo"), guest("Cy")], seed) }
@@ -116,6 +118,54 @@ test "a ballot that doesn't fit the lineup is refused" {
   ] {
     expect party.hand_in_ballot(misfit) is not none
   }
+}
+
+test "the next round banks a finished one once, and leaves an unfinished one alone" {
+  var party = played(voted(), [0, 1, 2])
+  party.next_round(1)
+  party.new_game(1)
+  expect party == played(voted(), [0, 1, 2])
+  party.confess(3)
+  for _ in 0..2 { party.next_round(1) }
+  expect party.round == 2 and party.banked == Scores { guests: [3, 2, 5, 3], room: 0, page: 3 }
+  expect party.guests.all(one => not one.has_note()) and not party.has_begun()
+}
+
+test "totals add up over the rounds, until a new game" {
+  var party = played(second_round_voted())
+  var other = copy party
+  party.next_round(1)
+  expect party.round == 3 and party.banked == Scores { guests: [6, 4, 5, 5], room: 1, page: 3 }
+  other.new_game(1)
+  expect other.round == 1 and other.banked == Scores {} and other.guests == party.guests
+}
+
+test "no note can be read, voted on or run until all are in" {
+  var party = second_round(3)
+  party.vote(0, 1)
+  party.reveal_guess(0)
+  expect party.hand_in_ballot(ballot(party, 0, [0, 0, 0, 0])) is not none
+  expect party == second_round(3) and party.exhibits() == []
+}
+
+test "a new note has the usual limits, and can't replace one that's in" {
+  var party = second_round(3)
+  expect party.hand_in_note("Aunt Dot", "?!", 1) == Refusal.nothing_unsigned
+  expect party.hand_in_note("Aunt Dot", "a ".repeat(5001), 1) == Refusal.too_long
+  expect party.hand_in_note("Pip", "again", 1) == Refusal.outdated
+  expect party.hand_in_note("Nobody", "hello", 1) == Refusal.outdated
+  expect party.hand_in_note("Aunt Dot", "a ".repeat(5000), 1) is none and party.exhibits().size == 4
+}
+
+test "the new notes are shuffled when the last comes in" {
+  waiting = second_round(3)
+  orders = Set.of(List.filled_by(200, seed => {
+    var party = copy waiting
+    _ = party.hand_in_note("Aunt Dot", "hello", seed)
+    party.notes.map(note => note.author)
+  }))
+
+  expect orders.size == 24
 }
 
 expect "{letter(0)}{letter(7)}" == "AH"

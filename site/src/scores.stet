@@ -1,4 +1,4 @@
-// Adds up a round's points, and ranks the guests.
+// Adds up the points of a round and of an evening, and ranks the guests.
 import json { Json }
 import ./party { Exhibit }
 import ./points { Reading, earned, points }
@@ -9,6 +9,21 @@ pub data Scores { guests: List<Int> = [], room: Int = 0, page: Int = 0 }
 pub Scores is Json
 
 pub fn Scores.at(self, seat: Seat) -> Int { @guests.get(seat) else 0 }
+
+pub fn Scores.plus(self, other: Scores) -> Scores {
+  claim result.guests.size == max(@guests.size, other.guests.size)
+  claim every seat: Seat { result.at(seat) == @at(seat) + other.at(seat) }
+  claim result.room == @room + other.room and result.page == @page + other.page
+
+  Scores {
+    guests: List.filled_by(
+      max(@guests.size, other.guests.size),
+      seat => @at(seat) + other.at(seat),
+    ),
+    room: @room + other.room,
+    page: @page + other.page,
+  }
+}
 
 // There's a note for each guest, and a reading for each note.
 pub fn Scores.of_round(notes: [Exhibit], readings: [Reading]) -> Scores {

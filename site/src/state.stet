@@ -55,7 +55,7 @@ pub live reports: List<Report> = List.filled_by(
 
 pub live readings: List<Reading> = @comparisons.map(comparison => Reading.of(comparison))
 pub live scores = Scores.of_round(@exhibits, @readings)
-pub live totals: Scores = @scores
+pub live totals: Scores = @party.banked.plus(@scores)
 
 pub fn show_party(is_own: Bool) { @saved_choice.set(is_own) }
 
