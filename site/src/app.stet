@@ -9,18 +9,21 @@ import ./dry_run_screen { DryRun }
 import ./forgery { Forgery }
 import ./lineup { Lineup }
 import ./party { Party }
+import ./rounds { NotesWanted, OpenNote }
 import ./screens { Screen, TooFewSuspects, switch_party }
 import ./state
 import ./suspects { Suspects }
 import ./unfinished
 
-// No guest is removed unless the players have said yes.
+// No guest is removed, and no total is zeroed, unless the players have said yes.
 claim before state.dismiss(_) { dialog.confirm returned true }
 claim before state.dismiss_everyone() { dialog.confirm returned true }
+claim before state.new_game() { dialog.confirm returned true }
 
-// New code can't get around those two, unless it's inside one of the functions that are listed
+// New code can't get around those, unless it's inside one of the functions that are listed
 // here.
 claim never uses Party.dismiss except [state.dismiss]
+claim never uses Party.new_game except [state.new_game]
 
 claim never uses Storage.set except [
   state.show_party,
@@ -31,8 +34,11 @@ claim never uses Storage.set except [
   state.vote,
   state.reveal_guess,
   state.confess,
-  state.restart,
+  state.next_round,
+  state.new_game,
+  state.hand_in_note,
   unfinished.keep_form,
+  unfinished.keep_note,
   unfinished.keep_forgery,
 ]
 
@@ -68,6 +74,7 @@ view Page() {
       </tabs.Panel>
     </main>
     <OpenBallot/>
+    <OpenNote/>
     <dialog.ConfirmDialog/>
   </div>
 }
@@ -77,6 +84,7 @@ view CurrentScreen() {
     :suspects => <Suspects/>
     _ if state.guests.size < 2 => <TooFewSuspects/>
     :dry_run => <DryRun/>
+    :lineup if not state.party.has_every_note() => <NotesWanted/>
     :lineup => <Lineup/>
     :confessions => <Confessions/>
     :forgery => <Forgery/>

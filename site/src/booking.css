@@ -12,6 +12,14 @@ form {
   max-width: none;
 }
 
+.new-note { width: min(40rem, 100vw - 1.5rem); }
+
+.new-note form { grid-template-columns: minmax(0, 1fr); }
+
+.new-note textarea { height: 12rem; }
+
+h2 { overflow-wrap: anywhere; }
+
 .fields { display: grid; gap: 0.75rem; }
 
 textarea {

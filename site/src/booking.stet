@@ -1,4 +1,4 @@
-// The form in which a friend hands in their writing.
+// The forms in which a friend hands in their writing, and each later round's note.
 import icons { Icon }
 import uploads
 import widgets/dialog
@@ -9,7 +9,7 @@ import ./party { Refusal, max_words }
 import ./print { Print }
 import ./repeats { Measure, Writing }
 import ./state
-import ./unfinished { Form }
+import ./unfinished { Form, NoteForm }
 import ./verdict {
   min_passage_little_words, min_passage_words, min_sample_little_words, min_sample_words,
 }
@@ -33,9 +33,7 @@ pub view Booking(start: Form, on.close) {
   }
 
   live signed_words = words_of(@draft.typed.signed)
-  live unsigned_words = words_of(@draft.typed.unsigned)
   live signed_measure = Writing.of(@signed_words).measure()
-  live unsigned_measure = Writing.of(@unsigned_words).measure()
 
   // Tracing a print takes too long to do at every key, so the preview waits for a pause.
   var preview = Print.of(@signed_words)
@@ -61,15 +59,7 @@ pub view Booking(start: Form, on.close) {
   action cancel() {
     skip if running
 
-    if not @draft.is_touched()
-        or await dialog.confirm(
-          "Throw away what you've typed?",
-          accept: "Throw it away",
-          decline: "Keep writing",
-          is_destructive: true,
-        ) {
-      await on.close()
-    }
+    if not @draft.is_touched() or await confirm_throwing_away() { await on.close() }
   }
 
   action add_files(files: List<File>) {
@@ -131,18 +121,10 @@ pub view Booking(start: Form, on.close) {
             </button>
           </div>
         } else {
-          <label>
-            "Unsigned note"
-            <textarea
-              autofocus={@draft.editing is not none}
-              value={edit @draft.typed.unsigned}
-              placeholder="Everyone else, look away! Write something new. Stuck? Explain where you were when the trifle vanished."
-            ></textarea>
-          </label>
-          <Gauge
-            measure={@unsigned_measure}
-            goal={min_passage_words}
-            advice={note_advice(@signed_words, @unsigned_words, @unsigned_measure)}
+          <NoteField
+            text={edit @draft.typed.unsigned}
+            signed={@signed_words}
+            has_focus={@draft.editing is not none}
           />
         }
       </div>
@@ -161,6 +143,78 @@ pub view Booking(start: Form, on.close) {
       </footer>
     </form>
   </dialog.AlertDialog>
+}
+
+pub view NewNote(start: NoteForm, on.close) {
+  var draft: NoteForm = start
+  var refusal: Refusal? = none
+
+  // Another tab may have removed or renamed the author, and the note is then refused.
+  live signed_words: List<Text> = match state.party.seat_of(@draft.author) {
+    some(seat) => state.samples[seat].words
+    none => []
+  }
+
+  task keep_typing {
+    restart on @draft
+
+    @refusal = none
+    unfinished.keep_note(@draft)
+  }
+
+  fn save() {
+    @refusal = state.hand_in_note(@draft.author, @draft.text)
+    if @refusal is none { on.close() }
+  }
+
+  action cancel() {
+    skip if running
+
+    if @draft.text.is_blank() or await confirm_throwing_away() { await on.close() }
+  }
+
+  <dialog.AlertDialog class="booking new-note light" aria-label="New note" on.close={cancel()}>
+    <form on.submit={save()}>
+      <div class="fields">
+        <h2>"{@draft.author}'s new note"</h2>
+        <NoteField text={edit @draft.text} signed={@signed_words} has_focus={true}/>
+      </div>
+      <footer>
+        if @refusal is some(refusal) { <p class="problem" role="alert">{refusal.message}</p> }
+        <button type="button" on.click={cancel()}>"Cancel"</button>
+        <button class="primary">"Seal the note"</button>
+      </footer>
+    </form>
+  </dialog.AlertDialog>
+}
+
+fn confirm_throwing_away() -> Bool {
+  await dialog.confirm(
+    "Throw away what you've typed?",
+    accept: "Throw it away",
+    decline: "Keep writing",
+    is_destructive: true,
+  )
+}
+
+// `signed` has the words of its author's signed writing.
+view NoteField(edit text: Text, signed: List<Text>, has_focus: Bool) {
+  live words = words_of(@text)
+  live measure = Writing.of(@words).measure()
+
+  <label>
+    "Unsigned note"
+    <textarea
+      autofocus={has_focus}
+      value={edit @text}
+      placeholder="Everyone else, look away! Write something new. Stuck? Explain where you were when the trifle vanished."
+    ></textarea>
+  </label>
+  <Gauge
+    measure={@measure}
+    goal={min_passage_words}
+    advice={note_advice(signed, @words, @measure)}
+  />
 }
 
 view Gauge(measure: Measure, goal: Int, advice: Str) {

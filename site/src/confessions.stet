@@ -4,6 +4,7 @@ import ./comparison { Outcome, outcome_of }
 import ./earnings { Earnings }
 import ./fingerprint { Fingerprint }
 import ./party { Exhibit, letter }
+import ./rounds { NotesWanted, PlayOn }
 import ./screens { Onward }
 import ./standings { Standings }
 import ./state
@@ -13,7 +14,7 @@ pub view Confessions() {
   live notes = state.exhibits
   live room = state.scores.room
   live page = state.scores.page
-  live is_over = @notes.all(note => note.stage == :confessed)
+  live is_over = state.party.is_finished()
 
   <section class="screen">
     <div class="summing-up">
@@ -36,21 +37,27 @@ pub view Confessions() {
         <div><dt>"The page"</dt><dd>{@page}</dd></div>
       </dl>
     </div>
-    <ul class="files" tabindex="-1" aria-label="Notes">
-      for number, note in @notes key number { <Confession number={number} note={note}/> }
-    </ul>
+    if state.party.has_every_note() {
+      <ul class="files" tabindex="-1" aria-label="Notes">
+        for number, note in @notes key number { <Confession number={number} note={note}/> }
+      </ul>
+    } else {
+      <NotesWanted/>
+    }
     if state.is_own { <Standings/> }
     <div class="row">
       if not state.party.is_lineup_over() {
         <Onward to={:lineup}>"Back to the lineup"</Onward>
       }
       if @is_over {
-        if not state.is_own {
+        if state.is_own {
+          <PlayOn/>
+        } else {
           <button class="primary" on.click={screens.switch_party(true)}>
             "Play with your friends"
           </button>
+          <button on.click={play_again()}>"Shuffle and play again"</button>
         }
-        <button on.click={play_again()}>"Shuffle and play again"</button>
         <button on.click={screens.go_to(:forgery)}>"Try a forgery"</button>
       }
     </div>
@@ -68,7 +75,7 @@ fn result_of(room: Int, page: Int) -> Str {
 }
 
 fn play_again() {
-  state.restart()
+  state.restart_sample()
   screens.go_to(:lineup)
 }
 

@@ -80,3 +80,13 @@ pub fn second_round_voted() -> Party {
   party.vote(1, 0)
   party
 }
+
+pub fn round(tab: BrowserTab) -> Text { tab.texts(css(".standings h3"))[0] }
+
+pub fn yet_to_write(tab: BrowserTab) -> List<Text> { tab.texts(css(".writers button")) }
+
+pub fn write_note(tab: BrowserTab, name: Str, text: Str) {
+  tab.click("Write {name}'s note")
+  tab.type("Unsigned note", text)
+  tab.click("Seal the note")
+}

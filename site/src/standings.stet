@@ -23,7 +23,7 @@ pub view Standings() {
   live table = data_table.table(@lines, line => line.name, @columns, is_paged: false)
 
   <section class="standings panel">
-    <h3>"Standings"</h3>
+    <h3>"Standings, round {state.party.round}"</h3>
     <data_table.Table table={@table} label="Standings" cards={false}/>
     <p>"In total, the room has {state.totals.room} and the page has {state.totals.page}."</p>
   </section>

@@ -91,9 +91,21 @@ pub fn reveal_guess(number: Size) { play(it => it.reveal_guess(number)) }
 
 pub fn confess(number: Size) { play(it => it.confess(number)) }
 
-pub fn restart() {
+pub fn restart_sample() { @sample_party = Party(sample.guests, new_seed()) }
+
+pub fn next_round() {
   seed = new_seed()
-  play(it => it = Party(it.guests, seed))
+  @saved_party.change(it => it.next_round(seed))
+}
+
+pub fn new_game() {
+  seed = new_seed()
+  @saved_party.change(it => it.new_game(seed))
+}
+
+pub fn hand_in_note(name: Str, text: Str) -> Refusal? {
+  seed = new_seed()
+  @saved_party.change(it => it.hand_in_note(name, text, seed))
 }
 
 fn play(move: pure fn(edit Party)) {

@@ -8,6 +8,7 @@ import ./little_words { little_words }
 import ./party { max_guests }
 import ./print { Print }
 import ./repeats { Measure }
+import ./rounds { NotesWanted }
 import ./screens { Onward }
 import ./specimen { Specimen }
 import ./state
@@ -33,6 +34,7 @@ pub view Suspects() {
           "The party that's saved here can't be read. Booking a suspect starts a new one."
         </p>
       }
+      if not state.party.has_every_note() { <NotesWanted/> }
       <ul class="cards" tabindex="-1" aria-label="Suspects">
         for seat, guest in state.guests key seat {
           <Card

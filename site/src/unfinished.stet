@@ -18,14 +18,22 @@ pub fn Form.guest(self) -> Guest { Guest { ..@typed, name: @typed.name.trim() } 
 
 pub fn Form.is_touched(self) -> Bool { @guest() != (@editing else nobody) }
 
+// A new round's note, as its author has typed it so far.
+pub data NoteForm { author: Text, text: Text = "" }
+pub NoteForm is Json
+
 live saved_form = storage.slot<Form?>("booking form", none, area: :session)
+live saved_note = storage.slot<NoteForm?>("note form", none, area: :session)
 live saved_forgery = storage.slot<Text>("forgery", "", area: :session)
 
-// The booking form is open for as long as there's one here.
+// Each form is open for as long as there's one here.
 pub live form: Form? = @saved_form.value
+pub live note: NoteForm? = @saved_note.value
 pub live forgery: Text = @saved_forgery.value
-pub live has_typing: Bool = @form is some(open) and open.is_touched() or not @forgery.is_blank()
+pub live has_typing: Bool = @form is some(open) and open.is_touched() or @note is some(begun) and not begun.text.is_blank() or not @forgery.is_blank()
 
 pub fn keep_form(form: Form?) { @saved_form.set(form) }
+
+pub fn keep_note(note: NoteForm?) { @saved_note.set(note) }
 
 pub fn keep_forgery(text: Str) { @saved_forgery.set(text) }
