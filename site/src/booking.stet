@@ -27,7 +27,7 @@ pub view Booking(start: Form, on.close) {
   var file_problems = List<Text>()
 
   live refusal: Refusal? = if @has_tried {
-    state.party.refusal(@draft.guest(), @draft.editing)
+    state.party.refusal(@draft.guest(), @draft.editing, @draft.sealed_in())
   } else {
     none
   }
@@ -53,7 +53,7 @@ pub view Booking(start: Form, on.close) {
 
   fn save() {
     @has_tried = true
-    if state.book(@draft.guest(), @draft.editing) is none { on.close() }
+    if state.book(@draft.guest(), @draft.editing, @draft.sealed_in()) is none { on.close() }
   }
 
   action cancel() {
@@ -111,7 +111,13 @@ pub view Booking(start: Form, on.close) {
         if @draft.is_sealed {
           <div class="sealed">
             <Icon name={icons.mail}/>
-            "The unsigned note is sealed."
+            if not @draft.typed.has_note() {
+              "This round's note is yet to be written."
+            } else if state.party.is_finished() {
+              "The unsigned note has been played."
+            } else {
+              "The unsigned note is sealed."
+            }
             <button
               type="button"
               class="small"
@@ -136,13 +142,22 @@ pub view Booking(start: Form, on.close) {
         if @refusal is some(refusal) {
           <p class="problem" role="alert">{refusal.message}</p>
         } else if state.party.has_begun() {
-          <p>"Any change starts the game again."</p>
+          <p>"Any change {effect_of_a_change()}"</p>
         }
         <button type="button" on.click={cancel()}>"Cancel"</button>
         <button class="primary">"Take the print"</button>
       </footer>
     </form>
   </dialog.AlertDialog>
+}
+
+// The end of a sentence that warns of booking, changing or removing a guest.
+pub fn effect_of_a_change() -> Text {
+  if state.party.is_finished() {
+    "begins round {state.party.round + 1}, which takes a new note from everyone."
+  } else {
+    "starts this round again, and loses its ballots, votes and points."
+  }
 }
 
 pub view NewNote(start: NoteForm, on.close) {

@@ -205,8 +205,8 @@ test "each file in a drop is either added or reported, whatever their order" {
   }
 }
 
-test "the form warns that the game will start again as soon as the room has voted" {
-  warning = "Any change starts the game again."
+test "the form warns that the round will start again as soon as the room has voted" {
+  warning = "Any change starts this round again, and loses its ballots, votes and points."
   tab = open_ann_and_bo()
   tab.click("Edit Ann")
   expect not tab.is_visible(warning)

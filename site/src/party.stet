@@ -222,8 +222,9 @@ pub table Refusal  | message: Str {
 }
 
 // Why a guest can't be booked, if there's a reason. `replacing` is the entry that's being edited,
-// as it was when its form was opened.
-pub fn Party.refusal(self, guest: Guest, replacing: Guest?) -> Refusal? {
+// as it was when its form was opened. If the form leaves that entry's note as it was, whether it's
+// in or not, `sealed_in` is the round that the form was opened in.
+pub fn Party.refusal(self, guest: Guest, replacing: Guest?, sealed_in: Int? = none) -> Refusal? {
   seat = @seat_of(replacing?.name)
   key = name_key(guest.name)
   (signed, unsigned) = (words_of(guest.signed).size, words_of(guest.unsigned).size)
@@ -236,7 +237,7 @@ pub fn Party.refusal(self, guest: Guest, replacing: Guest?) -> Refusal? {
   }
 
   if signed == 0 { return :nothing_signed }
-  if unsigned == 0 { return :nothing_unsigned }
+  if unsigned == 0 and sealed_in is none { return :nothing_unsigned }
   if max(signed, unsigned) > max_words { return :too_long }
   none
 }
@@ -254,38 +255,87 @@ pub fn Party.seat_of(self, name: Str?) -> Seat? {
   @guests.find_where(guest => guest.name == wanted)
 }
 
-// Any change to the guests starts the game again, since every guess depends on all of them.
-pub fn Party.book(edit self, guest: Guest, replacing: Guest?, seed: Size) -> Refusal? {
-  spec place = (old self).seat_of(replacing?.name) else old @guests.size
-  claim result == (old self).refusal(guest, replacing)
+// What's left of a guest's entry when the party changes. A finished round's notes are used up.
+spec fn carries_over(party: Party, was: Guest, now: Guest) -> Bool {
+  now.name == was.name
+    and now.signed == was.signed
+    and if party.is_finished() { now.unsigned == "" } else { now.unsigned == was.unsigned }
+}
 
-  // Nobody else's writing is lost or changed.
-  claim if result is none {
-    @guests.size == max(old @guests.size, place + 1) and every seat, booked in @guests {
-      booked == if seat == place { guest } else { (old @guests)[seat] }
+// Any change to the guests starts the round again, since every guess depends on all of them. If the
+// round was finished, it begins the next one.
+pub fn Party.book(
+  edit self,
+  guest: Guest,
+  replacing: Guest?,
+  seed: Size,
+  sealed_in: Int? = none,
+) -> Refusal? {
+  spec place = (old self).seat_of(replacing?.name) else old @guests.size
+  spec is_change = result is none
+    and ((old @guests).get(place) != guest or (sealed_in is none and (old self).is_finished()))
+
+  claim result == (old self).refusal(guest, replacing, sealed_in)
+  claim if is_change { starts_afresh(old self, self) } else { identical(self, old self) }
+
+  // Nobody else's writing is lost or changed, so only what the form was opened on can be.
+  claim if is_change {
+    @guests.size == max(old @guests.size, place + 1) and every seat, booked in old @guests {
+      if seat == place {
+        replacing == booked
+      } else {
+        carries_over(old self, booked, @guests[seat])
+      }
     }
   }
 
-  // The only writing that can be lost is what the form was opened on.
-  claim every seat, booked in old @guests { replacing == booked or @guests.get(seat) == booked }
+  // A note that's handed in counts for the round that follows, and a sealed one only for its own.
+  claim if is_change {
+    entry = @guests[place]
+    entry.name == guest.name
+      and entry.signed == guest.signed
+      and if sealed_in is none {
+        entry.unsigned == guest.unsigned
+      } else if place < old @guests.size or sealed_in == old @round {
+        carries_over(old self, guest, entry)
+      } else {
+        entry.unsigned == ""
+      }
+  }
 
-  claim if @guests == old @guests { self == old self } else { is_unplayed(self) }
-  claim if result is not none { identical(self, old self) }
+  // A new guest starts at 0.
+  claim @banked.at(old @guests.size) == 0
 
-  if @refusal(guest, replacing) is some(refusal) { return refusal }
+  if @refusal(guest, replacing, sealed_in) is some(refusal) { return refusal }
+  edited = @seat_of(replacing?.name)
+  brings_next_note = sealed_in is none and @is_finished()
+  if edited is some(seat) and guest == @guests[seat] and not brings_next_note { return none }
+
+  // If another tab has removed the entry, its sealed note may be from a round that's long over.
+  is_used_up = sealed_in is some(round) and (@is_finished() or (edited is none and round != @round))
+  booked = if is_used_up { Guest { ..guest, unsigned: "" } } else { guest }
+  @next_round(seed)
   var guests = copy @guests
-  if @seat_of(replacing?.name) is some(seat) { guests[seat] = guest } else { guests.push(guest) }
-  if guests != @guests { self = @dealt_again(guests, seed) }
+  if edited is some(seat) { guests[seat] = booked } else { guests.push(booked) }
+  self = @dealt_again(guests, seed)
   none
 }
 
 pub fn Party.dismiss(edit self, name: Str, seed: Size) {
+  // Everyone else keeps their writing and their total, though those who came later move up a seat.
   claim match (old self).seat_of(name) {
-    some(gone) => @guests == (old @guests)[..gone] + (old @guests)[gone + 1..] and is_unplayed(self)
+    some(gone) => starts_afresh(old self, self)
+      and @guests.size == old @guests.size - 1
+      and every seat, guest in @guests {
+        was = if seat < gone { seat } else { seat + 1 }
+        carries_over(old self, (old @guests)[was], guest)
+          and @banked.at(seat) == (old self).settled().at(was)
+      }
     none => identical(self, old self)
   }
 
   seat = @seat_of(name) else return
+  @next_round(seed)
   var guests = copy @guests
   guests.remove(seat)
   if seat < @banked.guests.size { @banked.guests.remove(seat) }

@@ -59,9 +59,9 @@ pub live totals: Scores = @party.banked.plus(@scores)
 
 pub fn show_party(is_own: Bool) { @saved_choice.set(is_own) }
 
-pub fn book(guest: Guest, replacing: Guest?) -> Refusal? {
+pub fn book(guest: Guest, replacing: Guest?, sealed_in: Int?) -> Refusal? {
   seed = new_seed()
-  @saved_party.change(it => it.book(guest, replacing, seed))
+  @saved_party.change(it => it.book(guest, replacing, seed, sealed_in))
 }
 
 pub fn dismiss(name: Str) {

@@ -1,7 +1,7 @@
 // The first screen, which has a card for each suspect and one print enlarged.
 import icons { Icon }
 import widgets/dialog
-import ./booking { Booking }
+import ./booking { Booking, effect_of_a_change }
 import ./fingerprint { Fingerprint }
 import ./guest { Guest }
 import ./little_words { little_words }
@@ -47,7 +47,7 @@ pub view Suspects() {
         }
         if state.is_own and state.guests.size < max_guests {
           <li class="vacancy">
-            <button class="plain" on.click={unfinished.keep_form(Form(none))}>
+            <button class="plain" on.click={unfinished.keep_form(Form(none, state.party.round))}>
               <Icon name={icons.plus}/>"Book a suspect"
             </button>
           </li>
@@ -57,7 +57,7 @@ pub view Suspects() {
         if state.guests.size >= 2 { <Onward to={:dry_run}>"Open the case"</Onward> }
         if not state.is_own {
           <button on.click={state.show_party(true)}>"Play with your friends"</button>
-        } else if not state.guests.is_empty() or state.is_unreadable {
+        } else if not state.guests.is_empty() or state.party.round > 1 or state.is_unreadable {
           <button class="ghost" on.click={await dismiss_everyone()}>"Clear the party"</button>
         }
       </div>
@@ -100,21 +100,21 @@ view HowToPlay() {
         <b>"Sign something."</b> " Each friend pastes 300 words or more of their own writing."
       </li>
       <li><b>"Leave a note."</b> " While the others look away, they write 80 more, unsigned."</li>
-      <li><b>"Point the finger."</b> " Read each note aloud, and agree on whom to accuse."</li>
-      <li><b>"Confess."</b> " See who knows your friends better, the room or the page."</li>
+      <li><b>"Point the finger."</b> " Each casts a secret ballot. Then read the notes aloud, and agree on whom to accuse."</li>
+      <li><b>"Confess."</b> " Score for every friend you spot or fool, and see if the room beats the page. Then play another round."</li>
     </ol>
   </section>
 }
 
 fn dismiss(name: Text) {
-  detail = "Their writing will be deleted, and the game will start again."
+  detail = "Their writing and their total will be deleted. This {effect_of_a_change()}"
   if await dialog.confirm("Remove {name}?", detail, accept: "Remove", is_destructive: true) {
     state.dismiss(name)
   }
 }
 
 fn dismiss_everyone() {
-  detail = "Everyone's writing will be deleted from this browser."
+  detail = "Everyone's writing, ballots and points will be deleted from this browser."
   if await dialog.confirm("Clear the party?", detail, accept: "Clear", is_destructive: true) {
     state.dismiss_everyone()
   }
@@ -148,7 +148,7 @@ view Card(guest: Guest, print: Print, measure: Measure, is_chosen: Bool, on.choo
         <button
           class="ghost icon small"
           aria-label="Edit {guest.name}"
-          on.click={unfinished.keep_form(Form(guest))}
+          on.click={unfinished.keep_form(Form(guest, state.party.round))}
         >
           <Icon name={icons.pencil}/>
         </button>

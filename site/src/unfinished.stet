@@ -6,15 +6,18 @@ import ./guest { Guest }
 
 const nobody = Guest { name: "", signed: "", unsigned: "" }
 
-// What a booking form holds. `editing` is the entry that it was opened on, or none for a new one.
-pub data Form { editing: Guest?, typed: Guest, is_sealed: Bool }
+// What a booking form holds. `editing` is the entry that it was opened on, or none for a new one,
+// and `round` is the one that it was opened in.
+pub data Form { editing: Guest?, typed: Guest, is_sealed: Bool, round: Int = 1 }
 pub Form is Json
 
-pub fn Form.new(editing: Guest?) -> Form {
-  Form { editing, typed: editing else nobody, is_sealed: editing is not none }
+pub fn Form.new(editing: Guest?, round: Int) -> Form {
+  Form { editing, typed: editing else nobody, is_sealed: editing is not none, round }
 }
 
 pub fn Form.guest(self) -> Guest { Guest { ..@typed, name: @typed.name.trim() } }
+
+pub fn Form.sealed_in(self) -> Int? { if @is_sealed { @round } else { none } }
 
 pub fn Form.is_touched(self) -> Bool { @guest() != (@editing else nobody) }
 
