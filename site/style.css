@@ -93,6 +93,19 @@ hgroup > p {
 
 .desk .primary { font-weight: bold; }
 
+/* A button for each guest, for when the device is passed around. */
+.names { display: flex; flex-wrap: wrap; gap: 0.5rem; }
+
+.names > button {
+  min-height: 2.5rem;
+  max-width: 100%;
+  border: 1px solid #ffffff40;
+  white-space: normal;
+  overflow-wrap: anywhere;
+}
+
+dialog.confirm { overflow-wrap: anywhere; }
+
 .paper {
   color-scheme: light;
   color: var(--ink);

@@ -1,6 +1,6 @@
 // Tests of the page as a whole.
 import json
-import test_tabs { BrowserTab, TabStorageArea, css, open_tab }
+import test_tabs { BrowserTab, TabStorageArea, css, open_tab, wait }
 import ./guest { Guest }
 import ./party { Party, max_guests, max_words }
 import ./players { book, open_own_party, run_print }
@@ -56,6 +56,38 @@ test "every screen fits a phone, and the print lands squarely on a suspect in a 
     tab.click(screen)
     expect not tab.overflows_horizontally(css("html"))
   }
+}
+
+test "ballots, standings and new notes fit a phone, with eight of the longest names" {
+  set_time_limit(180s)
+  names = habits.map(habit => habit.pad_end(24, 'W'))
+  tab = open_full_party(300)
+  tab.resize(360, 740)
+  tab.click("Lineup")
+  tab.click("{names[0]}'s ballot")
+  tab.type("Who wrote note H?", names[7])
+  expect not tab.overflows_horizontally(css(".ballot"))
+  tab.click("Hand it in")
+  tab.click("Run the print")
+  expect not tab.overflows_horizontally(css("dialog"))
+  tab.click("Close it and run")
+  for note in "BCDEFGH".chars {
+    tab.click("Note {note}")
+    tab.click("Run the print")
+  }
+
+  tab.click("Confessions")
+  for note in "ABCDEFGH".chars { tab.click("Unmask note {note}") }
+
+  // The stamps land from a larger size.
+  wait(1s)
+  total = tab.bounding_box(css(".standings tbody tr:last-child td:last-child"))
+  expect total.x + total.width <= 360.0 and not tab.overflows_horizontally(css("html"))
+
+  tab.click("Next round")
+  expect not tab.overflows_horizontally(css("html"))
+  tab.click("Write {names[0]}'s note")
+  expect not tab.overflows_horizontally(css(".new-note"))
 }
 
 test "a saved party that breaks the rules is set aside, and a new one can be booked" {

@@ -6,10 +6,6 @@ p { margin: 0; overflow-wrap: anywhere; }
 
 b, .turnout { color: var(--chalk); }
 
-.voters { display: flex; flex-wrap: wrap; gap: 0.5rem; }
-
-.voters button { min-height: 2.5rem; max-width: 100%; white-space: normal; overflow-wrap: anywhere; }
-
 .ballot {
   width: min(40rem, 100vw - 1.5rem);
   max-width: none;

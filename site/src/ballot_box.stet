@@ -29,7 +29,7 @@ pub view BallotBox() {
       <span class="turnout">{describe_turnout()}</span>
     </p>
     if @is_open {
-      <div class="voters">
+      <div class="names">
         for seat, name in state.names key seat {
           <button aria-label="{name}'s ballot" on.click={open_ballot(seat)}>
             <Icon name={if state.party.has_voted(seat) { icons.check } else { icons.pencil }}/>

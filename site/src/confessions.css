@@ -23,6 +23,9 @@ dl, dd { margin: 0; }
   list-style: none;
 }
 
+/* Unmasking a note makes it taller, which shouldn't move its neighbors' buttons. */
+.files:has(:global(.earnings)) { align-items: start; }
+
 .file {
   display: grid;
   gap: 0.9rem;

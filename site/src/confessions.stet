@@ -15,21 +15,24 @@ pub view Confessions() {
   live room = state.scores.room
   live page = state.scores.page
   live is_over = state.party.is_finished()
+  live rule: Text = if state.is_own {
+    "The room and the page get a point for each right answer."
+  } else {
+    "Each right answer is a point."
+  }
 
   <section class="screen">
     <div class="summing-up">
       <hgroup role="status">
         if @is_over {
           <h2>{result_of(@room, @page)}</h2>
-          <p>
-            "Each right answer is a point. This is a party trick, and proves nothing about anyone."
-          </p>
+          <p>"{@rule} This is a party trick, and proves nothing about anyone."</p>
         } else if not state.party.is_lineup_over() {
           <h2>"Not " <em>"yet"</em> "."</h2>
           <p>"Nobody is unmasked until every note has been through the lineup."</p>
         } else {
           <h2>"Time to " <em>"own up"</em> "."</h2>
-          <p>"Unmask the notes one at a time. Each right answer is a point."</p>
+          <p>"Unmask the notes one at a time. {@rule}"</p>
         }
       </hgroup>
       <dl class="score panel">

@@ -83,7 +83,7 @@ pub fn second_round_voted() -> Party {
 
 pub fn round(tab: BrowserTab) -> Text { tab.texts(css(".standings h3"))[0] }
 
-pub fn yet_to_write(tab: BrowserTab) -> List<Text> { tab.texts(css(".writers button")) }
+pub fn yet_to_write(tab: BrowserTab) -> List<Text> { tab.texts(css(".notes-wanted button")) }
 
 pub fn write_note(tab: BrowserTab, name: Str, text: Str) {
   tab.click("Write {name}'s note")

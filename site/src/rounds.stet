@@ -46,7 +46,7 @@ pub view NotesWanted() {
       "They stay sealed until all are in. "
       <span class="yet-to-write">"Yet to write: {@writers.join(", ")}."</span>
     </p>
-    <div class="writers">
+    <div class="names">
       for name in @writers {
         <button
           aria-label="Write {name}'s note"

@@ -20,7 +20,7 @@ pub view Standings() {
     data_table.column("round", "Round", sortable: false, numeric: true),
     data_table.column("total", "Total", sortable: false, numeric: true),
   ]
-  live table = data_table.table(@lines, line => line.name, @columns, is_paged: false)
+  live table = data_table.table(@lines, line => line.name, @columns)
 
   <section class="standings panel">
     <h3>"Standings, round {state.party.round}"</h3>

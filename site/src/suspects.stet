@@ -100,8 +100,14 @@ view HowToPlay() {
         <b>"Sign something."</b> " Each friend pastes 300 words or more of their own writing."
       </li>
       <li><b>"Leave a note."</b> " While the others look away, they write 80 more, unsigned."</li>
-      <li><b>"Point the finger."</b> " Each casts a secret ballot. Then read the notes aloud, and agree on whom to accuse."</li>
-      <li><b>"Confess."</b> " Score for every friend you spot or fool, and see if the room beats the page. Then play another round."</li>
+      <li>
+        <b>"Point the finger."</b>
+        " Each casts a secret ballot. Then read the notes aloud, and agree on whom to accuse."
+      </li>
+      <li>
+        <b>"Confess."</b>
+        " Score for every friend you spot or fool, and see if the room beats the page. Then play another round."
+      </li>
     </ol>
   </section>
 }

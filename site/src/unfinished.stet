@@ -17,7 +17,9 @@ pub fn Form.new(editing: Guest?, round: Int) -> Form {
 
 pub fn Form.guest(self) -> Guest { Guest { ..@typed, name: @typed.name.trim() } }
 
-pub fn Form.sealed_in(self) -> Int? { if @is_sealed { @round } else { none } }
+pub fn Form.sealed_in(self) -> Int? {
+  if @is_sealed { @round } else { none }
+}
 
 pub fn Form.is_touched(self) -> Bool { @guest() != (@editing else nobody) }
 
@@ -33,7 +35,10 @@ live saved_forgery = storage.slot<Text>("forgery", "", area: :session)
 pub live form: Form? = @saved_form.value
 pub live note: NoteForm? = @saved_note.value
 pub live forgery: Text = @saved_forgery.value
-pub live has_typing: Bool = @form is some(open) and open.is_touched() or @note is some(begun) and not begun.text.is_blank() or not @forgery.is_blank()
+
+pub live has_typing: Bool = @form is some(open) and open.is_touched()
+  or @note is some(begun) and not begun.text.is_blank()
+  or not @forgery.is_blank()
 
 pub fn keep_form(form: Form?) { @saved_form.set(form) }
 
