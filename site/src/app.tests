@@ -1,6 +1,7 @@
 // Tests of the page as a whole.
 import json
 import test_tabs { BrowserTab, TabStorageArea, css, open_tab, wait }
+import ./evenings { open_at, played, room_and_page, standings, with_ballot }
 import ./guest { Guest }
 import ./party { Party, max_guests, max_words }
 import ./players { book, open_own_party, run_print }
@@ -15,15 +16,17 @@ with test_tabs
 const habits = ["the", "and", "but", "of", "you", "so", "which", "very"]
 
 // As many guests as there can be, with the longest names.
-fn open_full_party(words: Size) -> BrowserTab {
-  guests = habits.map(habit => Guest {
+fn full_party(words: Size) -> List<Guest> {
+  habits.map(habit => Guest {
     name: habit.pad_end(24, 'W'),
     signed: prose(habit, "{habit}s", words),
     unsigned: prose(habit, "{habit}u", words),
   })
+}
 
+fn open_full_party(words: Size) -> BrowserTab {
   tab = open_tab("/")
-  tab.store(:local, "party", json.encode(Party(guests, 1)))
+  tab.store(:local, "party", json.encode(Party(full_party(words), 1)))
   tab.click("Your party")
   tab
 }
@@ -38,6 +41,19 @@ test "the largest party can be played" {
   tab.click("Lineup")
   run_print(tab)
   expect tab.texts(css(".covered .likeness")) == ["100% alike"]
+}
+
+test "the largest party's round can be scored and banked" {
+  set_time_limit(180s)
+  var party = Party(full_party(max_words), 1)
+
+  // Everyone names themselves for every note, so each author fools seven.
+  for voter in 0..max_guests { party = with_ballot(party, voter, List.filled(max_guests, voter)) }
+  tab = open_at("Confessions", played(party, [0, 1, 2, 3, 4, 5, 6, 7]))
+  tab.click("Next round")
+  tab.click("Confessions")
+  expect standings(tab) == party.guests.map(guest => "1st | {guest.name} | 0 | 7")
+  expect room_and_page(tab) == "In total, the room has 0 and the page has 8."
 }
 
 test "every screen fits a phone, and the print lands squarely on a suspect in a lower row" {

@@ -1,6 +1,7 @@
 // Tests that the screens keep a note's author a secret.
 import json
 import test_tabs { BrowserTab, css, open_tab, wait }
+import ./evenings { fill_ballot }
 import ./guest { Guest }
 import ./verdict { Seat }
 import ./players { open_ann_and_bo, run_print }
@@ -73,6 +74,34 @@ test "until a note is unmasked, every screen is the same whoever wrote it" {
 
   // The other two notes are still masked.
   expect one.texts(css(".file:not(:first-child)")) == other.texts(css(".file:not(:first-child)"))
+}
+
+// Ann and Cy vote. They give note A the same answers each time, and `others` for notes B and C.
+fn vote(tab: BrowserTab, others: [Str]) {
+  tab.click("Lineup")
+  for voter in ["Ann", "Cy"] {
+    fill_ballot(tab, voter, ["Cy"] + others)
+    tab.click("Hand it in")
+  }
+}
+
+test "no screen shows who wrote a masked note, or what a ballot says of it" {
+  set_time_limit(180s)
+  one = open_party([2, 0, 1], 300)
+  other = open_party([2, 1, 0], 300, browser: "phone")
+  vote(one, ["Ann", "Bo"])
+  vote(other, ["", "Cy"])
+  for step in [
+    "Ann's ballot", "Cancel", "Bo's ballot", "Cancel", "Suspects", "Confessions", "Lineup",
+    "Run the print", "Close it and run", "Note B", "Run the print", "Note C", "Run the print",
+    "Confessions", "Unmask note A", "Lineup", "Suspects", "Confessions",
+  ] {
+    one.click(step)
+    other.click(step)
+    expect one.screen() == other.screen()
+  }
+
+  expect one.is_visible("Ann rightly named Cy.")
 }
 
 test "a note that repeats Cy's signed writing doesn't mark Cy out until it's unmasked" {
