@@ -48,7 +48,10 @@ test "the largest party's round can be scored and banked" {
   var party = Party(full_party(max_words), 1)
 
   // Everyone names themselves for every note, so each author fools seven.
-  for voter in 0..max_guests { party = with_ballot(party, voter, List.filled(max_guests, voter)) }
+  for voter in 0..max_guests {
+    party = with_ballot(party, voter, List.filled(max_guests, voter))
+  }
+
   tab = open_at("Confessions", played(party, [0, 1, 2, 3, 4, 5, 6, 7]))
   tab.click("Next round")
   tab.click("Confessions")

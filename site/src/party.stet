@@ -147,6 +147,8 @@ pub fn Party.new(guests: [Guest], seed: Size) -> Party {
 // The next deal goes up by the seed, and not just by one, so a party that was cleared and booked
 // again doesn't repeat the last one's deals.
 fn Party.dealt_again(self, guests: [Guest], seed: Size) -> Party {
+  proved require @banked.guests.size <= guests.size <= max_guests
+
   Party { ..Party(guests, seed), round: @round, banked: copy @banked, deal: @deal + 1 + seed }
 }
 
@@ -454,6 +456,18 @@ fn Party.round_scores(self) -> Scores {
 
 // All that was earned in finished rounds.
 fn Party.settled(self) -> Scores {
+  spec earned = @round_scores()
+  claim if not @is_finished() { result == @banked }
+  claim if @is_finished() {
+    result.room == @banked.room + earned.room
+      and result.page == @banked.page + earned.page
+      and every seat: Seat { result.at(seat) == @banked.at(seat) + earned.at(seat) }
+  }
+
+  // Playing on never costs anyone a point that they had.
+  claim result.room >= @banked.room and result.page >= @banked.page
+  claim every seat: Seat { result.at(seat) >= @banked.at(seat) }
+
   if @is_finished() { @banked.plus(@round_scores()) } else { @banked }
 }
 

@@ -33,6 +33,7 @@ pub fn Scores.of_round(notes: [Exhibit], readings: [Reading]) -> Scores {
     scored == range_list(0, notes.size).sum(number => earned(seat, notes[number], readings[number]))
   }
 
+  claim result.room >= 0 and result.page >= 0 and every scored in result.guests { scored >= 0 }
   claim result.room == range_list(0, notes.size)
     .count(number => notes[number].vote is some(seat) and notes[number].author == seat)
   claim result.page == range_list(0, notes.size)
@@ -46,6 +47,11 @@ pub fn Scores.of_round(notes: [Exhibit], readings: [Reading]) -> Scores {
 }
 
 fn earned_from_all(seat: Seat, notes: [Exhibit], readings: [Reading]) -> Int {
+  proved require readings.size == notes.size
+  claim result
+    == range_list(0, notes.size).sum(number => earned(seat, notes[number], readings[number]))
+  claim result >= 0
+
   var total = 0
   for number, note in notes { total += earned(seat, note, readings[number]) }
   total
