@@ -80,5 +80,6 @@ footer p { margin-right: auto; }
 @media (width < 44rem) {
   form, .signed { grid-template-columns: minmax(0, 1fr); }
   textarea { height: 6rem; }
+  footer p { flex-basis: 100%; }
   figure { display: grid; grid-template-columns: 5rem 1fr; gap: 1rem; align-items: center; }
 }
