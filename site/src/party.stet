@@ -102,6 +102,11 @@ pub type Party {
 pub Party is Json
 
 fn fits(voter: Seat, answers: [Seat?], seats: Size) -> Bool {
+  claim result
+    == (voter < seats and answers.size == seats and every answer in answers {
+      if answer is some(suspect) { suspect < seats }
+    })
+
   voter < seats and answers.size == seats and answers.all(answer => (answer else 0) < seats)
 }
 
