@@ -6,8 +6,8 @@ It opens on a sample case, whose four writers are made up. Choose **Your party**
 
 1. **Suspects.** Each friend hands in 300 words or more of their own English, and an unsigned note of 80 or more.
 2. **Dry run.** The page holds back 100-word pieces of the signed writing, and shows how many it recognized.
-3. **Lineup.** The room accuses someone of each note. The note's print then visits every suspect, glows where the ridges agree, and drifts to its closest match.
-4. **Confessions.** Once every note has been through the lineup, the authors are unmasked, and the room is scored against the page.
+3. **Lineup.** Guests may cast secret ballots, and the room accuses someone of each note. The note's print then visits every suspect, glows where the ridges agree, and drifts to its closest match.
+4. **Confessions.** Once every note has been through the lineup, the authors are unmasked, and the room is scored against the page. Guests score too, over as many rounds as they like.
 5. **Forgery.** Try to write like someone else, and watch your print move.
 
 A party is saved in the browser and sent nowhere. Changing its guests reshuffles the notes and starts the round again. The notes and ballots are hidden from the screen, but not from someone who opens the browser's storage.
@@ -23,7 +23,7 @@ The page is written in Stet, whose pages are experimental. It has only been trie
 
 Your party has all of this, and the sample case has none of it.
 
-**Ballots.** Until a round's first print is run, each guest may choose their name in the lineup and fill in a secret ballot. It has all the notes, and for each they name any suspect, even themselves, or leave it blank. Handing it in seals it. The page shows who has handed one in, and shows a note's answers once it's unmasked. A second ballot starts blank, and replaces the first only when it's handed in. A half-filled one doesn't survive a reload.
+**Ballots.** Until a round's first print is run, each guest may choose their name in the lineup and fill in a secret ballot. It has all the notes, and for each they name any suspect, even themselves, or leave it blank. Handing it in seals it. The page shows who has handed one in, and shows a note's answers once it's unmasked. A second ballot starts blank, and replaces the first only when it's handed in. A half-filled one doesn't survive a reload, and one that's all blanks still counts as handed in.
 
 The first print closes the box, and asks first if some guests have voted and others haven't. A ballot is refused if another tab has closed the box or restarted the round since it was opened.
 
@@ -32,7 +32,7 @@ The first print closes the box, and asks first if some guests have voted and oth
 - Each other guest who named its author gets 2.
 - Its author gets 1 for each other guest who named someone else, and 2 if the page named someone else.
 - A blank, an undecided verdict and the author's own answer earn nobody anything.
-- A note that has under 80 words that count, or under 12 little ones, earns its author nothing. The form warns of each.
+- A note that has under 80 words that count, or under 12 little ones, earns its author nothing. The form warns of each, length first.
 
 The standings go by total. Ties share a place, in booking order, so two guests who are 2nd are followed by the 4th. The room and the page get totals too.
 
@@ -73,31 +73,37 @@ It's also proved that the reason for an undecided verdict is true, and is the fi
 
 **Each note is voted on, then guessed, and unmasked only after the whole lineup.** It's proved (party.stet) that:
 
-- Each guest has exactly one note.
-- Every move, including any method that's added to Party later, either leaves a game with no votes or guesses, or keeps the guests and each note's author as they were. In that case no note goes back or skips a stage, and no vote changes once the page has guessed.
+- Each guest has exactly one note in the lineup. While anyone has yet to write, the screens get no notes, and there's no ballot, vote or guess.
+- Every move, including any method that's added to Party later, either leaves a round with no ballots, votes or guesses, or keeps the guests and each note's author as they were. In that case no note goes back or skips a stage, and no vote changes once the page has guessed.
 - No move unmasks a note while another is still open. A party that an earlier version saved in that state is kept, and can be finished.
 - A valid vote, guess or unmasking is recorded, and changes nothing else.
-- Booking or removing a guest leaves the others' writing as it was, and starts the game again if anything changed. An edit can replace only the very entry that its form was opened on. Which bookings are refused is only tested.
+- Booking or removing a guest leaves the others' signed writing as it was, and their notes too unless the round was finished. If anything changed, the round starts afresh. An edit can replace only the very entry that its form was opened on. Which bookings are refused is only tested.
+- The next round and a new game can follow only a finished round, and keep the names and the signed writing but no note. A new note is taken exactly when its author has yet to write and it has 1 to 5,000 words.
 
-The room and the page each get a point for a right answer to an unmasked note, and for nothing else (points.stet). That's proved of the answers that the screen passes in, and passing the right ones is only tested.
+**No ballot changes after its round's first print, unless the round restarts.** That's proved of every move (party.stet). It's also proved that a ballot is taken exactly when it fits the lineup, the box is open and the notes haven't been dealt again since it was opened, and that it replaces only its voter's own. A party that's cleared and booked again is told from the old one by a random number, so that's only tested, as are the question before the first print and the list of who has voted.
 
-**A note's author is a secret until it's unmasked.** It's proved that the list of notes which the screens get is the same whoever wrote the masked ones (party.stet). It's also proved that the report on a masked note has the prints and figures from the cards, puts no lost words down to anyone, and says whose sample is short, or lacks little words, only if that's so before any words are left out, while keeping the test's own guess, likenesses and glow (report.stet).
+**Points come only from unmasked notes, and count once.** It's proved that a masked note earns nobody anything, that an unmasked one earns each guest just what's listed under Points, and that the room and the page each get a point for a right answer to it and for nothing else (points.stet). It's proved that a round's scores are the sums of those, and that the standings have every guest in the right order and place (scores.stet). Those proofs start from the page's guess and the note's word counts as they're passed in. Passing the right ones is only tested, as is the wording of who earned what.
+
+**Nothing done later changes what was earned in a finished round.** It's proved of every move but a new game (party.stet) that a finished round either stays just as it is, or gives way to the next and is added to the totals once, from the writing that it was played with. No other move changes the earlier rounds' totals, and none lowers them. A guest's total follows them through a rename or another's removal, and a new guest starts at 0. Adding the current round to the totals on the screen is only tested.
+
+**A note's author is a secret until it's unmasked.** It's proved that the list of notes which the screens get is the same whoever wrote the masked ones, and whatever the ballots say of them (party.stet). It's also proved that the report on a masked note has the prints and figures from the cards, puts no lost words down to anyone, and says whose sample is short, or lacks little words, only if that's so before any words are left out, while keeping the test's own guess, likenesses and glow (report.stet).
 
 So if a masked note shares words with a sample, the lineup draws the card's print and rates, shared words and all, and the finding says so. The print that's tested is still clean, and some patches may glow otherwise than the drawn ridges would.
 
-A screen could still look an author up among the guests. So it's only tested that none does, by playing two parties that differ only in who wrote what, and comparing their screens. The shuffle is only tested too. The page gives no author away in ordinary play, but it doesn't stop players who set out to find one:
+A screen could still look an author up among the guests. So it's only tested that none does, by playing two parties that differ only in who wrote what and how they voted, and comparing their screens. The shuffle is only tested too. The page gives no author away in ordinary play, but it doesn't stop players who set out to find one:
 
 - Anyone can read the signed writing and spot a repeated phrase, or paste the note into the forgery bench, which says whose print lost words.
 - The glow, the likenesses and an undecided verdict all reflect any words that were left out.
 - Someone who sees the notes before and after a guest is booked or removed can tell which is that guest's.
+- A restarted round keeps its notes, so the room may remember an author who was unmasked before it.
 
-**A party's writing stays in the browser, and a guest is removed only after a yes.** The build refuses any Stet code that makes a request, loads a picture or has a link (package.stet). It's proved that the two functions which remove a guest and clear the party run only after a confirmation was accepted, and the build lets only a listed few write to storage (app.stet). That rests on Stet's experimental model of a page. That the others on the list remove nobody is only tested, and an edit takes no yes. So whoever holds the device can replace a sealed note. "Write a new note" doesn't ask first, since Cancel undoes it until it's saved. It's also only tested that clearing the party deletes the stored copies of it, and this tab's forgery. What's being typed in another tab stays there.
+**A party's writing stays in the browser, and a guest is removed only after a yes.** The build refuses any Stet code that makes a request, loads a picture or has a link (package.stet). It's proved that the three functions which remove a guest, clear the party and start a new game run only after a confirmation was accepted, and the build lets only a listed few write to storage (app.stet). That rests on Stet's experimental model of a page. That the others on the list remove nobody is only tested, and an edit takes no yes. So whoever holds the device can replace a sealed note, or vote or write as anyone. "Write a new note" doesn't ask first, since Cancel undoes it until it's saved. It's also only tested that clearing the party deletes the stored copies of it, and this tab's forgery. What's being typed in another tab stays there.
 
-**Typing isn't lost by leaving the page.** An open form and a forgery come back after a reload, and the browser asks before leaving either, or a party that it couldn't save. A form is refused if another tab has since changed its entry's writing, and is booked as a new guest if that tab removed or renamed the entry. These are only tested. A browser that's killed may lose its last minute of saves.
+**Typing isn't lost by leaving the page.** An open booking form, a new note and a forgery come back after a reload, and the browser asks before leaving any of them, or a party that it couldn't save. A form is refused if another tab has since changed its entry's writing, and is booked as a new guest if that tab removed or renamed the entry. Its sealed note comes along only within the round that it was written for. A new round's note is refused if its author has since written one, or been removed or renamed. These are only tested. A browser that's killed may lose its last minute of saves.
 
-No proof covers what's on the screen, or state.stet, which passes the party to these rules. Page tests read back the figures, prints, glow, verdicts and scores. They also try half-filled forms, interrupted sweeps, reloads, games played from two tabs, a phone and the largest party.
+No proof covers what's on the screen, or state.stet, which passes the party to these rules. Page tests read back the figures, prints, glow, verdicts and scores. They also try half-filled forms, interrupted sweeps, reloads, games played from two tabs, a phone and the largest party. Random evenings are checked against a plain scorekeeper (evening_model.tests).
 
-Two things are checked as the page runs. A saved party is set aside, and the page says so, if it has over eight guests, doesn't give each of them one note, or has a vote for someone who isn't there. And the proofs are about calls that return, so a bad index or an overflow is left to a check that stops that event or view.
+Two things are checked as the page runs. A saved party is set aside, and the page says so, if it has over eight guests, doesn't give each of them one note, has a vote, a ballot or a total for someone who isn't there, or was played while a note was missing. And the proofs are about calls that return, so a bad index or an overflow is left to a check that stops that event or view.
 
 ## How a print is made
 
@@ -121,8 +127,8 @@ It's all in site/src.
 | Counting | words, little_words, tally, repeats, print |
 | Testing a passage | echoes, comparison, verdict, dry_run |
 | Tracing ridges | fingertip, ridges |
-| The game | guest, party, report, points, sample, state, unfinished |
-| The screens | app, screens, suspects, booking, dry_run_screen, lineup, confessions, forgery |
-| Their parts | fingerprint, specimen, marked_text, light_table, examination, finding, evidence, track_record |
+| The game | guest, party, report, points, scores, sample, state, unfinished |
+| The screens | app, screens, suspects, booking, dry_run_screen, lineup, ballot_box, confessions, rounds, forgery |
+| Their parts | fingerprint, specimen, marked_text, light_table, examination, finding, evidence, track_record, earnings, standings |
 
-It uses Stet's look, tabs, dialogs, uploads, icons and data table. It leaves out tooltips, since a chosen word's figures should stay in view beside the marked text, and extra/zoomable, since the enlarged print already shows every ridge.
+It uses Stet's look, tabs, dialogs, uploads, icons and data table. It leaves out tooltips, since a chosen word's figures should stay in view beside the marked text, and extra/zoomable, since the enlarged print already shows every ridge. A ballot's answers are plain selects, which a phone shows in its own picker.
