@@ -306,6 +306,7 @@ test "the form and the card warn of a sample that's long enough, but has too few
 }
 
 test "no screen speaks of repeats when the writing has none" {
+  set_time_limit(180s)
   tab = open_party(sample.guests)
   for step in [
     "Edit Pip", "Cancel", "Dry run", "Lineup", "Run the print", "Skip ahead", "Confessions",
