@@ -34,13 +34,15 @@ The first print closes the box, and asks first if some guests have voted and oth
 - A blank, an undecided verdict and the author's own answer earn nobody anything.
 - A note that has under 80 words that count, or under 12 little ones, earns its author nothing. The form warns of each, length first.
 
-The standings go by total. Ties share a place, in booking order, so two guests who are 2nd are followed by the 4th. The room and the page get totals too.
+The standings go by total. Ties share a place, in booking order, so two guests who are 2nd are followed by the 4th. The room and the page get totals too. Once a round is finished, the guest who scored most in it is named under the heading of Confessions, with their points. All who tie are named, in booking order, and nobody is if every guest scored 0.
 
 **Rounds.** A round is finished when its last note is unmasked. **Next round** then keeps the totals, and **New game** asks first, zeroes them and goes back to round 1. Both keep the signed writing, and ask every guest for a new note. No new note can be read, voted on or run until all are in, and then they're shuffled.
 
 Booking, changing or removing a guest in an unfinished round restarts that round. It keeps the notes that are in, and loses its ballots, votes and points. After a finished round, such a change begins the next one, and a note that's handed in with it counts for the new round. A renamed guest keeps their total, a new one starts at 0, and a removed one's goes with them.
 
-Rounds, ballots and totals survive a reload, and go when the party is cleared. A party that an earlier version saved opens as round 1.
+**Adding a note to signed writing.** Once a round is finished, each of its notes in Confessions has a button that puts it, as it was written, at the end of its author's signed writing, after a blank line. It asks nothing, and doesn't begin the next round. A note can be added once, however short it is, and is refused if the writing would go over 5,000 words. From then on it's ordinary signed writing, which the cards, the dry run and Forgery use at once. The finished round keeps the writing that it was played with, so its prints, guesses and points stay as they were.
+
+Rounds, ballots, added notes and totals survive a reload, and go when the party is cleared. A party that an earlier version saved opens as round 1.
 
 ## The rules
 
