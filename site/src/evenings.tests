@@ -30,6 +30,11 @@ pub fn played(take party: Party, unmasked: [Size] = [0, 1, 2, 3]) -> Party {
   party
 }
 
+pub fn with_notes_added(take party: Party, authors: [Seat]) -> Party {
+  for author in authors { expect party.add_to_signed(author, party.deal) is none }
+  party
+}
+
 pub fn open_at(screen: Str, party: Party) -> BrowserTab {
   tab = open_tab("/")
   tab.store(:local, "party", json.encode(party))

@@ -44,6 +44,10 @@ pub type Party {
 
   // This changes at every shuffle, so a ballot can't be taken for one on other notes or suspects.
   pub readonly deal: Int = 0,
+
+  // For each guest whose note has been added to their signed writing, that writing as it was
+  // before.
+  signed_before: Map<Seat, Text> = Map(),
 }
   claim @guests.size <= max_guests
 
@@ -67,8 +71,22 @@ pub type Party {
     @ballots.size == 0 and every note in @notes { note.stage == :open and note.vote is none }
   }
 
+  // Only a finished round's note is added to signed writing.
+  claim @signed_before.size == 0 or every note in @notes { note.stage == :confessed }
+
+  // An added note is there once and whole, after all that its own author had signed.
+  claim every seat, before in @signed_before {
+    seat < @guests.size and @guests[seat].signed == with_paragraph(before, @guests[seat].unsigned)
+  }
+
   // Whatever is done to a party, even by a move that's added later, it keeps the order of play.
   claim every method { starts_afresh(old self, self) or plays_on(old self, self) }
+
+  // Within a round, signed writing changes only by having a note added, which stays added.
+  claim every method except [add_to_signed] {
+    starts_afresh(old self, self)
+      or (@guests == old @guests and identical(@signed_before, old @signed_before))
+  }
 
   // No ballot changes after the first print, unless the notes are dealt again.
   claim every method {
@@ -88,14 +106,15 @@ pub type Party {
   }
 
   // A finished round stays just as it is until the next begins, and is banked once, at that moment.
-  // An unfinished one banks nothing. `dismiss` says what it does with the guests' totals.
-  claim every method except [new_game] {
+  // An unfinished one banks nothing. `dismiss` says what it does with the guests' totals, and
+  // `add_to_signed` that it leaves the round as it was played.
+  claim every method except [new_game, add_to_signed] {
     identical(self, old self)
       or (@round == old @round + (if (old self).is_finished() { 1 } else { 0 })
         and @banked.room == (old self).settled().room
         and @banked.page == (old self).settled().page)
   }
-  claim every method except [new_game, dismiss] {
+  claim every method except [new_game, dismiss, add_to_signed] {
     identical(self, old self) or @banked.guests == (old self).settled().guests
   }
 
@@ -110,6 +129,12 @@ fn fits(voter: Seat, answers: [Seat?], seats: Size) -> Bool {
   voter < seats and answers.size == seats and answers.all(answer => (answer else 0) < seats)
 }
 
+fn with_paragraph(text: Str, paragraph: Str) -> Text {
+  claim result == text + "\n\n" + paragraph
+
+  "{text}\n\n{paragraph}"
+}
+
 spec fn is_unplayed(party: Party) -> Bool {
   party.ballots.size == 0
     and every note in party.notes { note.stage == :open and note.vote is none }
@@ -117,20 +142,22 @@ spec fn is_unplayed(party: Party) -> Bool {
 
 spec fn starts_afresh(was: Party, now: Party) -> Bool { is_unplayed(now) and now.deal > was.deal }
 
-// The guests and the authors stay as they were. A note goes forward by one stage at most, and its
-// vote changes only while it stays open.
+// The guests that the round is played with, and the authors, stay as they were. A note goes forward
+// by one stage at most, and its vote changes only while it stays open.
 spec fn plays_on(was: Party, now: Party) -> Bool {
-  now.guests == was.guests and now.deal == was.deal and every number, note in now.notes {
-    earlier = was.notes[number]
-    note.author == earlier.author and match (earlier.stage, note.stage) {
-      (:open, :open) => true
-      (:open, :guessed)
-        | (:guessed, :guessed)
-        | (:guessed, :confessed)
-        | (:confessed, :confessed) => note.vote == earlier.vote
-      else => false
+  now.played_with() == was.played_with()
+    and now.deal == was.deal
+    and every number, note in now.notes {
+      earlier = was.notes[number]
+      note.author == earlier.author and match (earlier.stage, note.stage) {
+        (:open, :open) => true
+        (:open, :guessed)
+          | (:guessed, :guessed)
+          | (:guessed, :confessed)
+          | (:confessed, :confessed) => note.vote == earlier.vote
+        else => false
+      }
     }
-  }
 }
 
 // Only the note `number` may differ.
@@ -450,11 +477,71 @@ pub fn Party.is_finished(self) -> Bool {
   not @notes.is_empty() and @notes.all(note => note.stage == :confessed)
 }
 
+pub fn Party.is_note_added(self, author: Seat) -> Bool {
+  claim result == @signed_before.has(author)
+
+  @signed_before.has(author)
+}
+
+// The guests as they were before any of this round's notes was added to signed writing. The notes
+// are tested against these, since a longer sample could change a guess that has been scored.
+pub fn Party.played_with(self) -> List<Guest> {
+  claim result.size == @guests.size and every seat, guest in result {
+    guest == Guest { ..@guests[seat], signed: @signed_before.get(seat) else @guests[seat].signed }
+  }
+
+  List.filled_by(@guests.size, seat => {
+    guest = @guests[seat]
+    Guest { ..guest, signed: @signed_before.get(seat) else guest.signed }
+  })
+}
+
+// A note is `not_on_offer` if it has been added, or its round is unfinished or has given way.
+pub type AddRefusal = not_on_offer | too_long
+
+// Adds a played note to its author's signed writing. `deal` is the party's when it was offered.
+pub fn Party.add_to_signed(edit self, author: Seat, deal: Int) -> AddRefusal? {
+  spec is_on_offer = (old self).is_finished()
+    and deal == old @deal
+    and author < old @guests.size
+    and not (old self).is_note_added(author)
+
+  claim (result == AddRefusal.not_on_offer) == not is_on_offer
+  claim if is_on_offer {
+    was = (old @guests)[author]
+    (result is none) == (words_of(with_paragraph(was.signed, was.unsigned)).size <= 5000)
+  }
+
+  claim if result is not none { identical(self, old self) }
+
+  // It goes at the end of its author's writing, and nowhere else.
+  claim @guests.size == old @guests.size and every seat, was in old @guests {
+    if result is none and seat == author {
+      @guests[seat] == Guest { ..was, signed: with_paragraph(was.signed, was.unsigned) }
+        and @is_note_added(seat)
+    } else {
+      @guests[seat] == was and @is_note_added(seat) == (old self).is_note_added(seat)
+    }
+  }
+
+  // The round goes on as it was played, and nobody gains or loses a point.
+  claim identical(self, Party { ..old self, guests: @guests, signed_before: @signed_before })
+  claim @exhibits() == (old self).exhibits() and @settled() == (old self).settled()
+
+  if not @is_finished() or deal != @deal or @is_note_added(author) { return :not_on_offer }
+  guest = @guests.get(author) else return :not_on_offer
+  longer = with_paragraph(guest.signed, guest.unsigned)
+  if words_of(longer).size > max_words { return :too_long }
+  @signed_before[author] = guest.signed
+  @guests[author].signed = longer
+  none
+}
+
 // This tests the notes afresh, so what's banked can't come from a tab that's out of date.
 fn Party.round_scores(self) -> Scores {
   claim result.guests.size <= @guests.size
 
-  samples = @guests.map(guest => Writing.of(words_of(guest.signed)))
+  samples = @played_with().map(guest => Writing.of(words_of(guest.signed)))
   notes = @exhibits()
   Scores.of_round(notes, notes.map(note => Reading.of(compare(words_of(note.text), samples))))
 }

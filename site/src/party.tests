@@ -1,4 +1,5 @@
-import ./evenings { played, second_round, second_round_voted, voted }
+import ./evenings { played, second_round, second_round_voted, voted, with_notes_added }
+import ./writers { prose }
 
 fn guest(name: Str) -> Guest { Guest { name, signed: "by {name}", unsigned: "from nobody" } }
 
@@ -166,6 +167,44 @@ test "the new notes are shuffled when the last comes in" {
   }))
 
   expect orders.size == 24
+}
+
+test "a finished round's note is added once, as it was written, to its own author's writing" (
+  signed: Text,
+  note: Text,
+) {
+  bo = Guest { name: "Bo", signed, unsigned: "{note}." }
+  var party = played(Party([guest("Ann"), bo, guest("Cy")], 1), [0, 1, 2])
+  expect party.add_to_signed(1, party.deal) is none
+  expect party.add_to_signed(1, party.deal) == AddRefusal.not_on_offer
+  expect party.guests == [guest("Ann"), Guest { ..bo, signed: "{signed}\n\n{note}." }, guest("Cy")]
+  expect words_of(party.guests[1].signed) == words_of(signed) + words_of(bo.unsigned)
+  expect [0, 1, 2].map(seat => party.is_note_added(seat)) == [false, true, false]
+  expect json.try_decode<Party>(json.encode(party)) == party
+}
+
+test "a note isn't added before its round is finished, or on an earlier round's offer" {
+  (party, author, deal) = each(
+    (played(voted(), [0, 1, 2]), 1, voted().deal),
+    (played(second_round()), 1, voted().deal),
+    (played(voted()), 4, voted().deal),
+  )
+
+  var tried = copy party
+  expect tried.add_to_signed(author, deal) == AddRefusal.not_on_offer and tried == party
+}
+
+test "a round is banked as it was played, though the added notes would change a guess" {
+  // Ann's two styles are far apart, and Bo's disguise is in the one that only her note has.
+  guests = [
+    Guest { name: "Ann", signed: prose("the", "ann", 200), unsigned: prose("very", "long", 2000) },
+    Guest { name: "Bo", signed: prose("but", "bo", 200), unsigned: prose("very", "short", 80) },
+  ]
+
+  var party = with_notes_added(played(Party(guests, 1), [0, 1]), [0])
+  expect played(Party(party.guests, 1), [0, 1]).settled() == Scores { guests: [0, 2] }
+  party.next_round(1)
+  expect party.banked == Scores { guests: [0, 0] }
 }
 
 expect "{letter(0)}{letter(7)}" == "AH"
