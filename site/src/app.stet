@@ -34,6 +34,7 @@ claim never uses Storage.set except [
   state.vote,
   state.reveal_guess,
   state.confess,
+  state.add_to_signed,
   state.next_round,
   state.new_game,
   state.hand_in_note,

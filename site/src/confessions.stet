@@ -3,6 +3,7 @@
 import ./comparison { Outcome, outcome_of }
 import ./earnings { Earnings }
 import ./fingerprint { Fingerprint }
+import ./note_offer { NoteOffer }
 import ./party { Exhibit, letter }
 import ./rounds { NotesWanted, PlayOn }
 import ./screens { Onward }
@@ -121,6 +122,9 @@ view Confession(number: Size, note: Exhibit) {
       </div>
       if state.is_own and note.author is some(author) {
         <Earnings note={note} author={author} reading={state.readings[number]}/>
+        if state.party.is_finished() {
+          <NoteOffer key={state.party.deal} author={author} deal={state.party.deal}/>
+        }
       }
     }
   </li>

@@ -3,7 +3,7 @@ import storage
 import ./comparison { Comparison, compare }
 import ./dry_run { TrackRecord, Trial, dry_run, skipped_pieces }
 import ./guest { Guest }
-import ./party { Ballot, BallotRefusal, Exhibit, Party, Refusal }
+import ./party { AddRefusal, Ballot, BallotRefusal, Exhibit, Party, Refusal }
 import ./points { Reading }
 import ./repeats { Writing }
 import ./report { Card, Report }
@@ -42,10 +42,19 @@ pub live record = TrackRecord.of(@trials)
 
 pub live exhibits: List<Exhibit> = @party.exhibits()
 
+// The notes are tested against the writing that their round is played with. That differs from the
+// cards' only once a note has been added to it.
+live played_with: List<Guest> = @party.played_with()
+live played_samples: List<Writing> = if @played_with == @guests {
+  @samples
+} else {
+  @played_with.map(guest => Writing.of(words_of(guest.signed)))
+}
+
 // The test of each note, in the exhibits' order. It follows only their texts, so a move in the game
 // doesn't run the tests again.
 live texts: List<Text> = @exhibits.map(exhibit => exhibit.text)
-live comparisons: List<Comparison> = @texts.map(text => compare(words_of(text), @samples))
+live comparisons: List<Comparison> = @texts.map(text => compare(words_of(text), @played_samples))
 
 // The screens get only these, which are sealed until their notes are unmasked.
 pub live reports: List<Report> = List.filled_by(
@@ -90,6 +99,10 @@ pub fn vote(number: Size, seat: Seat?) { play(it => it.vote(number, seat)) }
 pub fn reveal_guess(number: Size) { play(it => it.reveal_guess(number)) }
 
 pub fn confess(number: Size) { play(it => it.confess(number)) }
+
+pub fn add_to_signed(author: Seat, deal: Int) -> AddRefusal? {
+  @saved_party.change(it => it.add_to_signed(author, deal))
+}
 
 pub fn restart_sample() { @sample_party = Party(sample.guests, new_seed()) }
 

@@ -1,0 +1,9 @@
+.note-offer { display: grid; gap: 0.5rem; align-items: center; min-height: 2.5rem; }
+
+button { height: auto; min-height: 2.5rem; white-space: normal; overflow-wrap: anywhere; }
+
+p { margin: 0; font-size: 0.9rem; font-weight: bold; overflow-wrap: anywhere; }
+
+.added { color: var(--green); }
+
+.problem { color: var(--red); }
