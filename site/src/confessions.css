@@ -6,6 +6,10 @@
   justify-content: space-between;
 }
 
+.winners { font: 1.3rem/1.3 var(--font-heading); color: var(--chalk); overflow-wrap: anywhere; }
+
+.winners b { color: var(--amber); }
+
 dl, dd { margin: 0; }
 
 .score { display: flex; gap: 2.5rem; padding-inline: 2rem; text-align: center; }

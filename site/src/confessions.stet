@@ -27,6 +27,7 @@ pub view Confessions() {
       <hgroup role="status">
         if @is_over {
           <h2>{result_of(@room, @page)}</h2>
+          if state.is_own { <Winners/> }
           <p>"{@rule} This is a party trick, and proves nothing about anyone."</p>
         } else if not state.party.is_lineup_over() {
           <h2>"Not " <em>"yet"</em> "."</h2>
@@ -76,6 +77,24 @@ fn result_of(room: Int, page: Int) -> Str {
   } else {
     "It's a draw."
   }
+}
+
+view Winners() {
+  live seats = state.scores.winners()
+  live names = @seats.map(seat => state.names[seat])
+
+  if @seats.first() is some(first) {
+    points = state.scores.at(first).with_noun("point", "points")
+    <p class="winners">
+      <b>{list_of(@names)}</b>
+      " scored most this round, with {points}{if @seats.size > 1 { " each" } else { "" }}."
+    </p>
+  }
+}
+
+fn list_of(names: [Text]) -> Text {
+  if names.size < 3 { return names.join(" and ") }
+  "{names[..names.size - 1].join(", ")} and {names[names.size - 1]}"
 }
 
 fn play_again() {

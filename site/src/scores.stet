@@ -57,6 +57,18 @@ fn earned_from_all(seat: Seat, notes: [Exhibit], readings: [Reading]) -> Int {
   total
 }
 
+// The guests who scored most, in booking order. There are none if nobody scored.
+pub fn Scores.winners(self) -> List<Seat> {
+  claim every seat: Seat {
+    result.has(seat) == (@at(seat) > 0 and every scored in @guests { scored <= @at(seat) })
+  }
+
+  claim every place in 1..result.size { result[place - 1] < result[place] }
+
+  everyone: List<Seat> = List.filled_by(@guests.size, seat => seat)
+  everyone.filter(seat => @at(seat) > 0 and @guests.all(scored => scored <= @at(seat)))
+}
+
 pub data Standing { seat: Seat, place: Int }
 
 // The highest total comes first. Ties share a place, and are in booking order.

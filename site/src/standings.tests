@@ -1,4 +1,5 @@
-import test_tabs { css, open_tab }
+import json
+import test_tabs { BrowserTab, css, open_tab }
 import ./evenings {
   booked, fill_ballot, open_at, played, room_and_page, standings, voted, with_ballot,
 }
@@ -80,6 +81,40 @@ test "a note's twelfth little word is what lets its author score" {
   party =
     with_ballot(with_ballot(booked(guests), 0, [3, none, none, none]), 2, [1, none, none, none])
   expect standings(open_at("Confessions", played(party, [0]))) == expected.map(line => copy line)
+}
+
+fn winners(tab: BrowserTab) -> List<Text> { tab.texts(css("h2 + .winners")) }
+
+test "a finished round names whoever scored most in it, whatever the totals are" {
+  set_time_limit(180s)
+  names_pip: List<Size?> = [1, none, none, none]
+  var party = with_ballot(with_ballot(booked(), 2, names_pip), 0, names_pip)
+  tab = open_at("Confessions", played(party, [0, 1, 2]))
+  expect winners(tab) == []
+  tab.click("Unmask note D")
+  expect tab.texts(css("h2")) == ["The page wins."]
+  expect winners(tab)
+    == ["Lady Ottoline and The Colonel scored most this round, with 2 points each."]
+
+  party = played(party)
+  party.next_round(sample.seed)
+  for guest in sample.guests {
+    expect party.hand_in_note(guest.name, guest.unsigned, sample.seed) is none
+  }
+
+  tab.store(:local, "party", json.encode(played(with_ballot(party, 3, names_pip))))
+  expect winners(tab) == ["Aunt Dot scored most this round, with 2 points."]
+}
+
+test "any number can tie for a round, but nobody wins it with 0" {
+  set_time_limit(180s)
+  tab = open_at("Confessions", played(booked()))
+  expect tab.texts(css("h2")) == ["The page wins."] and winners(tab) == []
+
+  // Pip names the wrong suspect for each of the others' notes.
+  tab.store(:local, "party", json.encode(played(with_ballot(booked(), 1, [none, 1, 1, 1]))))
+  expect winners(tab)
+    == ["Lady Ottoline, The Colonel and Aunt Dot scored most this round, with 1 point each."]
 }
 
 test "the sample case has no standings" {
