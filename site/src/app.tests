@@ -59,6 +59,16 @@ test "the largest party's round can be scored and banked" {
   expect room_and_page(tab) == "In total, the room has 0 and the page has 8."
 }
 
+test "eight notes can be added, each bringing its author to the limit" {
+  set_time_limit(180s)
+  party = played(Party(full_party(max_words / 2), 1), [0, 1, 2, 3, 4, 5, 6, 7])
+  tab = open_at("Confessions", party)
+  for guest in party.guests { tab.click("Add to {guest.name}'s signed writing") }
+  tab.click("Next round")
+  tab.click("Suspects")
+  expect tab.texts(css(".suspect .size")) == List.filled(max_guests, Text("5,000 words"))
+}
+
 test "every screen fits a phone, and the print lands squarely on a suspect in a lower row" {
   set_time_limit(180s)
   tab = open_full_party(300)
@@ -102,6 +112,8 @@ test "ballots, standings and new notes fit a phone, with eight of the longest na
   wait(1s)
   total = tab.bounding_box(css(".standings tbody tr:last-child td:last-child"))
   expect total.x + total.width <= 360.0 and not tab.overflows_horizontally(css("html"))
+  tab.click("Add to {names[0]}'s signed writing")
+  expect tab.count(css(".winners")) == 1 and not tab.overflows_horizontally(css("html"))
 
   tab.click("Next round")
   expect not tab.overflows_horizontally(css("html"))

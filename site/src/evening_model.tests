@@ -21,6 +21,7 @@ data Keeper {
   votes: Map<Int, Text> = Map(),
   run: Set<Int> = Set(),
   unmasked: Set<Int> = Set(),
+  added: Set<Text> = Set(),
   room: Player = Player { guest: nobody },
   page: Player = Player { guest: nobody },
 }
@@ -38,7 +39,7 @@ fn Keeper.leave_round(edit self) {
   for edit player in @players { close_account(edit player, is_kept) }
   close_account(edit @room, is_kept)
   close_account(edit @page, is_kept)
-  (@votes, @run, @unmasked) = (Map(), Set(), Set())
+  (@votes, @run, @unmasked, @added) = (Map(), Set(), Set(), Set())
 }
 
 fn close_account(edit player: Player, is_kept: Bool) {
@@ -109,9 +110,24 @@ fn change_guests(edit party: Party, edit keeper: Keeper, edit rng: random.Rng, t
   }
 }
 
+// No sample here comes near the limit on words.
+fn add_note(edit party: Party, edit keeper: Keeper, seat: Size) {
+  is_taken = party.add_to_signed(seat, party.deal) is none
+  expect is_taken
+    == (keeper.is_finished() and not keeper.added.has(keeper.players[seat].guest.name))
+  if not is_taken { return }
+  keeper.added.add(copy keeper.players[seat].guest.name)
+  edit author = keeper.players[seat].guest
+  author.signed += "\n\n{author.unsigned}"
+}
+
 // Most moves are tried whether they're allowed or not.
 fn play(edit party: Party, edit keeper: Keeper, edit rng: random.Rng, turn: Int) {
   size = keeper.players.size
+  if size > 0 and rng.below(if keeper.is_finished() { 2 } else { 20 }) == 0 {
+    return add_note(edit party, edit keeper, rng.below(size))
+  }
+
   if size < 2 or rng.below(if keeper.is_finished() { 3 } else { 40 }) == 0 {
     return change_guests(edit party, edit keeper, edit rng, turn)
   }
@@ -178,7 +194,7 @@ fn expect_to_agree(party: Party, keeper: Keeper) {
 }
 
 fn expect_round_to_agree(party: Party, keeper: Keeper) {
-  samples = signed(party.guests.map(guest => words_of(guest.signed)))
+  samples = signed(party.played_with().map(guest => words_of(guest.signed)))
   notes = party.exhibits()
   scores =
     Scores.of_round(notes, notes.map(note => Reading.of(compare(words_of(note.text), samples))))
@@ -187,6 +203,12 @@ fn expect_round_to_agree(party: Party, keeper: Keeper) {
     room: keeper.room.round,
     page: keeper.page.round,
   }
+
+  best = keeper.players.map(player => player.round).max()
+  expect scores.winners().map(seat => party.guests[seat].name)
+    == keeper.players
+      .filter(player => player.round == best and best != 0)
+      .map(player => player.guest.name)
 }
 
 test "a random evening agrees with a plain scorekeeper, and can be saved at any point" {
@@ -194,10 +216,13 @@ test "a random evening agrees with a plain scorekeeper, and can be saved at any 
   var rng = random.new(u64(each(1..=20))), party = Party([], 0), keeper = Keeper {}, turn = 0
   while keeper.round < 5 {
     turn += 1
-    unmasked = keeper.unmasked.size
+    (unmasked, added) = (keeper.unmasked.size, keeper.added.size)
     play(edit party, edit keeper, edit rng, turn)
     expect_to_agree(party, keeper)
-    if keeper.unmasked.size > unmasked { expect_round_to_agree(party, keeper) }
+    if keeper.unmasked.size > unmasked or keeper.added.size > added {
+      expect_round_to_agree(party, keeper)
+    }
+
     if turn % 10 == 0 { expect json.try_decode<Party>(json.encode(party)) == party }
   }
 }
