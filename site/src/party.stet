@@ -45,8 +45,7 @@ pub type Party {
   // This changes at every shuffle, so a ballot can't be taken for one on other notes or suspects.
   pub readonly deal: Int = 0,
 
-  // For each guest whose note has been added to their signed writing, that writing as it was
-  // before.
+  // For each guest whose note has been added to their signed writing, what they had signed before.
   signed_before: Map<Seat, Text> = Map(),
 }
   claim @guests.size <= max_guests
@@ -477,11 +476,7 @@ pub fn Party.is_finished(self) -> Bool {
   not @notes.is_empty() and @notes.all(note => note.stage == :confessed)
 }
 
-pub fn Party.is_note_added(self, author: Seat) -> Bool {
-  claim result == @signed_before.has(author)
-
-  @signed_before.has(author)
-}
+pub fn Party.is_note_added(self, author: Seat) -> Bool { @signed_before.has(author) }
 
 // The guests as they were before any of this round's notes was added to signed writing. The notes
 // are tested against these, since a longer sample could change a guess that has been scored.

@@ -45,6 +45,7 @@ pub live exhibits: List<Exhibit> = @party.exhibits()
 // The notes are tested against the writing that their round is played with. That differs from the
 // cards' only once a note has been added to it.
 live played_with: List<Guest> = @party.played_with()
+
 live played_samples: List<Writing> = if @played_with == @guests {
   @samples
 } else {
