@@ -76,7 +76,7 @@ It's also proved that the reason for an undecided verdict is true, and is the fi
 **Each note is voted on, then guessed, and unmasked only after the whole lineup.** It's proved (party.stet) that:
 
 - Each guest has exactly one note in the lineup. While anyone has yet to write, the screens get no notes, and there's no ballot, vote or guess.
-- Every move, including any method that's added to Party later, either leaves a round with no ballots, votes or guesses, or keeps the guests and each note's author as they were. In that case no note goes back or skips a stage, and no vote changes once the page has guessed.
+- Every move, including any method that's added to Party later, either leaves a round with no ballots, votes or guesses, or keeps the guests and each note's author as they were, apart from adding a played note to signed writing. In that case no note goes back or skips a stage, and no vote changes once the page has guessed.
 - No move unmasks a note while another is still open. A party that an earlier version saved in that state is kept, and can be finished.
 - A valid vote, guess or unmasking is recorded, and changes nothing else.
 - Booking or removing a guest leaves the others' signed writing as it was, and their notes too unless the round was finished. If anything changed, the round starts afresh. An edit can replace only the very entry that its form was opened on. Which bookings are refused is only tested.
@@ -84,9 +84,11 @@ It's also proved that the reason for an undecided verdict is true, and is the fi
 
 **No ballot changes after its round's first print, unless the round restarts.** That's proved of every move (party.stet). It's also proved that a ballot is taken exactly when it fits the lineup, the box is open and the notes haven't been dealt again since it was opened, and that it replaces only its voter's own. A party that's cleared and booked again is told from the old one by a random number, so that's only tested, as are the question before the first print and the list of who has voted.
 
-**Points come only from unmasked notes, and count once.** It's proved that a masked note earns nobody anything, that an unmasked one earns each guest just what's listed under Points, and that the room and the page each get a point for a right answer to it and for nothing else (points.stet). It's proved that a round's scores are the sums of those, and that the standings have every guest in the right order and place (scores.stet). Those proofs start from the page's guess and the note's word counts as they're passed in. Passing the right ones is only tested, as is the wording of who earned what.
+**Points come only from unmasked notes, and count once.** It's proved that a masked note earns nobody anything, that an unmasked one earns each guest just what's listed under Points, and that the room and the page each get a point for a right answer to it and for nothing else (points.stet). It's proved that a round's scores are the sums of those, that the standings have every guest in the right order and place, and that a round's winners are just those who scored most, if that's above 0, in booking order (scores.stet). Those proofs start from the page's guess and the note's word counts as they're passed in. Passing the right ones is only tested, as is the wording of who earned what.
 
-**Nothing done later changes what was earned in a finished round.** It's proved of every move but a new game (party.stet) that a finished round either stays just as it is, or gives way to the next and is added to the totals once, from the writing that it was played with. No other move changes the earlier rounds' totals, and none lowers them. A guest's total follows them through a rename or another's removal, and a new guest starts at 0. Adding the current round to the totals on the screen is only tested.
+**Nothing done later changes what was earned in a finished round.** It's proved of every move but a new game (party.stet) that a finished round either stays just as it is, or has a note added to signed writing, or gives way to the next and is added to the totals once. Adding a note changes neither the writing that the round was played with nor the points that will go into the totals. No other move changes the earlier rounds' totals, and none lowers them. A guest's total follows them through a rename or another's removal, and a new guest starts at 0. Adding the current round to the totals on the screen is only tested, as is that the screens keep their guesses and points when a note is added.
+
+**A note is added only to its own author's signed writing, whole, and at most once.** It's proved (party.stet) that a note is added exactly when its round is finished and is still the one in which it was offered, it hasn't been added yet, and the writing would then have at most 5,000 words. That writing is then all that it was, a blank line and the note, and nobody else's changes. A refusal changes nothing, and no move makes an added note count as not added within its round. That each button passes its own note's author is only tested, as is pressing it in two tabs. If two tabs add different notes within a few milliseconds, the browser may keep only one, and the other is then on offer again.
 
 **A note's author is a secret until it's unmasked.** It's proved that the list of notes which the screens get is the same whoever wrote the masked ones, and whatever the ballots say of them (party.stet). It's also proved that the report on a masked note has the prints and figures from the cards, puts no lost words down to anyone, and says whose sample is short, or lacks little words, only if that's so before any words are left out, while keeping the test's own guess, likenesses and glow (report.stet).
 
@@ -105,7 +107,7 @@ A screen could still look an author up among the guests. So it's only tested tha
 
 No proof covers what's on the screen, or state.stet, which passes the party to these rules. Page tests read back the figures, prints, glow, verdicts and scores. They also try half-filled forms, interrupted sweeps, reloads, games played from two tabs, a phone and the largest party. Random evenings are checked against a plain scorekeeper (evening_model.tests).
 
-Two things are checked as the page runs. A saved party is set aside, and the page says so, if it has over eight guests, doesn't give each of them one note, has a vote, a ballot or a total for someone who isn't there, or was played while a note was missing. And the proofs are about calls that return, so a bad index or an overflow is left to a check that stops that event or view.
+Two things are checked as the page runs. A saved party is set aside, and the page says so, if it has over eight guests, doesn't give each of them one note, has a vote, a ballot or a total for someone who isn't there, was played while a note was missing, or marks a note as added when its round is unfinished or its author's writing doesn't end with it. And the proofs are about calls that return, so a bad index or an overflow is left to a check that stops that event or view.
 
 ## How a print is made
 
@@ -131,6 +133,6 @@ It's all in site/src.
 | Tracing ridges | fingertip, ridges |
 | The game | guest, party, report, points, scores, sample, state, unfinished |
 | The screens | app, screens, suspects, booking, dry_run_screen, lineup, ballot_box, confessions, rounds, forgery |
-| Their parts | fingerprint, specimen, marked_text, light_table, examination, finding, evidence, track_record, earnings, standings |
+| Their parts | fingerprint, specimen, marked_text, light_table, examination, finding, evidence, track_record, earnings, note_offer, standings |
 
 It uses Stet's look, tabs, dialogs, uploads, icons and data table. It leaves out tooltips, since a chosen word's figures should stay in view beside the marked text, and extra/zoomable, since the enlarged print already shows every ridge. A ballot's answers are plain selects, which a phone shows in its own picker.
