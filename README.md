@@ -46,11 +46,18 @@ Rounds, ballots, added notes and totals survive a reload, and go when the party 
 
 ## The rules
 
-**Identical word counts give identical prints, whatever the author is called.** It's proved that two guests who have the same number of words, and the same count of each little word, get the same bends and the same ridges (guest.stet). Splitting a text into words, and knowing which are little, are only tested. Capitals, ligatures, the style of an apostrophe and unseen characters such as soft hyphens make no difference. Any other punctuation ends a word, so "a.m." has an *a* in it.
+Each rule says what's proved of it. These gaps apply to them all:
+
+- **The screens are only tested.** So is state.stet, which passes the party to the rules and saves it. A proof says that an answer is right, but not that a button asked the right question or a screen shows that answer.
+- **Reading a text is only tested.** Every count and limit relies on splitting a text into words, and on knowing which are little.
+- **The proofs take one move at a time.** If two tabs save within a few milliseconds, the browser may keep only one's change. A ballot or an added note can be lost that way, without warning.
+- **The proofs are about calls that return.** A bad index or an overflow is caught as the page runs, and stops that event or view.
+
+**Identical word counts give identical prints, whatever the author is called.** It's proved that two guests who have the same number of words, and the same count of each little word, get the same bends and the same ridges (guest.stet). Capitals, ligatures, the style of an apostrophe and unseen characters such as soft hyphens make no difference. Any other punctuation ends a word, so "a.m." has an *a* in it.
 
 **A passage never contributes to a print that it's tested against.** Before a test, every run of eight words that a signed sample shares with the passage is left out of that sample, and a passage of under eight words is looked for whole. That removes a held-back piece, and also a paragraph that was pasted twice, or a note that was copied from signed writing. It's proved that exactly those words are left out, that they include every copy of the passage, that the prints in a test are counted from the rest, and that the number of words said to be left out is right (echoes.stet, comparison.stet). A copy in which every eighth word was changed isn't noticed.
 
-**Repeats don't count toward any minimum.** A repeat is a word that lies in a run of eight words which also begins at an earlier word of the same text, as it was handed in. So the first copy of a paragraph counts, and later copies don't. Shorter or reworded repeats go unnoticed. It's proved that exactly those words are found, that they include all of any later copy of eight words or more, and that a verdict's figures leave them out, while its prints keep them (repeats.stet, comparison.stet). So rates, likenesses and glow come from every word, and so does the limit of 5,000.
+**Repeats don't count toward any minimum.** A repeat is a word that lies in a run of eight words which also begins at an earlier word of the same text, as it was handed in. So the first copy of a paragraph counts, and later copies don't. Shorter or reworded repeats go unnoticed. It's proved that exactly those words are found, that they include all of any later copy of eight words or more, and that a verdict's minimums leave them out (repeats.stet, comparison.stet). But prints keep their repeats, so padding a note can change whom the page names. Repeats also count toward rates and the limit of 5,000.
 
 The form, the card and a finding that calls a text short go by the words that count, and say how many are repeats. The form and the card also warn of a sample that's long enough but has too few little words. No booking is refused for either. These are only tested.
 
@@ -67,7 +74,7 @@ It's also proved that the reason for an undecided verdict is true, and is the fi
 
 - Each sample is cut into one piece for each full 100 words, repeats included, up to five.
 - The pieces are evenly spaced, by the sample's length alone, and never overlap.
-- A piece is tried unless more than 50 of its words are repeats in its sample, so nobody is tried twice on the same 100 words. The number that were skipped is right, and that their pile shows it is only tested.
+- A piece is tried unless more than 50 of its words are repeats in its sample, so nobody is tried twice on the same 100 words. The count of skipped pieces is right.
 - Each piece gets the same test as a note, so only what it repeats within itself counts against its own 80 words.
 - A piece counts as right if its author was named, wrong if someone else was, and otherwise undecided.
 
@@ -76,25 +83,31 @@ It's also proved that the reason for an undecided verdict is true, and is the fi
 **Each note is voted on, then guessed, and unmasked only after the whole lineup.** It's proved (party.stet) that:
 
 - Each guest has exactly one note in the lineup. While anyone has yet to write, the screens get no notes, and there's no ballot, vote or guess.
-- Every move, including any method that's added to Party later, either leaves a round with no ballots, votes or guesses, or keeps the guests and each note's author as they were, apart from adding a played note to signed writing. In that case no note goes back or skips a stage, and no vote changes once the page has guessed.
-- No move unmasks a note while another is still open. A party that an earlier version saved in that state is kept, and can be finished.
+- Unless a move starts a round afresh, no note changes author, goes back or skips a stage, and no vote changes once the page has guessed. The guests stay the same too, apart from a played note being added to signed writing. This also covers any move that's added to Party later.
+- No move unmasks a note until the page has guessed at them all. A party that an earlier version unmasked too soon is kept, and can be finished.
 - A valid vote, guess or unmasking is recorded, and changes nothing else.
 - Booking or removing a guest leaves the others' signed writing as it was, and their notes too unless the round was finished. If anything changed, the round starts afresh. An edit can replace only the very entry that its form was opened on. Which bookings are refused is only tested.
 - The next round and a new game can follow only a finished round, and keep the names and the signed writing but no note. A new note is taken exactly when its author has yet to write and it has 1 to 5,000 words.
 
-**No ballot changes after its round's first print, unless the round restarts.** That's proved of every move (party.stet). It's also proved that a ballot is taken exactly when it fits the lineup, the box is open and the notes haven't been dealt again since it was opened, and that it replaces only its voter's own. A party that's cleared and booked again is told from the old one by a random number, so that's only tested, as are the question before the first print and the list of who has voted.
+**No ballot changes after its round's first print, unless the round restarts.** That's proved of every move (party.stet). It's also proved that a ballot is taken exactly when it fits the lineup, the box is open and the notes haven't been dealt again since it was opened, and that it replaces only its voter's own. Refusing a ballot that was opened before the party was cleared relies on a random number, and is only tested.
 
-**Points come only from unmasked notes, and count once.** It's proved that a masked note earns nobody anything, that an unmasked one earns each guest just what's listed under Points, and that the room and the page each get a point for a right answer to it and for nothing else (points.stet). It's proved that a round's scores are the sums of those, that the standings have every guest in the right order and place, and that a round's winners are just those who scored most, if that's above 0, in booking order (scores.stet). Those proofs start from the page's guess and the note's word counts as they're passed in. Passing the right ones is only tested, as is the wording of who earned what.
+**Points come only from unmasked notes, and count once.** It's proved that a masked note earns nobody anything, that an unmasked one earns each guest just what's listed under Points, and that the room and the page each get a point for a right answer to it and for nothing else (points.stet). It's proved that a round's scores are the sums of those, that the standings have every guest in the right order and place, and that a round's winners are just those who scored most, if that's above 0, in booking order (scores.stet). That each note is scored with its own verdict and word counts is only tested.
 
-**Nothing done later changes what was earned in a finished round.** It's proved of every move but a new game (party.stet) that a finished round either stays just as it is, or has a note added to signed writing, or gives way to the next and is added to the totals once. Adding a note changes neither the writing that the round was played with nor the points that will go into the totals. No other move changes the earlier rounds' totals, and none lowers them. A guest's total follows them through a rename or another's removal, and a new guest starts at 0. Adding the current round to the totals on the screen is only tested, as is that the screens keep their guesses and points when a note is added.
+**Nothing done later changes what was earned in a finished round.** Apart from a new game, which zeroes the totals, it's proved (party.stet) that:
 
-**A note is added only to its own author's signed writing, whole, and at most once.** It's proved (party.stet) that a note is added exactly when its round is finished and is still the one in which it was offered, it hasn't been added yet, and the writing would then have at most 5,000 words. That writing is then all that it was, a blank line and the note, and nobody else's changes. A refusal changes nothing, and no move makes an added note count as not added within its round. That each button passes its own note's author is only tested, as is pressing it in two tabs. If two tabs add different notes within a few milliseconds, the browser may keep only one, and the other is then on offer again.
+- A finished round is added to the totals once, when the next begins. Nothing else changes the earlier rounds' totals, and none goes down.
+- Until then the round stays as it is, except that its notes can be added to signed writing. That changes neither the writing that it was played with nor the points that go into the totals.
+- A guest keeps their total through a rename or another's removal, and a new guest starts at 0.
 
-**A note's author is a secret until it's unmasked.** It's proved that the list of notes which the screens get is the same whoever wrote the masked ones, and whatever the ballots say of them (party.stet). It's also proved that the report on a masked note has the prints and figures from the cards, puts no lost words down to anyone, and says whose sample is short, or lacks little words, only if that's so before any words are left out, while keeping the test's own guess, likenesses and glow (report.stet).
+A round is scored afresh as it goes into the totals. That this gives the points that the players saw is only tested.
 
-So if a masked note shares words with a sample, the lineup draws the card's print and rates, shared words and all, and the finding says so. The print that's tested is still clean, and some patches may glow otherwise than the drawn ridges would.
+**A note is added only to its own author's signed writing, whole, and at most once.** It's proved (party.stet) that a note is added exactly when its round is finished and is still the one in which it was offered, it hasn't been added yet, and the writing would then have at most 5,000 words. That writing is then all that it was, a blank line and the note, and nobody else's changes. A refusal changes nothing, and no move makes an added note count as not added within its round.
 
-A screen could still look an author up among the guests. So it's only tested that none does, by playing two parties that differ only in who wrote what and how they voted, and comparing their screens. The shuffle is only tested too. The page gives no author away in ordinary play, but it doesn't stop players who set out to find one:
+**A note's author is a secret until it's unmasked.** It's proved that the list of notes which the screens get is the same whoever wrote the masked ones, and whatever the ballots say of them (party.stet). It's also proved that the report on a masked note doesn't say whose sample lost words to it (report.stet). It has the prints and figures from the cards, and names a sample as short, or lacking in little words, only if its card does. Its guess, likenesses and glow are still the test's own.
+
+So if a masked note shares words with a sample, the lineup draws the card's print and rates, shared words and all, and the finding says so. The test still leaves those words out, so the glow may not quite match the ridges that are drawn.
+
+A screen could still look an author up among the guests. So it's only tested that none does, by playing two parties that differ only in who wrote what and how they voted, and comparing their screens. The shuffle is only tested too. Players can still work an author out, sometimes without trying:
 
 - Anyone can read the signed writing and spot a repeated phrase, or paste the note into the forgery bench, which says whose print lost words.
 - The glow, the likenesses and an undecided verdict all reflect any words that were left out.
@@ -103,11 +116,15 @@ A screen could still look an author up among the guests. So it's only tested tha
 
 **A party's writing stays in the browser, and a guest is removed only after a yes.** The build refuses any Stet code that makes a request, loads a picture or has a link (package.stet). It's proved that the three functions which remove a guest, clear the party and start a new game run only after a confirmation was accepted, and the build lets only a listed few write to storage (app.stet). That rests on Stet's experimental model of a page. That the others on the list remove nobody is only tested, and an edit takes no yes. So whoever holds the device can replace a sealed note, or vote or write as anyone. "Write a new note" doesn't ask first, since Cancel undoes it until it's saved. It's also only tested that clearing the party deletes the stored copies of it, and this tab's forgery. What's being typed in another tab stays there.
 
-**Typing isn't lost by leaving the page.** An open booking form, a new note and a forgery come back after a reload, and the browser asks before leaving any of them, or a party that it couldn't save. A form is refused if another tab has since changed its entry's writing, and is booked as a new guest if that tab removed or renamed the entry. Its sealed note comes along only within the round that it was written for. A new round's note is refused if its author has since written one, or been removed or renamed. These are only tested. A browser that's killed may lose its last minute of saves.
+**Typing survives a reload.** An open booking form, a new note and a forgery come back after a reload, but not in a new tab. The browser asks before leaving any of them, or a party that it couldn't save. These are only tested. A browser that's killed may lose its last minute of saves.
 
-No proof covers what's on the screen, or state.stet, which passes the party to these rules. Page tests read back the figures, prints, glow, verdicts and scores. They also try half-filled forms, interrupted sweeps, reloads, games played from two tabs, a phone and the largest party. Random evenings are checked against a plain scorekeeper (evening_model.tests).
+**A form that's left open doesn't undo another tab's work.** It's refused if another tab has since changed its entry's writing, and is booked as a new guest if that tab removed or renamed the entry. A new round's note is refused if its author's note is already in, or they've been removed or renamed. These are only tested.
 
-Two things are checked as the page runs. A saved party is set aside, and the page says so, if it has over eight guests, doesn't give each of them one note, has a vote, a ballot or a total for someone who isn't there, was played while a note was missing, or marks a note as added when its round is unfinished or its author's writing doesn't end with it. And the proofs are about calls that return, so a bad index or an overflow is left to a check that stops that event or view.
+A form's sealed note comes along only within the round that it was written for. The proof of that goes by the round's number alone (party.stet). So the rule fails today when a form from round 1 is saved in round 1 of a new game or a new party: see REVIEWS.md.
+
+**A saved party is checked as it's read.** It's set aside, and the page says so, if it has over eight guests, doesn't give each of them one note, has a vote, a ballot or a total for someone who isn't there, was played while a note was missing, or marks a note as added when its round is unfinished or its author's writing doesn't end with it.
+
+Page tests read back the figures, prints, glow, verdicts and scores. They also try half-filled forms, interrupted sweeps, reloads, games played from two tabs, a phone and the largest party. Random evenings are checked against a plain scorekeeper (evening_model.tests).
 
 ## How a print is made
 
