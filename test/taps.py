@@ -1,0 +1,65 @@
+#!/usr/bin/env python3
+"""On a phone, a tap presses the button that was under the finger."""
+import sys
+import time
+import traceback
+from pathlib import Path
+
+sys.dont_write_bytecode = True
+from phone import open_phone
+
+OTTOLINE, PIP, COLONEL, DOT = range(4)
+
+
+def sample_party(authors, first_name="Lady Ottoline"):
+    """The sample case's guests, with notes by these authors that have all been through the lineup."""
+    names = {"ottoline": first_name, "pip": "Pip", "colonel": "The Colonel", "dot": "Aunt Dot"}
+    guests = [
+        {"name": name}
+        | {kind: Path(f"site/src/sample/{file}_{kind}.txt").read_text() for kind in ["signed", "unsigned"]}
+        for file, name in names.items()
+    ]
+    return {"guests": guests, "notes": [{"author": author, "stage": "guessed"} for author in authors]}
+
+
+def unmask(phone, letters):
+    phone.tap("Confessions")
+    for letter in letters:
+        phone.tap(f"Unmask note {letter}")
+        time.sleep(1)
+
+
+def forgery_opens_after_unmasking(width, height, first_name):
+    party = sample_party([OTTOLINE, PIP, DOT, COLONEL], first_name)
+    with open_phone(width, height, party) as phone:
+        unmask(phone, "ABCD")
+        phone.tap("Try a forgery")
+        assert phone.texts("h2") == ["Can you frame someone?"]
+        saved = phone.saved_party()
+        assert saved["round"] == 1 and saved["guests"] == party["guests"]
+
+
+def the_chosen_note_is_added():
+    party = sample_party([OTTOLINE, PIP, COLONEL, DOT], "Lady Ottoline Morrell")
+    with open_phone(390, 844, party) as phone:
+        unmask(phone, "BCDA")
+        phone.tap("Add to Aunt Dot's signed writing")
+        assert phone.texts(".added") == ["This note was added to Aunt Dot's signed writing."]
+        phone.tap("Suspects")
+        assert phone.texts(".suspect .size")[COLONEL] == "392 words"
+
+
+CASES = [
+    (forgery_opens_after_unmasking, 375, 667, "Lady Ottoline"),
+    (forgery_opens_after_unmasking, 320, 568, "W" * 24),
+    (the_chosen_note_is_added,),
+]
+
+failures = 0
+for case, *arguments in CASES:
+    try:
+        case(*arguments)
+    except AssertionError:
+        failures += 1
+        print(f"{case.__name__}{tuple(arguments)} failed:\n{traceback.format_exc(-1)}")
+sys.exit(failures)
