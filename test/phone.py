@@ -88,12 +88,25 @@ class Phone:
             window.button = name => [...document.querySelectorAll("button")].find(it => label(it) == name);
             window.pressed = [];
             addEventListener("click", event => pressed.push(label(event.target.closest("button"))), true);
+            window.widest = 0;
+            (function measure() {{
+                widest = Math.max(widest, document.documentElement?.scrollWidth ?? 0);
+                requestAnimationFrame(measure);
+            }})();
         """)
         self.send("Page.navigate", url=address)
         self.tap("Your party")
 
     def texts(self, selector):
         return self.evaluate(f"[...document.querySelectorAll({json.dumps(selector)})].map(it => it.textContent)")
+
+    def wait_for_animations(self):
+        self.evaluate("""new Promise(requestAnimationFrame)
+            .then(() => Promise.allSettled(document.getAnimations().map(it => it.finished)))""")
+
+    def widest(self):
+        """The most that the page's width has been, in any frame."""
+        return self.evaluate("widest")
 
     def saved_party(self):
         return json.loads(self.evaluate("localStorage.party"))
@@ -120,10 +133,11 @@ class Phone:
 
     def swipe(self, distance):
         """Scrolls down by about this much. The finger stops before it lifts, so nothing coasts."""
-        start = (self.height + distance) / 2
-        self.touch("touchStart", (8, start))
+        # This is in the page's margin, but inside a dialog.
+        x, y = 14, (self.height + distance) / 2
+        self.touch("touchStart", (x, y))
         for step in range(1, 5):
-            self.touch("touchMove", (8, start - distance * step / 4))
+            self.touch("touchMove", (x, y - distance * step / 4))
         time.sleep(0.15)
         self.touch("touchEnd")
 
@@ -135,6 +149,8 @@ class Phone:
             if 20 <= y <= self.height - 20:
                 break
             self.swipe(max(-reach, min(reach, y - self.height / 2)))
+        else:
+            raise AssertionError(f"no swipe brings {label!r} into view")
         self.touch("touchStart", (x, y))
         time.sleep(0.08)
         self.touch("touchEnd")

@@ -11,15 +11,15 @@ from phone import open_phone
 OTTOLINE, PIP, COLONEL, DOT = range(4)
 
 
-def sample_party(authors, first_name="Lady Ottoline"):
-    """The sample case's guests, with notes by these authors that have all been through the lineup."""
+def sample_party(authors, first_name, stage="guessed"):
+    """The sample case's guests, with notes by these authors that have all reached this stage."""
     names = {"ottoline": first_name, "pip": "Pip", "colonel": "The Colonel", "dot": "Aunt Dot"}
     guests = [
         {"name": name}
         | {kind: Path(f"site/src/sample/{file}_{kind}.txt").read_text() for kind in ["signed", "unsigned"]}
         for file, name in names.items()
     ]
-    return {"guests": guests, "notes": [{"author": author, "stage": "guessed"} for author in authors]}
+    return {"guests": guests, "notes": [{"author": author, "stage": stage} for author in authors]}
 
 
 def unmask(phone, letters):
@@ -49,10 +49,29 @@ def the_chosen_note_is_added():
         assert phone.texts(".suspect .size")[COLONEL] == "392 words"
 
 
+def a_round_is_played_by_touch(width, height, name):
+    """Every tap lands, and the page is never wider than the phone, which is what lets it shift."""
+    party = sample_party([OTTOLINE, PIP, DOT, COLONEL], name, "open")
+    steps = [
+        f"Edit {name}", "Cancel", "Open the case", "Bring in the notes", f"{name}'s ballot", "Hand it in",
+        name, "Run the print", "Close it and run",
+        *["Skip ahead", "Next note", "Run the print"] * 3, "Skip ahead", "Hear the confessions",
+        *[f"Unmask note {letter}" for letter in "ABCD"], f"Add to {name}'s signed writing",
+        "Try a forgery", name, "Confessions", "Next round", f"Write {name}'s note", "Cancel",
+    ]
+    with open_phone(width, height, party) as phone:
+        for step in steps:
+            phone.tap(step)
+            phone.wait_for_animations()
+            assert phone.widest() == width, f"after {step!r}, the page was {phone.widest()} wide"
+
+
 CASES = [
     (forgery_opens_after_unmasking, 375, 667, "Lady Ottoline"),
     (forgery_opens_after_unmasking, 320, 568, "W" * 24),
     (the_chosen_note_is_added,),
+    (a_round_is_played_by_touch, 320, 568, "W" * 24),
+    (a_round_is_played_by_touch, 412, 915, "Lady Ottoline Morrell"),
 ]
 
 failures = 0
