@@ -35,6 +35,9 @@ body {
   max-width: 76rem;
   margin: 0 auto;
   padding: 0 clamp(1rem, 3vw, 2rem) 3rem;
+
+  /* A phone widens its viewport for anything that sticks out, even a stamp that's still landing, and the page then jumps under a tap. */
+  overflow-x: clip;
 }
 
 .masthead {

@@ -69,6 +69,9 @@ test "eight notes can be added, each bringing its author to the limit" {
   expect tab.texts(css(".suspect .size")) == List.filled(max_guests, Text("5,000 words"))
 }
 
+// The desk cuts off whatever sticks out of it, so the page's own width wouldn't tell.
+fn fits(tab: BrowserTab) -> Bool { not tab.overflows_horizontally(css("html, .desk")) }
+
 test "every screen fits a phone, and the print lands squarely on a suspect in a lower row" {
   set_time_limit(180s)
   tab = open_full_party(300)
@@ -83,7 +86,7 @@ test "every screen fits a phone, and the print lands squarely on a suspect in a 
 
   for screen in ["Lineup", "Suspects", "Dry run", "Confessions", "Forgery"] {
     tab.click(screen)
-    expect not tab.overflows_horizontally(css("html"))
+    expect fits(tab)
   }
 }
 
@@ -111,14 +114,42 @@ test "ballots, standings and new notes fit a phone, with eight of the longest na
   // The stamps land from a larger size.
   wait(1s)
   total = tab.bounding_box(css(".standings tbody tr:last-child td:last-child"))
-  expect total.x + total.width <= 360.0 and not tab.overflows_horizontally(css("html"))
+  expect total.x + total.width <= 360.0 and fits(tab)
   tab.click("Add to {names[0]}'s signed writing")
-  expect tab.count(css(".winners")) == 1 and not tab.overflows_horizontally(css("html"))
+  expect tab.count(css(".winners")) == 1 and fits(tab)
 
   tab.click("Next round")
-  expect not tab.overflows_horizontally(css("html"))
+  expect fits(tab)
   tab.click("Write {names[0]}'s note")
   expect not tab.overflows_horizontally(css(".new-note"))
+}
+
+test "wherever a sentence has a long name in it, none of it is cut off on the smallest phone" {
+  set_time_limit(180s)
+  (name, twin) = ("W".repeat(24), "M".repeat(24))
+  signed = prose("the", "own", 300)
+  guests = [
+    Guest { name, signed, unsigned: prose("the", "own", 80) },
+    Guest { name: twin, signed: prose(each("the", "but"), "twin", 300), unsigned: "the end" },
+  ]
+
+  tab = open_at("Suspects", Party(guests, 1))
+  tab.resize(320, 568)
+  for step in [
+    "Examine {twin}", "Dry run", "Lineup", name, "Run the print", "Skip ahead", name,
+    "Word by word, against {name}", "Next note", name, "Run the print", "Skip ahead",
+    "Hear the confessions", "Unmask note A", "Unmask note B", "Lineup", "Note B",
+  ] {
+    tab.click(step)
+    expect fits(tab)
+  }
+
+  tab.click("Forgery")
+  for forgery in [prose("the", "fake", 80), signed] {
+    tab.type("Your forgery", forgery)
+    wait(1s)
+    expect fits(tab)
+  }
 }
 
 test "a saved party that breaks the rules is set aside, and a new one can be booked" {

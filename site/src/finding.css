@@ -4,7 +4,7 @@ h3 { margin: 0; font: normal 1.7rem/1.15 var(--font-heading); overflow-wrap: any
 
 em { color: var(--glow); }
 
-p { margin: 0; color: var(--faded-chalk); }
+p { margin: 0; color: var(--faded-chalk); overflow-wrap: anywhere; }
 
 .left-out { font-size: 0.85rem; }
 

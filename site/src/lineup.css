@@ -30,7 +30,7 @@
 
 h3 { margin: 0 0 0.3rem; font: normal 1.7rem/1.15 var(--font-heading); }
 
-p { margin: 0; color: var(--faded-chalk); }
+p { margin: 0; color: var(--faded-chalk); overflow-wrap: anywhere; }
 
 @media (width < 58rem) {
   .hearing { grid-template: "note" "table" "controls" / minmax(0, 1fr); }
