@@ -51,7 +51,7 @@ def open_phone(width, height, party):
 class Phone:
     def __init__(self, chromium, width, height):
         self.chromium, self.width, self.height = chromium, width, height
-        self.unread, self.session = b"", {}
+        self.unread, self.sent, self.session = b"", 0, {}
         tab = self.send("Target.createTarget", url="about:blank")
         self.session = self.send("Target.attachToTarget", flatten=True, **tab)
         self.send(
@@ -60,10 +60,15 @@ class Phone:
         )
         self.send("Emulation.setTouchEmulationEnabled", enabled=True)
 
-    def send(self, method, **params):
-        message = {"id": 1, "method": method, "params": params, **self.session}
+    def post(self, method, **params):
+        self.sent += 1
+        message = {"id": self.sent, "method": method, "params": params, **self.session}
         self.chromium.stdin.write(json.dumps(message).encode() + b"\0")
         self.chromium.stdin.flush()
+
+    def send(self, method, **params):
+        """Posts a command, and waits for its result."""
+        self.post(method, **params)
         while True:
             while b"\0" not in self.unread:
                 more = self.chromium.stdout.read1()
@@ -71,8 +76,8 @@ class Phone:
                 self.unread += more
             line, self.unread = self.unread.split(b"\0", 1)
             answer = json.loads(line)
-            if "id" in answer:
-                assert "error" not in answer, answer
+            assert "error" not in answer, answer
+            if answer.get("id") == self.sent:
                 return answer["result"]
 
     def evaluate(self, script):
@@ -151,7 +156,9 @@ class Phone:
             self.swipe(max(-reach, min(reach, y - self.height / 2)))
         else:
             raise AssertionError(f"no swipe brings {label!r} into view")
-        self.touch("touchStart", (x, y))
+
+        # Waiting for a busy page to answer would turn the tap into a long press.
+        self.post("Input.dispatchTouchEvent", type="touchStart", touchPoints=[{"x": x, "y": y}])
         time.sleep(0.08)
         self.touch("touchEnd")
         pressed = self.evaluate("""(async () => {

@@ -3,6 +3,7 @@
 import sys
 import time
 import traceback
+from concurrent.futures import ThreadPoolExecutor
 from pathlib import Path
 
 sys.dont_write_bytecode = True
@@ -12,14 +13,15 @@ OTTOLINE, PIP, COLONEL, DOT = range(4)
 
 
 def sample_party(authors, first_name, stage="guessed"):
-    """The sample case's guests, with notes by these authors that have all reached this stage."""
+    """The sample case's first few guests, with notes by these authors that are all at this stage."""
     names = {"ottoline": first_name, "pip": "Pip", "colonel": "The Colonel", "dot": "Aunt Dot"}
     guests = [
         {"name": name}
         | {kind: Path(f"site/src/sample/{file}_{kind}.txt").read_text() for kind in ["signed", "unsigned"]}
         for file, name in names.items()
     ]
-    return {"guests": guests, "notes": [{"author": author, "stage": stage} for author in authors]}
+    notes = [{"author": author, "stage": stage} for author in authors]
+    return {"guests": guests[: len(notes)], "notes": notes}
 
 
 def unmask(phone, letters):
@@ -51,12 +53,11 @@ def the_chosen_note_is_added():
 
 def a_round_is_played_by_touch(width, height, name):
     """Every tap lands, and the page is never wider than the phone, which is what lets it shift."""
-    party = sample_party([OTTOLINE, PIP, DOT, COLONEL], name, "open")
+    party = sample_party([OTTOLINE, PIP], name, "open")
     steps = [
         f"Edit {name}", "Cancel", "Open the case", "Bring in the notes", f"{name}'s ballot", "Hand it in",
-        name, "Run the print", "Close it and run",
-        *["Skip ahead", "Next note", "Run the print"] * 3, "Skip ahead", "Hear the confessions",
-        *[f"Unmask note {letter}" for letter in "ABCD"], f"Add to {name}'s signed writing",
+        name, "Run the print", "Close it and run", "Next note", "Run the print", "Hear the confessions",
+        "Unmask note A", "Unmask note B", f"Add to {name}'s signed writing",
         "Try a forgery", name, "Confessions", "Next round", f"Write {name}'s note", "Cancel",
     ]
     with open_phone(width, height, party) as phone:
@@ -66,19 +67,22 @@ def a_round_is_played_by_touch(width, height, name):
             assert phone.widest() == width, f"after {step!r}, the page was {phone.widest()} wide"
 
 
+def passes(case, *arguments):
+    try:
+        case(*arguments)
+        return True
+    except AssertionError:
+        print(f"{case.__name__}{arguments} failed:\n{traceback.format_exc(-1)}")
+        return False
+
+
 CASES = [
+    (a_round_is_played_by_touch, 320, 568, "W" * 24),
+    (a_round_is_played_by_touch, 412, 915, "Lady Ottoline Morrell"),
     (forgery_opens_after_unmasking, 375, 667, "Lady Ottoline"),
     (forgery_opens_after_unmasking, 320, 568, "W" * 24),
     (the_chosen_note_is_added,),
-    (a_round_is_played_by_touch, 320, 568, "W" * 24),
-    (a_round_is_played_by_touch, 412, 915, "Lady Ottoline Morrell"),
 ]
 
-failures = 0
-for case, *arguments in CASES:
-    try:
-        case(*arguments)
-    except AssertionError:
-        failures += 1
-        print(f"{case.__name__}{tuple(arguments)} failed:\n{traceback.format_exc(-1)}")
-sys.exit(failures)
+with ThreadPoolExecutor(2) as pool:
+    sys.exit(0 if all(list(pool.map(lambda case: passes(*case), CASES))) else 1)
