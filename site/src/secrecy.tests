@@ -1,10 +1,11 @@
 // Tests that the screens keep a note's author a secret.
 import json
 import test_tabs { BrowserTab, css, open_tab, wait }
-import ./evenings { fill_ballot }
+import ./evenings { booked, fill_ballot, open_at, with_ballot }
 import ./guest { Guest }
 import ./verdict { Seat }
 import ./players { open_ann_and_bo, run_print }
+import ./sample
 import ./writers { prose }
 
 with test_tabs
@@ -174,4 +175,34 @@ test "each booking shuffles the notes afresh, so their order doesn't follow the 
   }
 
   expect first_notes.size == 2
+}
+
+fn paste_pips_note(tab: BrowserTab, name: Str) {
+  tab.click("Edit {name}")
+  tab.click("Write a new note")
+  tab.paste("Unsigned note", sample.guests[1].unsigned)
+}
+
+test "canceling a pasted note asks first, even if it's the very one that's sealed" {
+  set_time_limit(180s)
+  tab = open_at("Suspects", booked())
+  for guest in sample.guests {
+    paste_pips_note(tab, guest.name)
+    tab.click("Cancel")
+    expect tab.is_visible("Throw away what you've typed?")
+    tab.click("Throw it away")
+  }
+
+  tab.click("Edit Pip")
+  tab.click("Cancel")
+  expect tab.count(css("dialog")) == 0
+}
+
+test "saving a pasted note starts the round again, even if it's the very one that's sealed" {
+  set_time_limit(180s)
+  tab = open_at("Suspects", with_ballot(booked(), 0, [1, 0, 2, 3]))
+  paste_pips_note(tab, "Pip")
+  tab.click("Take the print")
+  tab.click("Lineup")
+  expect tab.texts(css(".turnout")) == ["Nobody has handed one in."]
 }
