@@ -305,8 +305,9 @@ pub fn Party.book(
   sealed_in: Int? = none,
 ) -> Refusal? {
   spec place = (old self).seat_of(replacing?.name) else old @guests.size
-  spec is_change = result is none
-    and ((old @guests).get(place) != guest or (sealed_in is none and (old self).is_finished()))
+
+  // A new note is always a change, or the answer would tell whether it matched the sealed one.
+  spec is_change = result is none and (sealed_in is none or (old @guests).get(place) != guest)
 
   claim result == (old self).refusal(guest, replacing, sealed_in)
   claim if is_change { starts_afresh(old self, self) } else { identical(self, old self) }

@@ -206,3 +206,25 @@ test "saving a pasted note starts the round again, even if it's the very one tha
   tab.click("Lineup")
   expect tab.texts(css(".turnout")) == ["Nobody has handed one in."]
 }
+
+test "an edit form shows and asks the same whoever wrote the note that's pasted in it" {
+  set_time_limit(180s)
+  leaving = each("Cancel", "escape", "reload")
+  tabs = [open_party([2, 0, 1], 300), open_party([1, 2, 0], 300, browser: "phone")]
+  seen = tabs.map(tab => {
+    tab.click("Edit Ann")
+    tab.click("Write a new note")
+    tab.paste("Unsigned note", prose("the", "second", 90))
+    match leaving {
+      "escape" => tab.press("escape")
+      "reload" => tab.reload()
+      else => tab.click(leaving)
+    }
+
+    (tab.screen(), tab.browser_messages())
+  })
+
+  expect seen[0] == seen[1]
+  expect seen[0].0.contains("Throw away what you've typed?") == (leaving is "Cancel" | "escape")
+  expect seen[0].1.has("Leave site?") == (leaving == "reload")
+}

@@ -3,6 +3,8 @@
 import json { Json }
 import storage
 import ./guest { Guest }
+import ./party { Party }
+import ./verdict { Seat }
 
 const nobody = Guest { name: "", signed: "", unsigned: "" }
 
@@ -22,6 +24,29 @@ pub fn Form.sealed_in(self) -> Int? {
 }
 
 pub fn Form.is_touched(self) -> Bool { @guest() != (@editing else nobody) }
+
+// The form that's opened on `entry`, once it has been filled in as `form` is.
+spec fn filled_in(entry: Guest, form: Form) -> Form {
+  unsigned = if form.is_sealed { entry.unsigned } else { form.typed.unsigned }
+  Form { ..form, editing: entry, typed: Guest { ..form.typed, unsigned } }
+}
+
+// Whatever is typed in a guest's form, it asks the same before closing, and gives the same refusal,
+// in two parties that differ only in the words of their notes.
+pub proof fn forms_keep_the_secret(one: Party, other: Party, seat: Seat, form: Form) {
+  require seat < one.guests.size and one.guests.size == other.guests.size
+  require one.seat_of(one.guests[seat].name) == seat
+  require every at, guest in one.guests {
+    twin = other.guests[at]
+    guest.name == twin.name and guest.signed == twin.signed and guest.has_note() == twin.has_note()
+  }
+
+  spec first = filled_in(one.guests[seat], form)
+  spec second = filled_in(other.guests[seat], form)
+  claim first.is_touched() == second.is_touched()
+  claim one.refusal(first.guest(), first.editing, first.sealed_in())
+    == other.refusal(second.guest(), second.editing, second.sealed_in())
+}
 
 // A new round's note, as its author has typed it so far.
 pub data NoteForm { author: Text, text: Text = "" }
