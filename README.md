@@ -86,7 +86,7 @@ It's also proved that the reason for an undecided verdict is true, and is the fi
 - Unless a move starts a round afresh, no note changes author, goes back or skips a stage, and no vote changes once the page has guessed. The guests stay the same too, apart from a played note being added to signed writing. This also covers any move that's added to Party later.
 - No move unmasks a note until the page has guessed at them all. A party that an earlier version unmasked too soon is kept, and can be finished.
 - A valid vote, guess or unmasking is recorded, and changes nothing else.
-- Booking or removing a guest leaves the others' signed writing as it was, and their notes too unless the round was finished. If anything changed, the round starts afresh. An edit can replace only the very entry that its form was opened on. Which bookings are refused is only tested.
+- Booking or removing a guest leaves the others' signed writing as it was, and their notes too unless the round was finished. If anything changed, or a new note was typed, the round starts afresh. An edit can replace only the very entry that its form was opened on. Which bookings are refused is only tested.
 - The next round and a new game can follow only a finished round, and keep the names and the signed writing but no note. A new note is taken exactly when its author has yet to write and it has 1 to 5,000 words.
 
 **No ballot changes after its round's first print, unless the round restarts.** That's proved of every move (party.stet). It's also proved that a ballot is taken exactly when it fits the lineup, the box is open and the notes haven't been dealt again since it was opened, and that it replaces only its voter's own. Refusing a ballot that was opened before the party was cleared relies on a random number, and is only tested.
@@ -106,6 +106,8 @@ A round is scored afresh as it goes into the totals. That this gives the points 
 **A note's author is a secret until it's unmasked.** It's proved that the list of notes which the screens get is the same whoever wrote the masked ones, and whatever the ballots say of them (party.stet). It's also proved that the report on a masked note doesn't say whose sample lost words to it (report.stet). It has the prints and figures from the cards, and names a sample as short, or lacking in little words, only if its card does. Its guess, likenesses and glow are still the test's own.
 
 So if a masked note shares words with a sample, the lineup draws the card's print and rates, shared words and all, and the finding says so. The test still leaves those words out, so the glow may not quite match the ridges that are drawn.
+
+Until it's saved, nothing that the edit form shows or asks depends on the words of the sealed note. Once a new note is typed, Cancel, Escape and leaving the page all ask, and saving counts as a change, even if it's the very same note. It's proved that whether the form counts as touched, and which refusal it gives, are the same whatever the sealed words are (unfinished.stet), and that saving a new note always starts a round afresh (party.stet).
 
 A screen could still look an author up among the guests. So it's only tested that none does, by playing two parties that differ only in who wrote what and how they voted, and comparing their screens. The shuffle is only tested too. Players can still work an author out, sometimes without trying:
 

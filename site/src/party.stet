@@ -270,8 +270,8 @@ pub fn Party.refusal(self, guest: Guest, replacing: Guest?, sealed_in: Int? = no
   }
 
   if signed == 0 { return :nothing_signed }
-  if unsigned == 0 and sealed_in is none { return :nothing_unsigned }
-  if max(signed, unsigned) > max_words { return :too_long }
+  if sealed_in is none and unsigned == 0 { return :nothing_unsigned }
+  if signed > max_words or (sealed_in is none and unsigned > max_words) { return :too_long }
   none
 }
 
@@ -342,8 +342,7 @@ pub fn Party.book(
 
   if @refusal(guest, replacing, sealed_in) is some(refusal) { return refusal }
   edited = @seat_of(replacing?.name)
-  brings_next_note = sealed_in is none and @is_finished()
-  if edited is some(seat) and guest == @guests[seat] and not brings_next_note { return none }
+  if sealed_in is not none and edited is some(seat) and guest == @guests[seat] { return none }
 
   // If another tab has removed the entry, its sealed note may be from a round that's long over.
   is_used_up = sealed_in is some(round) and (@is_finished() or (edited is none and round != @round))

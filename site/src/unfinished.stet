@@ -23,7 +23,10 @@ pub fn Form.sealed_in(self) -> Int? {
   if @is_sealed { @round } else { none }
 }
 
-pub fn Form.is_touched(self) -> Bool { @guest() != (@editing else nobody) }
+// A new note counts even if it matches the sealed one, or the form would tell who wrote that.
+pub fn Form.is_touched(self) -> Bool {
+  (not @is_sealed and @typed.has_note()) or @guest() != (@editing else nobody)
+}
 
 // The form that's opened on `entry`, once it has been filled in as `form` is.
 spec fn filled_in(entry: Guest, form: Form) -> Form {
