@@ -118,6 +118,53 @@ test "a form that was left open doesn't bring a played note into the next round"
   expect yet_to_write(tab) == ["Lady Ottoline", "The Colonel", "Aunt Dot", "Pip"]
 }
 
+test "a form that was left open doesn't bring a played note into a new game" {
+  set_time_limit(180s)
+  tab = open_at("Suspects", played(voted()))
+  tab.click("Edit Pip")
+  other = open_own_party()
+  for target in ["Confessions", "New game", "Start again", "Suspects"] { other.click(target) }
+  is_renamed = each(false, true)
+  if is_renamed {
+    other.click("Edit Pip")
+    other.type("Name", "Pippa")
+    other.click("Take the print")
+  } else {
+    remove(other, "Pip")
+  }
+
+  tab.click("Take the print")
+  pippa = if is_renamed { " Pippa," } else { "" }
+  expect tab.is_visible("Yet to write: Lady Ottoline,{pippa} The Colonel, Aunt Dot, Pip.")
+}
+
+test "a form that was left open doesn't bring its note into a new party" {
+  set_time_limit(180s)
+  tab = open_at("Suspects", if each(true, false) { played(voted()) } else { voted() })
+  tab.click("Edit Pip")
+  other = open_own_party()
+  other.click("Clear the party")
+  other.click("Clear")
+  if each(true, false) {
+    book(other, "Aunt Dot", sample.guests[3].signed, "a new alibi")
+  }
+
+  tab.click("Take the print")
+  expect tab.is_visible("Yet to write: Pip.")
+}
+
+test "a form that was left open brings its sealed note back into the same round" {
+  set_time_limit(180s)
+  tab = open_at("Suspects", voted())
+  tab.click("Edit Pip")
+  remove(open_own_party(), "Pip")
+  if each(false, true) { tab.reload() }
+  tab.click("Take the print")
+  tab.click("Confessions")
+  expect tab.texts(css(".excerpt")).sorted()
+    == sample.guests.map(guest => copy guest.unsigned.trim()).sorted()
+}
+
 test "clearing the party ends the evening, even when every guest has been removed" {
   set_time_limit(180s)
   tab = open_at("Suspects", second_round_voted())
