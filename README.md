@@ -122,7 +122,7 @@ A screen could still look an author up among the guests. So it's only tested tha
 
 **A form that's left open doesn't undo another tab's work.** It's refused if another tab has since changed its entry's writing, and is booked as a new guest if that tab removed or renamed the entry. A new round's note is refused if its author's note is already in, or they've been removed or renamed. These are only tested.
 
-A form's sealed note comes along only within the round that it was written for. The proof of that goes by the round's number alone (party.stet). So the rule fails today when a form from round 1 is saved in round 1 of a new game or a new party: see REVIEWS.md.
+**A sealed note comes along only within the very round, of the very game and party, that it was written for.** Otherwise its guest is booked as yet to write. Each round has an id. It's proved that a form brings a removed entry's note back exactly when it has the id of the round that's being played, and that round is unfinished. It's also proved that a restart keeps the id, and that the next round and a new game move it on (party.stet). Telling one party from another relies on a random number, and is only tested. A form that an earlier version saved has no id, so it keeps its note only while its entry is still there.
 
 **A saved party is checked as it's read.** It's set aside, and the page says so, if it has over eight guests, doesn't give each of them one note, has a vote, a ballot or a total for someone who isn't there, was played while a note was missing, or marks a note as added when its round is unfinished or its author's writing doesn't end with it.
 

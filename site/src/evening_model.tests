@@ -104,7 +104,8 @@ fn change_guests(edit party: Party, edit keeper: Keeper, edit rng: random.Rng, t
       keeper.players[seat].guest = fresh
     }
     else => {
-      expect party.book(Guest { ..fresh, unsigned: was.unsigned }, was, turn, party.round) is none
+      expect party.book(Guest { ..fresh, unsigned: was.unsigned }, was, turn, party.round_id)
+        is none
       keeper.players[seat].guest = Guest { ..fresh, unsigned: keeper.players[seat].guest.unsigned }
     }
   }

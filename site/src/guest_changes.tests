@@ -165,6 +165,23 @@ test "a form that was left open brings its sealed note back into the same round"
     == sample.guests.map(guest => copy guest.unsigned.trim()).sorted()
 }
 
+test "a form that an earlier version saved keeps its note only while its entry is there" {
+  set_time_limit(180s)
+  tab = open_own_party()
+  notes = [1, 0, 3, 2].map(author => "\{\"author\":{author}}").join(",")
+  tab.store(:local, "party", "\{\"guests\":{json.encode(sample.guests)},\"notes\":[{notes}]}")
+  pip = json.encode(sample.guests[1])
+  form = "\{\"editing\":{pip},\"typed\":{pip},\"is_sealed\":true,\"round\":1}"
+  tab.store(:session, "booking form", form)
+  tab.reload()
+  is_removed = each(false, true)
+  if is_removed { remove(open_own_party(), "Pip") }
+  tab.type("Name", "Pippa")
+  tab.click("Take the print")
+  expect tab.is_visible("Examine Pippa")
+    and yet_to_write(tab) == if is_removed { ["Pippa"] } else { [] }
+}
+
 test "clearing the party ends the evening, even when every guest has been removed" {
   set_time_limit(180s)
   tab = open_at("Suspects", second_round_voted())

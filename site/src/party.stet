@@ -16,6 +16,9 @@ pub const max_name_length = 24
 // Longer writing adds little, and would make the dry run slow.
 pub const max_words = 5000
 
+// No round has this id. An empty party has it until its first booking.
+pub const no_round = 0
+
 // A note is `open` until the page has guessed, and its author is a secret until it's `confessed`.
 pub type Stage = open | guessed | confessed
 Stage is Json
@@ -38,6 +41,10 @@ pub type Party {
   notes: List<Note>,
   ballots: Map<Seat, List<Seat?>> = Map(),
   pub readonly round: Int = 1,
+
+  // Every game has a round 1, so this tells the round from those of other games and parties. It
+  // starts at a random number, and stays the same when the round is restarted.
+  pub readonly round_id: Size = 1,
 
   // What was earned in the rounds before this one.
   pub readonly banked: Scores = Scores {},
@@ -117,6 +124,14 @@ pub type Party {
     identical(self, old self) or @banked.guests == (old self).settled().guests
   }
 
+  // Once a finished round has given way, even to a new game, its id never comes back. An unfinished
+  // one keeps its id.
+  claim every method except [add_to_signed] {
+    identical(self, old self)
+      or old @round_id == no_round
+      or @round_id == old @round_id + (if (old self).is_finished() { 1 } else { 0 })
+  }
+
 pub Party is Json
 
 fn fits(voter: Seat, answers: [Seat?], seats: Size) -> Bool {
@@ -172,7 +187,7 @@ pub fn Party.new(guests: [Guest], seed: Size) -> Party {
   var notes = List.filled_by(guests.size, author => Note { author })
   var rng = random.new(u64.wrap(seed))
   rng.shuffle(edit notes)
-  Party { guests, notes }
+  Party { guests, notes, round_id: if guests.is_empty() { no_round } else { 1 } }
 }
 
 // The next deal goes up by the seed, and not just by one, so a party that was cleared and booked
@@ -180,7 +195,13 @@ pub fn Party.new(guests: [Guest], seed: Size) -> Party {
 fn Party.dealt_again(self, guests: [Guest], seed: Size) -> Party {
   proved require @banked.guests.size <= guests.size <= max_guests
 
-  Party { ..Party(guests, seed), round: @round, banked: copy @banked, deal: @deal + 1 + seed }
+  Party {
+    ..Party(guests, seed),
+    round: @round,
+    round_id: if @round_id == no_round { 1 + seed } else { @round_id },
+    banked: copy @banked,
+    deal: @deal + 1 + seed,
+  }
 }
 
 pub fn Party.has_every_note(self) -> Bool {
@@ -256,7 +277,7 @@ pub table Refusal  | message: Str {
 
 // Why a guest can't be booked, if there's a reason. `replacing` is the entry that's being edited,
 // as it was when its form was opened. If the form leaves that entry's note as it was, whether it's
-// in or not, `sealed_in` is the round that the form was opened in.
+// in or not, `sealed_in` is the id of the round that the form was opened in.
 pub fn Party.refusal(self, guest: Guest, replacing: Guest?, sealed_in: Int? = none) -> Refusal? {
   seat = @seat_of(replacing?.name)
   key = name_key(guest.name)
@@ -330,7 +351,7 @@ pub fn Party.book(
       and entry.signed == guest.signed
       and if sealed_in is none {
         entry.unsigned == guest.unsigned
-      } else if place < old @guests.size or sealed_in == old @round {
+      } else if place < old @guests.size or (sealed_in == old @round_id and sealed_in != no_round) {
         carries_over(old self, guest, entry)
       } else {
         entry.unsigned == ""
@@ -345,7 +366,8 @@ pub fn Party.book(
   if sealed_in is not none and edited is some(seat) and guest == @guests[seat] { return none }
 
   // If another tab has removed the entry, its sealed note may be from a round that's long over.
-  is_used_up = sealed_in is some(round) and (@is_finished() or (edited is none and round != @round))
+  is_this_round = sealed_in == @round_id and @round_id != no_round
+  is_used_up = sealed_in is not none and (@is_finished() or (edited is none and not is_this_round))
   booked = if is_used_up { Guest { ..guest, unsigned: "" } } else { guest }
   @next_round(seed)
   var guests = copy @guests
@@ -567,7 +589,8 @@ spec fn awaits_every_note(was: Party, now: Party) -> Bool {
 }
 
 fn Party.without_notes(self, seed: Size) -> Party {
-  @dealt_again(@guests.map(guest => Guest { ..guest, unsigned: "" }), seed)
+  guests = @guests.map(guest => Guest { ..guest, unsigned: "" })
+  Party { ..@dealt_again(guests, seed), round_id: @round_id + 1 }
 }
 
 pub fn Party.next_round(edit self, seed: Size) {

@@ -56,7 +56,7 @@ test "a full party takes no more guests, but its own can be edited" {
 test "changing the guests starts the game again, and saving one unchanged doesn't" {
   var party = trio()
   party.reveal_guess(0)
-  expect party.book(guest("Bo"), guest("Bo"), 2, party.round) is none
+  expect party.book(guest("Bo"), guest("Bo"), 2, party.round_id) is none
     and party.notes[0].stage == :guessed
   party.dismiss("Bo", 2)
   expect names(party) == ["Ann", "Cy"] and party.notes.all(note => note.stage == :open)

@@ -47,7 +47,7 @@ pub view Suspects() {
         }
         if state.is_own and state.guests.size < max_guests {
           <li class="vacancy">
-            <button class="plain" on.click={unfinished.keep_form(Form(none, state.party.round))}>
+            <button class="plain" on.click={unfinished.keep_form(Form(none, state.party))}>
               <Icon name={icons.plus}/>"Book a suspect"
             </button>
           </li>
@@ -154,7 +154,7 @@ view Card(guest: Guest, print: Print, measure: Measure, is_chosen: Bool, on.choo
         <button
           class="ghost icon small"
           aria-label="Edit {guest.name}"
-          on.click={unfinished.keep_form(Form(guest, state.party.round))}
+          on.click={unfinished.keep_form(Form(guest, state.party))}
         >
           <Icon name={icons.pencil}/>
         </button>

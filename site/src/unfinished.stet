@@ -3,24 +3,29 @@
 import json { Json }
 import storage
 import ./guest { Guest }
-import ./party { Party }
+import ./party { Party, no_round }
 import ./verdict { Seat }
 
 const nobody = Guest { name: "", signed: "", unsigned: "" }
 
 // What a booking form holds. `editing` is the entry that it was opened on, or none for a new one,
-// and `round` is the one that it was opened in.
-pub data Form { editing: Guest?, typed: Guest, is_sealed: Bool, round: Int = 1 }
-pub Form is Json
+// and `round_id` is the party's at that time. A form that an earlier version saved has no id.
+pub data Form { editing: Guest?, typed: Guest, is_sealed: Bool, round_id: Int = no_round }
+pub Form is Json { removed = ["round"] }
 
-pub fn Form.new(editing: Guest?, round: Int) -> Form {
-  Form { editing, typed: editing else nobody, is_sealed: editing is not none, round }
+pub fn Form.new(editing: Guest?, party: Party) -> Form {
+  Form {
+    editing,
+    typed: editing else nobody,
+    is_sealed: editing is not none,
+    round_id: party.round_id,
+  }
 }
 
 pub fn Form.guest(self) -> Guest { Guest { ..@typed, name: @typed.name.trim() } }
 
 pub fn Form.sealed_in(self) -> Int? {
-  if @is_sealed { @round } else { none }
+  if @is_sealed { @round_id } else { none }
 }
 
 // A new note counts even if it matches the sealed one, or the form would tell who wrote that.

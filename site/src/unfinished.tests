@@ -34,7 +34,7 @@ fn Evening.make(edit self, move: Move) {
   }
 }
 
-fn open_form(party: Party, seat: Seat) -> Form { Form(party.guests[seat], party.round) }
+fn open_form(party: Party, seat: Seat) -> Form { Form(party.guests[seat], party) }
 
 test "a sealed note comes along exactly while the round that it was written for goes on" (
   moves: List<Move>,
