@@ -1,5 +1,7 @@
 import test_tabs { BrowserTab, css, wait }
+import ./evenings { booked, open_at }
 import ./players { open_ann_and_bo }
+import ./sample
 import ./writers { prose }
 
 with test_tabs
@@ -44,4 +46,12 @@ test "a forgery is still there after a look at the suspects" {
   tab.click("Suspects")
   tab.click("Forgery")
   expect tab.value("Your forgery") == "The end"
+}
+
+test "a link's little words don't sway a verdict" {
+  link = "https://example.com/the-end-of-the-year-in-the-life-of-the-garden-of-the-house"
+  tab = open_at("Forgery", booked())
+  forge(tab, "{sample.guests[3].unsigned} {link}")
+  expect tab.texts(css(".likeness")) == ["66% alike", "33% alike", "35% alike", "70% alike"]
+  expect tab.is_visible("The page is undecided.")
 }

@@ -1,3 +1,5 @@
+import ./words { words_of }
+
 expect little_words.size == word_count and indexes.size == word_count
 
 fn counts_as(spelling: Str) -> Text? {
@@ -15,4 +17,18 @@ test counts_as {
   "theatre" => none
   "its"     => none
   ""        => none
+}
+
+// How many words a text has, and its little ones in order.
+fn read_out(text: Str) -> (Int, List<Text>) {
+  words = words_of(text)
+  (words.size, words.filter_map(word => counts_as(word)))
+}
+
+test read_out {
+  "See https://example.com/the/end/of/it?a=1 now" => (3, [])
+  "[the page](https://example.com/of), and so"    => (5, ["the", "and", "so"])
+  "HTTP://example.com/don't"                      => (1, [])
+  "www.example.com/the"                           => (4, ["the"])
+  "shouldn't've Wouldn’t’ve I'd've don'ts"        => (4, ["n't", "n't", "I"])
 }
