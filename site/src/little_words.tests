@@ -32,3 +32,16 @@ test read_out {
   "www.example.com/the"                           => (4, ["the"])
   "shouldn't've Wouldn’t’ve I'd've don'ts"        => (4, ["n't", "n't", "I"])
 }
+
+test "a contraction counts once, as an n't if it has one and else as its first part" {
+  (word, little) = each(
+    ("shouldn't", "n't"),
+    ("Can’t", "n't"),
+    ("I'dn't", "n't"),
+    ("I'd", "I"),
+    ("it'll", "it"),
+    ("you'd'nt", "you"),
+  )
+
+  expect read_out(word + each("", "'", "'ve", "’VE", "'a", "'ve'd")) == (1, [little])
+}

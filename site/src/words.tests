@@ -1,3 +1,5 @@
+import ./little_words { little_word }
+
 test words_of {
   ""                           => []
   " … 🙂 ❤️ !"                 => []
@@ -46,4 +48,31 @@ fn typeset(setting: Setting) -> Text {
 test "a text has the words that a reader sees, however they're set" (settings: List<Setting>) {
   expect words_of(settings.map(typeset).join(""))
     == settings.map(setting => pick(vocabulary, setting.word))
+}
+
+const schemes: List<Text> = ["http://", "https://", "HTTP://", "hTtPs://"]
+const openers: List<Text> = [" ", "(", " '", "](", "-", "=", "\u{200b}<"]
+const spaces: List<Text> = [" ", "\n", "\t", "\u{a0}", "\u{2028}", "\u{3000}"]
+
+// Each number picks from the list that it's named for, and the address has `path` and then `rest`.
+data Link { opener: u8, scheme: u8, unseen: u8, path: List<Setting>, rest: Text, space: u8 }
+
+test "a link is one word and never a little one, whatever is in it or around it" (
+  before: Text,
+  link: Link,
+  after: Text,
+) {
+  scheme = pick(schemes, link.scheme).chars.list().map(char => "{char}{pick(unseen, link.unseen)}")
+  address =
+    (link.path.map(typeset).join("") + link.rest).chars.list().filter(char => not char.is_space())
+  written = scheme.join("") + address.map(char => "{char}").join("")
+  text = "{before} see{pick(openers, link.opener)}{written}{pick(spaces, link.space)}{after}"
+  expect words_of(text) == words_of(before) + ["see", spelling(written)] + words_of(after)
+  expect little_word(spelling(written)) is none
+  expect spans(text).map(span => span.text).join("") == text
+}
+
+test "any other address is split at its punctuation" {
+  expect words_of("xhttp://a it'https://a ftp://a http:/a http ://a http:")
+    == ["xhttp", "a", "it'https", "a", "ftp", "a", "http", "a", "http", "a", "http"]
 }
