@@ -42,7 +42,7 @@ Booking, changing or removing a guest in an unfinished round restarts that round
 
 **Adding a note to signed writing.** Once a round is finished, each of its notes in Confessions has a button that puts it, as it was written, at the end of its author's signed writing, after a blank line. It asks nothing, and doesn't begin the next round. A note can be added once, however short it is, and is refused if the writing would go over 5,000 words. From then on it's ordinary signed writing, which the cards, the dry run and Forgery use at once. The finished round keeps the writing that it was played with, so its prints, guesses and points stay as they were.
 
-Rounds, ballots, added notes and totals survive a reload, and go when the party is cleared. A party that an earlier version saved opens as round 1.
+Rounds, ballots, added notes and totals survive a reload, and go when the party is cleared. A party that an earlier version saved opens as round 1 if it had no rounds. A saved party's texts are always read by today's rules, so the guesses and points of the round that it's in, even a finished one, can differ from an earlier version's. The totals from the rounds before that stay as they are.
 
 ## The rules
 
@@ -53,7 +53,9 @@ Each rule says what's proved of it. These gaps apply to them all:
 - **The proofs take one move at a time.** If two tabs save within a few milliseconds, the browser may keep only one's change. A ballot or an added note can be lost that way, without warning.
 - **The proofs are about calls that return.** A bad index or an overflow is caught as the page runs, and stops that event or view.
 
-**Identical word counts give identical prints, whatever the author is called.** It's proved that two guests who have the same number of words, and the same count of each little word, get the same bends and the same ridges (guest.stet). Capitals, ligatures, the style of an apostrophe and unseen characters such as soft hyphens make no difference. Any other punctuation ends a word, so "a.m." has an *a* in it.
+**Identical word counts give identical prints, whatever the author is called.** It's proved that two guests who have the same number of words, and the same count of each little word, get the same bends and the same ridges (guest.stet). Capitals, ligatures, the style of an apostrophe and unseen characters such as soft hyphens make no difference. Outside a link, any other punctuation ends a word, so "a.m." has an *a* in it.
+
+**Nobody's habits are in a link.** Where a word would begin with "http://" or "https://", in any capitals, everything up to the next white space is one word, and never a little one. Any other address is split at its punctuation, so "www.example.com/the" has a *the* in it. A contraction counts as one *n't* if it ends with that, or goes on from it with another apostrophe, as "shouldn't've" does. Any other counts as its first part. These are only tested.
 
 **A passage never contributes to a print that it's tested against.** Before a test, every run of eight words that a signed sample shares with the passage is left out of that sample, and a passage of under eight words is looked for whole. That removes a held-back piece, and also a paragraph that was pasted twice, or a note that was copied from signed writing. It's proved that exactly those words are left out, that they include every copy of the passage, that the prints in a test are counted from the rest, and that the number of words said to be left out is right (echoes.stet, comparison.stet). A copy in which every eighth word was changed isn't noticed.
 

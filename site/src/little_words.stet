@@ -1,4 +1,5 @@
 // The little words that the page counts. Their order fixes where each one lies on a print.
+import ./words { is_link }
 
 // `usual` is a rough figure for how often everyday English has the word, in 10,000 words. It's
 // fixed, and not worked out from the party, so that nobody's print depends on who else came.
@@ -25,11 +26,12 @@ fn index_by_spelling() -> Map<Text, WordIndex> {
   found
 }
 
-// Which little word a spelling counts as, if any. "An" counts as "a", "can't" and "won't" count as
-// "n't", and any other contraction counts as its first part, so "I'm" is an "I".
+// Which little word a spelling counts as, if any. "An" counts as "a", "can't" and "shouldn't've"
+// count as "n't", and any other contraction counts as its first part, so "I'm" is an "I".
 pub fn little_word(spelling: Str) -> WordIndex? {
+  if is_link(spelling) { return none }
   if spelling == "an" { return indexes.get("a") }
-  if spelling.ends_with("n't") { return indexes.get("n't") }
+  if spelling.ends_with("n't") or spelling.contains("n't'") { return indexes.get("n't") }
   (stem, _) = spelling.cut('\'')
   indexes.get(stem)
 }

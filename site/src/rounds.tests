@@ -153,3 +153,21 @@ test "two tabs can take notes at once, but not two from one guest" {
   second.click("Confessions")
   expect second.texts(css(".excerpt")).count(text => text == "from the second tab") == 2
 }
+
+test "a party that was saved with links in it is read by today's rules, and keeps its totals" {
+  tab = open_own_party()
+  tab.store(
+    :local,
+    "party",
+    """
+      \{"guests":[\{"name":"Ann","signed":"See https://example.com/the/end so","unsigned":"one"},
+      \{"name":"Bo","signed":"but why","unsigned":"two"}],"notes":[\{"author":1},\{"author":0}],
+      "round":2,"banked":\{"guests":[2,5],"room":1,"page":2},"deal":7}
+      """,
+  )
+  expect tab.texts(css(".suspect .size")) == ["3 words", "2 words"]
+  expect tab.texts(css(".writing b")) == ["so"]
+  tab.click("Confessions")
+  expect standings(tab) == ["1st | Bo | 0 | 5", "2nd | Ann | 0 | 2"]
+  expect room_and_page(tab) == "In total, the room has 1 and the page has 2."
+}

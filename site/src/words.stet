@@ -5,13 +5,22 @@ import unicode
 pub data Span { text: Text, is_word: Bool }
 
 // Joining the spans gives the text back. An apostrophe is part of a word only between two letters
-// or digits, so "don't" is one word, and 'quoted' loses its quotes.
+// or digits, so "don't" is one word, and 'quoted' loses its quotes. A link is one word, up to the
+// next white space.
 pub fn spans(text: Str) -> List<Span> {
   chars = text.chars.list()
-  var found = List<Span>()
+  var found = List<Span>(), is_in_link = false
   for at, char in chars {
     follows_word = found.last()?.is_word == true
-    is_word = if takes_no_room(char) {
+    if char == ':' and follows_word and not is_in_link {
+      is_in_link = is_link(spelling(found[found.size - 1].text) + first_visible(chars[at..], 3))
+    } else if char.is_space() {
+      is_in_link = false
+    }
+
+    is_word = if is_in_link {
+      true
+    } else if takes_no_room(char) {
       follows_word
     } else if is_apostrophe(char) {
       follows_word and begins_with_letter_or_digit(chars[at + 1..])
@@ -49,6 +58,20 @@ pub fn visible(text: Str) -> Text {
 
 pub fn words_of(text: Str) -> List<Text> {
   spans(text).filter(span => span.is_word).map(span => spelling(span.text))
+}
+
+pub fn is_link(spelling: Str) -> Bool {
+  spelling.starts_with("http://") or spelling.starts_with("https://")
+}
+
+fn first_visible(chars: [Char], count: Size) -> Text {
+  var seen = ""
+  for char in chars {
+    if seen.char_count() == count { break }
+    if not unicode.is_default_ignorable(char) { seen.push_char(char) }
+  }
+
+  seen
 }
 
 fn begins_with_letter_or_digit(chars: [Char]) -> Bool {
