@@ -47,6 +47,27 @@ test "a second ballot starts blank, and cancelling it keeps the first" {
   expect saved(tab) == json.encode(voted())
 }
 
+test "leaving a ballot asks first, unless it's all blank" {
+  tab = open_at("Lineup", booked())
+  fill_ballot(tab, "Pip", ["Aunt Dot"])
+  tab.press("escape")
+  expect tab.is_visible("Throw away this ballot?")
+  tab.click("Keep voting")
+  expect tab.value("Who wrote note A?") == "3"
+  tab.click("Cancel")
+  tab.click("Throw it away")
+  expect tab.count(css("dialog")) == 0 and turnout(tab) == "Nobody has handed one in."
+
+  tab.click("Pip's ballot")
+  tab.press("escape")
+  expect tab.count(css("dialog")) == 0
+
+  fill_ballot(tab, "Pip", ["Aunt Dot"])
+  tab.type("Who wrote note A?", "Leave it blank")
+  tab.click("Cancel")
+  expect tab.count(css("dialog")) == 0
+}
+
 test "the first print asks if some haven't voted, and then closes the box" {
   set_time_limit(180s)
   tab = open_at("Lineup", voted())
