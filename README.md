@@ -23,7 +23,7 @@ The page is written in Stet, whose pages are experimental. It has only been trie
 
 Your party has all of this, and the sample case has none of it.
 
-**Ballots.** Until a round's first print is run, each guest may choose their name in the lineup and fill in a secret ballot. It has all the notes, and for each they name any suspect, even themselves, or leave it blank. Handing it in seals it. The page shows who has handed one in, and shows a note's answers once it's unmasked. A second ballot starts blank, and replaces the first only when it's handed in. A half-filled one doesn't survive a reload, and one that's all blanks still counts as handed in.
+**Ballots.** Until a round's first print is run, each guest may choose their name in the lineup and fill in a secret ballot. It has all the notes, and for each they name any suspect, even themselves, or leave it blank. Handing it in seals it. The page shows who has handed one in, and shows a note's answers once it's unmasked. A second ballot starts blank, and replaces the first only when it's handed in. If any answer is chosen, Escape and Cancel ask before throwing it away. A half-filled one doesn't survive a reload, and one that's all blanks still counts as handed in.
 
 The first print closes the box, and asks first if some guests have voted and others haven't. A ballot is refused if another tab has closed the box or restarted the round since it was opened.
 

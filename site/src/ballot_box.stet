@@ -82,7 +82,14 @@ view BallotPaper(sheet: Paper, on.close) {
     if @refusal is none { on.close() }
   }
 
-  <dialog.AlertDialog class="ballot light" aria-label="Ballot" on.close={on.close()}>
+  action cancel() {
+    skip if running
+
+    is_blank = @answers.all(answer => answer is none)
+    if is_blank or await confirm_throwing_away() { await on.close() }
+  }
+
+  <dialog.AlertDialog class="ballot light" aria-label="Ballot" on.close={cancel()}>
     <form on.submit={hand_in()}>
       <h2>"{sheet.names[sheet.voter]}'s ballot"</h2>
       <p>
@@ -104,9 +111,18 @@ view BallotPaper(sheet: Paper, on.close) {
       }
       <footer>
         if @refusal is some(refusal) { <p class="problem" role="alert">{refusal.message}</p> }
-        <button type="button" on.click={on.close()}>"Cancel"</button>
+        <button type="button" on.click={cancel()}>"Cancel"</button>
         <button class="primary">"Hand it in"</button>
       </footer>
     </form>
   </dialog.AlertDialog>
+}
+
+fn confirm_throwing_away() -> Bool {
+  await dialog.confirm(
+    "Throw away this ballot?",
+    accept: "Throw it away",
+    decline: "Keep voting",
+    is_destructive: true,
+  )
 }

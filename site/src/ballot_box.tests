@@ -42,6 +42,7 @@ test "a second ballot starts blank, and cancelling it keeps the first" {
     expect "ABCD".chars.list().all(note => tab.value("Who wrote note {note}?") == "")
     tab.type("Who wrote note C?", "Aunt Dot")
     tab.click("Cancel")
+    tab.click("Throw it away")
   }
 
   expect saved(tab) == json.encode(voted())
