@@ -14,10 +14,11 @@ A party is saved in the browser and sent nowhere. Changing its guests reshuffles
 
 The page is written in Stet, whose pages are experimental. It has only been tried in Chromium.
 
-    stet run --watch    # serves it at http://127.0.0.1:8080
-    stet test           # runs the tests, some of them in Chromium
-    stet prove          # proves the claims
-    stet release        # writes the site to site/dist
+    stet run --watch       # serves it at http://127.0.0.1:8080
+    stet test              # runs the tests, some of them in Chromium
+    stet test --scripts    # also taps through it on an emulated phone, which takes Python
+    stet prove             # proves the claims
+    stet release           # writes the site to site/dist
 
 ## An evening's game
 
@@ -109,7 +110,7 @@ A round is scored afresh as it goes into the totals. That this gives the points 
 
 So if a masked note shares words with a sample, the lineup draws the card's print and rates, shared words and all, and the finding says so. The test still leaves those words out, so the glow may not quite match the ridges that are drawn.
 
-Until it's saved, nothing that the edit form shows or asks depends on the words of the sealed note. Once a new note is typed, Cancel, Escape and leaving the page all ask, and saving counts as a change, even if it's the very same note. It's proved that whether the form counts as touched, and which refusal it gives, are the same whatever the sealed words are (unfinished.stet), and that saving a new note always starts a round afresh (party.stet).
+Until it's saved, nothing that the edit form shows or asks depends on the words of the sealed note. Once a new note is typed, Cancel, Escape and leaving the page all ask, and saving counts as a change, even if it's the very same note. It's proved that whether the form counts as touched, and which refusal it gives, are the same whatever the sealed words are (unfinished.stet), and that saving a new note always starts a round afresh (party.stet). That leaves out a form whose entry another tab has since changed. It's refused if that tab saved a different note, which the lineup shows anyway.
 
 A screen could still look an author up among the guests. So it's only tested that none does, by playing two parties that differ only in who wrote what and how they voted, and comparing their screens. The shuffle is only tested too. Players can still work an author out, sometimes without trying:
 
@@ -121,6 +122,8 @@ A screen could still look an author up among the guests. So it's only tested tha
 **A party's writing stays in the browser, and a guest is removed only after a yes.** The build refuses any Stet code that makes a request, loads a picture or has a link (package.stet). It's proved that the three functions which remove a guest, clear the party and start a new game run only after a confirmation was accepted, and the build lets only a listed few write to storage (app.stet). That rests on Stet's experimental model of a page. That the others on the list remove nobody is only tested, and an edit takes no yes. So whoever holds the device can replace a sealed note, or vote or write as anyone. "Write a new note" doesn't ask first, since Cancel undoes it until it's saved. It's also only tested that clearing the party deletes the stored copies of it, and this tab's forgery. What's being typed in another tab stays there.
 
 **Typing survives a reload.** An open booking form, a new note and a forgery come back after a reload, but not in a new tab. The browser asks before leaving any of them, or a party that it couldn't save. These are only tested. A browser that's killed may lose its last minute of saves.
+
+**A tap presses the button that's under the finger, whatever the names.** A phone's page can jump if anything sticks out of it sideways, so whatever does is cut off, and long names are broken to fit. That's only tested, in Chromium's phone emulation and on no real phone (test/taps.py).
 
 **A form that's left open doesn't undo another tab's work.** It's refused if another tab has since changed its entry's writing, and is booked as a new guest if that tab removed or renamed the entry. A new round's note is refused if its author's note is already in, or they've been removed or renamed. These are only tested.
 
