@@ -1,4 +1,6 @@
 import test_tabs { BrowserTab, css, wait }
+import ./evenings { booked, open_at, problems }
+import ./guest { Guest }
 import ./players { book, open_ann_and_bo, open_own_party }
 import ./writers { mots, prose }
 
@@ -43,6 +45,22 @@ test "a half-filled form says what's missing, and keeps what was typed" {
   tab.type("Unsigned note", "it wasn't me")
   tab.click("Take the print")
   expect names(tab) == ["Ann", "Bo", "Cy"]
+}
+
+test "a form that has several faults gives the first, from the top down" {
+  tab = open_at("Suspects", booked())
+  tab.click("Book a suspect")
+  tab.type("Name", "W".repeat(25))
+  tab.click("Take the print")
+  expect problems(tab) == ["Keep the name to 24 letters."]
+  tab.type("Name", "W".repeat(24))
+  expect problems(tab) == ["Add some signed writing."]
+  tab.paste("Signed writing", "a ".repeat(5001))
+  expect problems(tab) == ["Add an unsigned note."]
+  tab.type("Unsigned note", "x")
+  expect problems(tab) == ["Keep each piece of writing to 5,000 words."]
+  tab.type("Name", "")
+  expect problems(tab) == ["Give a name."]
 }
 
 test "leaving a form asks first, unless it's untouched" {
@@ -143,6 +161,18 @@ test "two tabs can each be booking someone at once" {
   book(second, "Bo", "three", "four")
   first.click("Take the print")
   expect names(first) == ["Bo", "Ann"] and names(second) == ["Bo", "Ann"]
+}
+
+test "a booking is refused, and kept, if another tab has filled the last seat" {
+  seven = List.filled_by(7, seat => Guest { name: "Guest {seat}", signed: "one", unsigned: "two" })
+  tab = open_at("Suspects", booked(seven))
+  tab.click("Book a suspect")
+  tab.type("Name", "Ann")
+  tab.type("Signed writing", "the end")
+  tab.type("Unsigned note", "one")
+  book(open_own_party(), "Bo", "but why", "two")
+  tab.click("Take the print")
+  expect problems(tab) == ["The lineup has room for 8 suspects."] and tab.value("Name") == "Ann"
 }
 
 test "the form's print follows the signed writing, and is the one that goes on the card" {

@@ -2,8 +2,8 @@
 import json
 import test_tabs { BrowserTab, css }
 import ./evenings {
-  new_notes, open_at, played, room_and_page, round, second_round, second_round_voted, standings,
-  voted, yet_to_write,
+  booked, new_notes, open_at, played, room_and_page, round, second_round, second_round_voted,
+  standings, voted, yet_to_write,
 }
 import ./players { book, open_own_party }
 import ./sample
@@ -92,6 +92,27 @@ test "the form warns of a restart as soon as there's a ballot" {
   tab = open_at("Suspects", voted())
   tab.click("Book a suspect")
   expect tab.is_visible("Any change {loses_the_round}")
+}
+
+test "an edit form says whether its note is sealed, played or yet to be written" {
+  tab = open_at("Suspects", played(booked(), [0, 1, 2]))
+  tab.click("Edit Pip")
+  expect tab.has_text(css(".sealed"), "The unsigned note is sealed.")
+  for step in ["Cancel", "Confessions", "Unmask note D", "Suspects", "Edit Pip"] { tab.click(step) }
+  expect tab.has_text(css(".sealed"), "The unsigned note has been played.")
+  for step in ["Cancel", "Confessions", "Next round", "Suspects"] { tab.click(step) }
+  expect tab.is_visible("Round 2 needs new notes.")
+  tab.click("Edit Pip")
+  expect tab.has_text(css(".sealed"), "This round's note is yet to be written.")
+}
+
+test "removing a guest warns that it begins the next round, or starts this one again" {
+  deleted = "Their writing and their total will be deleted."
+  tab = open_at("Suspects", played(booked()))
+  tab.click("Remove Pip")
+  expect tab.is_visible("{deleted} This begins round 2, which takes a new note from everyone.")
+  for step in ["Cancel", "Confessions", "Next round", "Suspects", "Remove Pip"] { tab.click(step) }
+  expect tab.is_visible("{deleted} This {loses_the_round}")
 }
 
 test "a guest who has yet to write can be changed, or removed to open the lineup" {

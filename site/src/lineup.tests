@@ -73,6 +73,21 @@ test "a close match is undecided, and the print goes back to its own place" {
     ]
 }
 
+test "the print wavers between two close suspects before it gives up" {
+  tab = open_lineup()
+  tab.click("Note C")
+  tab.click("Run the print")
+  wait(5500ms)
+  for name in ["Lady Ottoline", "Aunt Dot", "Lady Ottoline"] {
+    expect covered(tab) == [name]
+    wait(750ms)
+  }
+
+  expect covered(tab) == [] and finding(tab) == []
+  wait(1500ms)
+  expect finding(tab)[0] == "The page is undecided."
+}
+
 test "short writing is undecided, and the page says which was short" {
   tab = open_own_party()
   book(tab, "Ann", prose("the", "ann", 300), prose("the", "secret", 79))

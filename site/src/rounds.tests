@@ -154,6 +154,22 @@ test "two tabs can take notes at once, but not two from one guest" {
   expect second.texts(css(".excerpt")).count(text => text == "from the second tab") == 2
 }
 
+test "a new note is refused, and kept, if another tab has renamed its author" {
+  tab = open_at("Confessions", played(voted()))
+  tab.click("Next round")
+  tab.click("Write Pip's note")
+  tab.type("Unsigned note", "an alibi")
+  other = open_own_party()
+  other.click("Edit Pip")
+  other.type("Name", "Pippa")
+  other.click("Take the print")
+  tab.click("Seal the note")
+  expect problems(tab)
+    == ["This entry was changed in another tab. Copy what you need, cancel, and open it again."]
+  expect tab.value("Unsigned note") == "an alibi"
+  expect other.is_visible("Yet to write: Lady Ottoline, Pippa, The Colonel, Aunt Dot.")
+}
+
 test "a party that was saved with links in it is read by today's rules, and keeps its totals" {
   tab = open_own_party()
   tab.store(
