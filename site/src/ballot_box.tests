@@ -1,6 +1,6 @@
 import json
 import test_tabs { BrowserTab, css, open_tab }
-import ./evenings { booked, fill_ballot, open_at, problems, voted }
+import ./evenings { booked, fill_ballot, open_at, problems, typed, voted }
 import ./guest { Guest }
 import ./party { Party }
 import ./players { open_own_party }
@@ -127,7 +127,7 @@ test "the question goes if another tab restarts the round, so a yes can't close 
   // This seed gives the same shuffle, so only the deal tells the rounds apart.
   var restarted = voted()
   pip = sample.guests[1]
-  expect restarted.book(Guest { ..pip, name: "Pippa" }, pip, sample.seed) is none
+  expect restarted.book(typed(Guest { ..pip, name: "Pippa" }, editing: pip), sample.seed) is none
   tab.store(:local, "party", json.encode(restarted))
   expect not tab.is_visible(question) and tab.is_visible("Pippa's ballot")
 }

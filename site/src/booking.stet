@@ -2,6 +2,7 @@
 import icons { Icon }
 import uploads
 import widgets/dialog
+import ./booking_form { BookingForm }
 import ./dry_run { piece_words }
 import ./echoes { without_echoes }
 import ./fingerprint { Fingerprint }
@@ -9,7 +10,7 @@ import ./party { Refusal, max_words }
 import ./print { Print }
 import ./repeats { Measure, Writing }
 import ./state
-import ./unfinished { Form, NoteForm }
+import ./unfinished { NoteForm }
 import ./verdict {
   min_passage_little_words, min_passage_words, min_sample_little_words, min_sample_words,
 }
@@ -21,25 +22,21 @@ const testable_words: Int = min_sample_words + piece_words
 // No text within the limit on words is likely to be this large.
 const max_file_bytes = 200_000
 
-pub view Booking(start: Form, on.close) {
-  var draft: Form = start
+pub view Booking(start: BookingForm, on.close) {
+  var draft: BookingForm = start
   var has_tried = false
   var file_problems = List<Text>()
 
-  live refusal: Refusal? = if @has_tried {
-    state.party.refusal(@draft.guest(), @draft.editing, @draft.sealed_in())
-  } else {
-    none
-  }
+  live refusal: Refusal? = if @has_tried { state.party.refusal(@draft) } else { none }
 
-  live signed_words = words_of(@draft.typed.signed)
+  live signed_words = words_of(@draft.signed)
   live signed_measure = Writing.of(@signed_words).measure()
 
   // Tracing a print takes too long to do at every key, so the preview waits for a pause.
   var preview = Print.of(@signed_words)
 
   task follow_typing {
-    restart on @draft.typed.signed
+    restart on @draft.signed
 
     await sleep(150ms)
     @preview = Print.of(@signed_words)
@@ -53,7 +50,7 @@ pub view Booking(start: Form, on.close) {
 
   fn save() {
     @has_tried = true
-    if state.book(@draft.guest(), @draft.editing, @draft.sealed_in()) is none { on.close() }
+    if state.book(@draft) is none { on.close() }
   }
 
   action cancel() {
@@ -70,8 +67,8 @@ pub view Booking(start: Form, on.close) {
       if Files.size(file) > max_file_bytes {
         @file_problems.push("{Files.name(file)} is too long. Paste a part of it.")
       } else if await Files.read_text(file) is some(text) {
-        signed = @draft.typed.signed
-        @draft.typed.signed = if signed.is_blank() { text } else { "{signed}\n\n{text}" }
+        signed = @draft.signed
+        @draft.signed = if signed.is_blank() { text } else { "{signed}\n\n{text}" }
       } else {
         @file_problems.push("{Files.name(file)} isn't plain text. Copy the words from it instead.")
       }
@@ -84,12 +81,12 @@ pub view Booking(start: Form, on.close) {
         <h2>
           if @draft.editing is none { "Book a suspect" } else { "Change an entry" }
         </h2>
-        <label>"Name" <input autofocus autocomplete="off" value={edit @draft.typed.name}/></label>
+        <label>"Name" <input autofocus autocomplete="off" value={edit @draft.name}/></label>
         <uploads.DropZone class="signed" on.files={add_files(value)}>
           <label>
             "Signed writing"
             <textarea
-              value={edit @draft.typed.signed}
+              value={edit @draft.signed}
               placeholder="Paste a few of your own emails, posts or diary entries, in English."
             ></textarea>
           </label>
@@ -108,30 +105,27 @@ pub view Booking(start: Form, on.close) {
           </uploads.FileButton>
           for at, problem in @file_problems key at { <p class="problem" role="alert">{problem}</p> }
         </uploads.DropZone>
-        if @draft.is_sealed {
+        if @draft.new_note is some(note) {
+          <NoteField
+            text={note}
+            signed={@signed_words}
+            has_focus={@draft.editing is not none}
+            on.input={@draft.new_note = value}
+          />
+        } else {
           <div class="sealed">
             <Icon name={icons.mail}/>
-            if not @draft.typed.has_note() {
+            if @draft.sealed_note().is_empty() {
               "This round's note is yet to be written."
             } else if state.party.is_finished() {
               "The unsigned note has been played."
             } else {
               "The unsigned note is sealed."
             }
-            <button
-              type="button"
-              class="small"
-              on.click={(@draft.is_sealed, @draft.typed.unsigned) = (false, "")}
-            >
+            <button type="button" class="small" on.click={@draft.new_note = ""}>
               "Write a new note"
             </button>
           </div>
-        } else {
-          <NoteField
-            text={edit @draft.typed.unsigned}
-            signed={@signed_words}
-            has_focus={@draft.editing is not none}
-          />
         }
       </div>
       <figure class.blank={@signed_words.is_empty()}>
@@ -192,7 +186,12 @@ pub view NewNote(start: NoteForm, on.close) {
     <form on.submit={save()}>
       <div class="fields">
         <h2>"{@draft.author}'s new note"</h2>
-        <NoteField text={edit @draft.text} signed={@signed_words} has_focus={true}/>
+        <NoteField
+          text={@draft.text}
+          signed={@signed_words}
+          has_focus={true}
+          on.input={@draft.text = value}
+        />
       </div>
       <footer>
         if @refusal is some(refusal) { <p class="problem" role="alert">{refusal.message}</p> }
@@ -213,15 +212,16 @@ fn confirm_throwing_away() -> Bool {
 }
 
 // `signed` has the words of its author's signed writing.
-view NoteField(edit text: Text, signed: List<Text>, has_focus: Bool) {
-  live words = words_of(@text)
+view NoteField(text: Str, signed: List<Text>, has_focus: Bool, on.input: Text) {
+  live words = words_of(text)
   live measure = Writing.of(@words).measure()
 
   <label>
     "Unsigned note"
     <textarea
       autofocus={has_focus}
-      value={edit @text}
+      value={text}
+      on.input={on.input(value)}
       placeholder="Everyone else, look away! Write something new. Stuck? Explain where you were when the trifle vanished."
     ></textarea>
   </label>

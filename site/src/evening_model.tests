@@ -2,7 +2,9 @@
 // each note is unmasked. Only the page's guess and the shuffle come from the real code.
 import json
 import random
+import ./booking_form { BookingForm }
 import ./comparison { compare }
+import ./evenings { typed }
 import ./guest { Guest }
 import ./party { Ballot, Party }
 import ./points { Reading }
@@ -87,7 +89,7 @@ fn change_guests(edit party: Party, edit keeper: Keeper, edit rng: random.Rng, t
   size = keeper.players.size
   keeper.leave_round()
   if size < 2 or (size < 4 and rng.below(3) == 0) {
-    expect party.book(fresh, none, turn) is none
+    expect party.book(typed(fresh), turn) is none
     keeper.players.push(Player { guest: fresh })
     return
   }
@@ -100,12 +102,17 @@ fn change_guests(edit party: Party, edit keeper: Keeper, edit rng: random.Rng, t
       keeper.players.remove(seat)
     }
     1 => {
-      expect party.book(fresh, was, turn) is none
+      expect party.book(typed(fresh, editing: was), turn) is none
       keeper.players[seat].guest = fresh
     }
     else => {
-      expect party.book(Guest { ..fresh, unsigned: was.unsigned }, was, turn, party.round_id)
-        is none
+      sealed = BookingForm {
+        ..BookingForm(was, party.round_id),
+        name: fresh.name,
+        signed: fresh.signed,
+      }
+
+      expect party.book(sealed, turn) is none
       keeper.players[seat].guest = Guest { ..fresh, unsigned: keeper.players[seat].guest.unsigned }
     }
   }

@@ -1,6 +1,7 @@
 // The evening that the tests of ballots, points and rounds share. It has the sample case's texts.
 import json
 import test_tabs { BrowserTab, css, open_tab }
+import ./booking_form { BookingForm }
 import ./guest { Guest }
 import ./party { Ballot, Party, letter }
 import ./sample
@@ -9,6 +10,17 @@ import ./words { words_of }
 
 // With the sample's seed, notes A to D are by Pip, Lady Ottoline, Aunt Dot and the Colonel.
 pub fn booked(guests: [Guest] = sample.guests) -> Party { Party(guests, sample.seed) }
+
+// A form in which all of this entry has been typed, its note too.
+pub fn typed(guest: Guest, editing: Guest? = none) -> BookingForm {
+  BookingForm {
+    editing,
+    round_id: none,
+    name: guest.name,
+    signed: guest.signed,
+    new_note: guest.unsigned,
+  }
+}
 
 pub fn with_ballot(take party: Party, voter: Seat, answers: List<Seat?>) -> Party {
   expect party.hand_in_ballot(Ballot { voter, answers, deal: party.deal }) is none

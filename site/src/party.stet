@@ -2,6 +2,7 @@
 import json { Json }
 import random
 import unicode
+import ./booking_form { BookingForm }
 import ./comparison { compare }
 import ./guest { Guest }
 import ./points { Reading }
@@ -16,8 +17,8 @@ pub const max_name_length = 24
 // Longer writing adds little, and would make the dry run slow.
 pub const max_words = 5000
 
-// No round has this id. An empty party has it until its first booking.
-pub const no_round = 0
+// The `round_id` of a party that has yet to book its first guest.
+const no_round = 0
 
 // A note is `open` until the page has guessed, and its author is a secret until it's `confessed`.
 pub type Stage = open | guessed | confessed
@@ -43,7 +44,9 @@ pub type Party {
   pub readonly round: Int = 1,
 
   // Every game has a round 1, so this tells the round from those of other games and parties. It
-  // starts at a random number, and stays the same when the round is restarted.
+  // goes up with each round, and stays the same when one is restarted. A party's first booking sets
+  // it at random. A party that had no such booking starts at 1: the sample case, and one that was
+  // saved before rounds had ids.
   pub readonly round_id: Size = 1,
 
   // What was earned in the rounds before this one.
@@ -275,15 +278,14 @@ pub table Refusal  | message: Str {
   outdated         | "This entry was changed in another tab. Copy what you need, cancel, and open it again."
 }
 
-// Why a guest can't be booked, if there's a reason. `replacing` is the entry that's being edited,
-// as it was when its form was opened. If the form leaves that entry's note as it was, whether it's
-// in or not, `sealed_in` is the id of the round that the form was opened in.
-pub fn Party.refusal(self, guest: Guest, replacing: Guest?, sealed_in: Int? = none) -> Refusal? {
-  seat = @seat_of(replacing?.name)
+// Why the form can't be booked, if there's a reason.
+pub fn Party.refusal(self, form: BookingForm) -> Refusal? {
+  guest = form.guest()
+  seat = @seat_of(form.editing?.name)
   key = name_key(guest.name)
-  (signed, unsigned) = (words_of(guest.signed).size, words_of(guest.unsigned).size)
+  signed = words_of(guest.signed).size
   if seat is none and @guests.size == max_guests { return :full }
-  if seat is some(place) and replacing != @guests[place] { return :outdated }
+  if seat is some(place) and form.editing != @guests[place] { return :outdated }
   if key.is_empty() { return :no_name }
   if unicode.grapheme_count(guest.name) > max_name_length { return :long_name }
   for other_seat, other in @guests {
@@ -291,9 +293,14 @@ pub fn Party.refusal(self, guest: Guest, replacing: Guest?, sealed_in: Int? = no
   }
 
   if signed == 0 { return :nothing_signed }
-  if sealed_in is none and unsigned == 0 { return :nothing_unsigned }
-  if signed > max_words or (sealed_in is none and unsigned > max_words) { return :too_long }
+  if form.new_note is some(note) and note_refusal(note) is some(refusal) { return refusal }
+  if signed > max_words { return :too_long }
   none
+}
+
+fn note_refusal(note: Str) -> Refusal? {
+  words = words_of(note).size
+  if words == 0 { :nothing_unsigned } else if words > max_words { :too_long } else { none }
 }
 
 // A browser shows any run of spaces as one.
@@ -318,26 +325,22 @@ spec fn carries_over(party: Party, was: Guest, now: Guest) -> Bool {
 
 // Any change to the guests starts the round again, since every guess depends on all of them. If the
 // round was finished, it begins the next one.
-pub fn Party.book(
-  edit self,
-  guest: Guest,
-  replacing: Guest?,
-  seed: Size,
-  sealed_in: Int? = none,
-) -> Refusal? {
-  spec place = (old self).seat_of(replacing?.name) else old @guests.size
+pub fn Party.book(edit self, form: BookingForm, seed: Size) -> Refusal? {
+  spec asked = form.guest()
+  spec place = (old self).seat_of(form.editing?.name) else old @guests.size
 
   // A new note is always a change, or the answer would tell whether it matched the sealed one.
-  spec is_change = result is none and (sealed_in is none or (old @guests).get(place) != guest)
+  spec is_change =
+    result is none and (form.new_note is not none or (old @guests).get(place) != asked)
 
-  claim result == (old self).refusal(guest, replacing, sealed_in)
+  claim result == (old self).refusal(form)
   claim if is_change { starts_afresh(old self, self) } else { identical(self, old self) }
 
   // Nobody else's writing is lost or changed, so only what the form was opened on can be.
   claim if is_change {
     @guests.size == max(old @guests.size, place + 1) and every seat, booked in old @guests {
       if seat == place {
-        replacing == booked
+        form.editing == booked
       } else {
         carries_over(old self, booked, @guests[seat])
       }
@@ -347,33 +350,45 @@ pub fn Party.book(
   // A note that's handed in counts for the round that follows, and a sealed one only for its own.
   claim if is_change {
     entry = @guests[place]
-    entry.name == guest.name
-      and entry.signed == guest.signed
-      and if sealed_in is none {
-        entry.unsigned == guest.unsigned
-      } else if place < old @guests.size or (sealed_in == old @round_id and sealed_in != no_round) {
-        carries_over(old self, guest, entry)
-      } else {
-        entry.unsigned == ""
-      }
+    entry.name == asked.name
+      and entry.signed == asked.signed
+      and if form.new_note is some(note) {
+        entry.unsigned == note
+      } else if place < old @guests.size
+          or (form.round_id == old @round_id and form.round_id != no_round) {
+            carries_over(old self, asked, entry)
+          } else {
+            entry.unsigned == ""
+          }
   }
 
   // A new guest starts at 0.
   claim @banked.at(old @guests.size) == 0
 
-  if @refusal(guest, replacing, sealed_in) is some(refusal) { return refusal }
-  edited = @seat_of(replacing?.name)
-  if sealed_in is not none and edited is some(seat) and guest == @guests[seat] { return none }
+  if @refusal(form) is some(refusal) { return refusal }
+  edited = @seat_of(form.editing?.name)
+  var guest = form.guest()
+  if form.new_note is none {
+    if edited is some(seat) and guest == @guests[seat] { return none }
+    if not @keeps_sealed_note(form) { guest.unsigned = "" }
+  }
 
-  // If another tab has removed the entry, its sealed note may be from a round that's long over.
-  is_this_round = sealed_in == @round_id and @round_id != no_round
-  is_used_up = sealed_in is not none and (@is_finished() or (edited is none and not is_this_round))
-  booked = if is_used_up { Guest { ..guest, unsigned: "" } } else { guest }
-  @next_round(seed)
+  if @is_finished() { @next_round(seed) }
   var guests = copy @guests
-  if edited is some(seat) { guests[seat] = booked } else { guests.push(booked) }
+  if edited is some(seat) { guests[seat] = guest } else { guests.push(guest) }
   self = @dealt_again(guests, seed)
   none
+}
+
+// A sealed note is kept only while the round that it was written for goes on.
+fn Party.keeps_sealed_note(self, form: BookingForm) -> Bool {
+  if @is_finished() { return false }
+
+  // An entry that's still here has this round's note, or the form would have been refused.
+  if @seat_of(form.editing?.name) is not none { return true }
+
+  // Another tab has removed the entry, and may have played on or cleared the party since.
+  @round_id != no_round and form.round_id == @round_id
 }
 
 pub fn Party.dismiss(edit self, name: Str, seed: Size) {
@@ -390,7 +405,7 @@ pub fn Party.dismiss(edit self, name: Str, seed: Size) {
   }
 
   seat = @seat_of(name) else return
-  @next_round(seed)
+  if @is_finished() { @next_round(seed) }
   var guests = copy @guests
   guests.remove(seat)
   if seat < @banked.guests.size { @banked.guests.remove(seat) }
@@ -633,9 +648,7 @@ pub fn Party.hand_in_note(edit self, name: Str, text: Str, seed: Size) -> Refusa
 
   seat = @seat_of(name) else return :outdated
   if @guests[seat].has_note() { return :outdated }
-  words = words_of(text).size
-  if words == 0 { return :nothing_unsigned }
-  if words > max_words { return :too_long }
+  if note_refusal(text) is some(refusal) { return refusal }
   var guests = copy @guests
   guests[seat].unsigned = text
   self = @dealt_again(guests, seed)

@@ -1,4 +1,4 @@
-import ./evenings { played, second_round, second_round_voted, voted, with_notes_added }
+import ./evenings { played, second_round, second_round_voted, typed, voted, with_notes_added }
 import ./writers { prose }
 
 fn guest(name: Str) -> Guest { Guest { name, signed: "by {name}", unsigned: "from nobody" } }
@@ -14,25 +14,26 @@ test "the notes can come in any order" {
 
 test "a guest needs a name of their own, and both kinds of writing" {
   party = trio()
-  expect party.refusal(guest("Di"), none) is none
-  expect party.refusal(guest(" "), none) == Refusal.no_name
-  expect party.refusal(guest("é".repeat(24)), none) is none
-  expect party.refusal(guest("é".repeat(25)), none) == Refusal.long_name
-  expect party.refusal(guest("ANN"), none) == Refusal.name_taken
-  expect party.refusal(guest("ANN"), guest("Bo")) == Refusal.name_taken
-  expect party.refusal(guest("ANN"), guest("Ann")) is none
-  expect party.refusal(Guest { ..guest("Di"), signed: "?!" }, none) == Refusal.nothing_signed
-  expect party.refusal(Guest { ..guest("Di"), unsigned: "" }, none) == Refusal.nothing_unsigned
-  expect party.refusal(Guest { ..guest("Di"), signed: "a ".repeat(5000) }, none) is none
-  expect party.refusal(Guest { ..guest("Di"), signed: "a ".repeat(5001) }, none) == Refusal.too_long
-  expect party.refusal(Guest { ..guest("Di"), unsigned: "a ".repeat(5001) }, none)
+  expect party.refusal(typed(guest("Di"))) is none
+  expect party.refusal(typed(guest(" "))) == Refusal.no_name
+  expect party.refusal(typed(guest("é".repeat(24)))) is none
+  expect party.refusal(typed(guest("é".repeat(25)))) == Refusal.long_name
+  expect party.refusal(typed(guest("ANN"))) == Refusal.name_taken
+  expect party.refusal(typed(guest("ANN"), editing: guest("Bo"))) == Refusal.name_taken
+  expect party.refusal(typed(guest("ANN"), editing: guest("Ann"))) is none
+  expect party.refusal(typed(Guest { ..guest("Di"), signed: "?!" })) == Refusal.nothing_signed
+  expect party.refusal(typed(Guest { ..guest("Di"), unsigned: "" })) == Refusal.nothing_unsigned
+  expect party.refusal(typed(Guest { ..guest("Di"), signed: "a ".repeat(5000) })) is none
+  expect party.refusal(typed(Guest { ..guest("Di"), signed: "a ".repeat(5001) }))
+    == Refusal.too_long
+  expect party.refusal(typed(Guest { ..guest("Di"), unsigned: "a ".repeat(5001) }))
     == Refusal.too_long
 }
 
 test "a name can't look blank, or differ from another only in what can't be seen" {
   party = Party([guest("Mary Ann")], 1)
-  expect party.refusal(guest("Mary  Ann"), none) == Refusal.name_taken
-  expect party.refusal(guest("\u{200b}"), none) == Refusal.no_name
+  expect party.refusal(typed(guest("Mary  Ann"))) == Refusal.name_taken
+  expect party.refusal(typed(guest("\u{200b}"))) == Refusal.no_name
 }
 
 test "spacing and unseen characters make no new name, wherever they are" (marks: [u8; 4]) {
@@ -41,22 +42,23 @@ test "spacing and unseen characters make no new name, wherever they are" (marks:
   gaps = marks.map(mark => blank[Int(mark) % blank.size])
   inside = unseen[Int(marks[3]) % unseen.size]
   party = Party([guest("Mary Ann")], 1)
-  expect party.refusal(guest("{gaps[0]}Ma{inside}ry{gaps[1]} Ann{gaps[2]}"), none)
+  expect party.refusal(typed(guest("{gaps[0]}Ma{inside}ry{gaps[1]} Ann{gaps[2]}")))
     == Refusal.name_taken
-  expect party.refusal(guest("{gaps[0]}Ma{inside}ry{gaps[1]} Anne{gaps[2]}"), none) is none
-  expect party.refusal(guest(gaps.join("")), none) == Refusal.no_name
+  expect party.refusal(typed(guest("{gaps[0]}Ma{inside}ry{gaps[1]} Anne{gaps[2]}"))) is none
+  expect party.refusal(typed(guest(gaps.join("")))) == Refusal.no_name
 }
 
 test "a full party takes no more guests, but its own can be edited" {
   var party = Party(List.filled_by(8, n => guest("Guest {n}")), 1)
-  expect party.book(guest("Di"), none, 1) == Refusal.full
-  expect party.book(guest("Di"), guest("Guest 7"), 1) is none and names(party)[7] == "Di"
+  expect party.book(typed(guest("Di")), 1) == Refusal.full
+  expect party.book(typed(guest("Di"), editing: guest("Guest 7")), 1) is none
+    and names(party)[7] == "Di"
 }
 
 test "changing the guests starts the game again, and saving one unchanged doesn't" {
   var party = trio()
   party.reveal_guess(0)
-  expect party.book(guest("Bo"), guest("Bo"), 2, party.round_id) is none
+  expect party.book(BookingForm(guest("Bo"), party.round_id), 2) is none
     and party.notes[0].stage == :guessed
   party.dismiss("Bo", 2)
   expect names(party) == ["Ann", "Cy"] and party.notes.all(note => note.stage == :open)
@@ -64,7 +66,7 @@ test "changing the guests starts the game again, and saving one unchanged doesn'
 
 test "a guest who was dismissed while being edited is booked afresh" {
   var party = trio()
-  expect party.book(guest("Di"), guest("Gone"), 1) is none
+  expect party.book(typed(guest("Di"), editing: guest("Gone")), 1) is none
     and names(party) == ["Ann", "Bo", "Cy", "Di"]
 }
 
@@ -107,7 +109,7 @@ test "a ballot is refused after the first print, or if the notes have been dealt
   expect party.hand_in_ballot(late) == BallotRefusal.closed
 
   // The same seed gives the very same shuffle.
-  expect party.book(guest("Bob"), guest("Bo"), 1) is none
+  expect party.book(typed(guest("Bob"), editing: guest("Bo")), 1) is none
   expect party.hand_in_ballot(late) == BallotRefusal.restarted and not party.has_begun()
 }
 

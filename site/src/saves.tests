@@ -80,8 +80,14 @@ test "a saved form opens with all that was typed in it, and leaves no copy once 
   (editing, names) = each(("", "Ann, Cy"), ("\"editing\":{ann},", "Cy"))
   typed = `"typed":{"name":"Cy ","signed":"and so","unsigned":"an alibi"}`
   tab = open_saved_form("{editing}{typed},\"is_sealed\":false,\"round_id\":41")
-  expect ["Name", "Signed writing", "Unsigned note"].map(field => tab.value(field))
-    == ["Cy ", "and so", "an alibi"]
+
+  // The second time, it's read back as this version saved it.
+  for _ in 0..2 {
+    expect ["Name", "Signed writing", "Unsigned note"].map(field => tab.value(field))
+      == ["Cy ", "and so", "an alibi"]
+    tab.reload()
+  }
+
   tab.click("Take the print")
   expect tab.texts(css(".suspect strong")).join(", ") == names
   for key in tab.stored_keys(:session) {

@@ -1,5 +1,6 @@
 // The party that's on show. The players' own is saved in the browser, and the sample isn't.
 import storage
+import ./booking_form { BookingForm }
 import ./comparison { Comparison, compare }
 import ./dry_run { TrackRecord, Trial, dry_run, skipped_pieces }
 import ./guest { Guest }
@@ -69,9 +70,9 @@ pub live totals: Scores = @party.banked.plus(@scores)
 
 pub fn show_party(is_own: Bool) { @saved_choice.set(is_own) }
 
-pub fn book(guest: Guest, replacing: Guest?, sealed_in: Int?) -> Refusal? {
+pub fn book(form: BookingForm) -> Refusal? {
   seed = new_seed()
-  @saved_party.change(it => it.book(guest, replacing, seed, sealed_in))
+  @saved_party.change(it => it.book(form, seed))
 }
 
 pub fn dismiss(name: Str) {

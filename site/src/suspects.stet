@@ -2,6 +2,7 @@
 import icons { Icon }
 import widgets/dialog
 import ./booking { Booking, effect_of_a_change }
+import ./booking_form { BookingForm }
 import ./fingerprint { Fingerprint }
 import ./guest { Guest }
 import ./little_words { little_words }
@@ -12,7 +13,7 @@ import ./rounds { NotesWanted }
 import ./screens { Onward }
 import ./specimen { Specimen }
 import ./state
-import ./unfinished { Form }
+import ./unfinished
 import ./verdict { Seat, min_sample_little_words, min_sample_words }
 
 pub view Suspects() {
@@ -47,7 +48,10 @@ pub view Suspects() {
         }
         if state.is_own and state.guests.size < max_guests {
           <li class="vacancy">
-            <button class="plain" on.click={unfinished.keep_form(Form(none, state.party))}>
+            <button
+              class="plain"
+              on.click={unfinished.keep_form(BookingForm(none, state.party.round_id))}
+            >
               <Icon name={icons.plus}/>"Book a suspect"
             </button>
           </li>
@@ -154,7 +158,7 @@ view Card(guest: Guest, print: Print, measure: Measure, is_chosen: Bool, on.choo
         <button
           class="ghost icon small"
           aria-label="Edit {guest.name}"
-          on.click={unfinished.keep_form(Form(guest, state.party))}
+          on.click={unfinished.keep_form(BookingForm(guest, state.party.round_id))}
         >
           <Icon name={icons.pencil}/>
         </button>

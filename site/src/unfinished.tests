@@ -1,5 +1,6 @@
 import random
-import ./evenings { played }
+import ./evenings { played, typed }
+import ./guest { Guest }
 
 // What another tab can do while a form is open.
 type Move = book | remove(u8) | rename(u8) | finish | next_round | new_game | clear
@@ -13,15 +14,14 @@ fn Evening.make(edit self, move: Move) {
   match move {
     // One seat stays free, for the form.
     :book => if size < 7 {
-      expect @party.book(Guest { name, signed: "signed", unsigned: name }, none, seed) is none
+      expect @party.book(typed(Guest { name, signed: "signed", unsigned: name }), seed) is none
     }
     :remove(pick) => if size > 0 {
       @party.dismiss(copy @party.guests[Int(pick) % size].name, seed)
     }
     :rename(pick) => if size > 0 {
       opened = open_form(@party, Int(pick) % size)
-      renamed = Guest { ..opened.guest(), name }
-      expect @party.book(renamed, opened.editing, seed, opened.sealed_in()) is none
+      expect @party.book(BookingForm { ..opened, name }, seed) is none
     }
     :finish => if size > 0 and not @party.is_finished() {
       for guest in copy @party.guests { _ = @party.hand_in_note(guest.name, name, seed) }
@@ -34,7 +34,9 @@ fn Evening.make(edit self, move: Move) {
   }
 }
 
-fn open_form(party: Party, seat: Seat) -> Form { Form(party.guests[seat], party) }
+fn open_form(party: Party, seat: Seat) -> BookingForm {
+  BookingForm(party.guests[seat], party.round_id)
+}
 
 test "a sealed note comes along exactly while the round that it was written for goes on" (
   moves: List<Move>,
@@ -42,7 +44,7 @@ test "a sealed note comes along exactly while the round that it was written for 
   var evening = Evening { party: Party([], 0), rng: random.new(1) }
 
   // Each form that has been opened, with how many rounds had ended when its note's round began.
-  var forms = List<(Form, Int)>()
+  var forms = List<(BookingForm, Int)>()
   for move in [Move.book][..] + moves {
     evening.make(move)
     party = evening.party
@@ -52,10 +54,10 @@ test "a sealed note comes along exactly while the round that it was written for 
 
     for (opened, began) in forms {
       var saved = copy party
-      saved.dismiss(opened.typed.name, 1)
-      expect saved.book(opened.guest(), opened.editing, 1, opened.sealed_in()) is none
+      saved.dismiss(opened.name, 1)
+      expect saved.book(opened, 1) is none
       expect saved.guests.last()?.unsigned
-        == if began == evening.rounds_ended { opened.typed.unsigned[..] } else { "" }
+        == if began == evening.rounds_ended { opened.editing?.unsigned } else { "" }
     }
   }
 }
