@@ -2,8 +2,8 @@
 import json
 import test_tabs { BrowserTab, TabStorageArea, css, open_tab, wait }
 import ./evenings { open_at, played, room_and_page, standings, with_ballot }
-import ./guest { Guest }
-import ./party { Party, max_guests, max_words }
+import ./guest { Guest, max_guests, max_words }
+import ./party { Party }
 import ./players { book, open_own_party, run_print }
 import ./print { Print }
 import ./ridges

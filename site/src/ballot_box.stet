@@ -1,7 +1,9 @@
 // Each guest's secret ballot, and the box that shows who has handed one in.
 import icons { Icon }
 import widgets/dialog
-import ./party { Ballot, BallotRefusal, letter }
+import ./exhibit { letter }
+import ./party { Ballot }
+import ./refusals { BallotRefusal }
 import ./state
 import ./verdict { Seat }
 

@@ -6,8 +6,9 @@ import ./booking_form { BookingForm }
 import ./dry_run { piece_words }
 import ./echoes { without_echoes }
 import ./fingerprint { Fingerprint }
-import ./party { Refusal, max_words }
+import ./guest { max_words }
 import ./print { Print }
+import ./refusals { Refusal }
 import ./repeats { Measure, Writing }
 import ./state
 import ./unfinished { NoteForm }

@@ -2,9 +2,9 @@
 // nobody can get the last note by elimination.
 import ./comparison { Outcome, outcome_of }
 import ./earnings { Earnings }
+import ./exhibit { Exhibit, letter }
 import ./fingerprint { Fingerprint }
 import ./note_offer { NoteOffer }
-import ./party { Exhibit, letter }
 import ./rounds { NotesWanted, PlayOn }
 import ./screens { Onward }
 import ./standings { Standings }

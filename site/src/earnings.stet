@@ -1,5 +1,5 @@
 // Who earned what from an unmasked note, and why.
-import ./party { Exhibit }
+import ./exhibit { Exhibit }
 import ./points { Disguise, Reading, earned, for_fooling_a_guest, for_fooling_the_page }
 import ./state
 import ./verdict { Seat }

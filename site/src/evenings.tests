@@ -2,8 +2,9 @@
 import json
 import test_tabs { BrowserTab, css, open_tab }
 import ./booking_form { BookingForm }
+import ./exhibit { letter }
 import ./guest { Guest }
-import ./party { Ballot, Party, letter }
+import ./party { Ballot, Party }
 import ./sample
 import ./verdict { Seat }
 import ./words { words_of }

@@ -2,10 +2,10 @@
 import icons { Icon }
 import ./ballot_box { BallotBox, confirm_closing, is_half_voted }
 import ./evidence { Evidence }
+import ./exhibit { Exhibit, letter }
 import ./finding { Finding }
 import ./light_table { LightTable, Sweep }
 import ./marked_text { MarkedText }
-import ./party { Exhibit, letter }
 import ./report { Report }
 import ./screens
 import ./state

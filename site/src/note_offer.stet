@@ -1,5 +1,6 @@
 // Offers to add a finished round's note to its author's signed writing.
-import ./party { AddRefusal, max_words }
+import ./guest { max_words }
+import ./refusals { AddRefusal }
 import ./state
 import ./verdict { Seat }
 

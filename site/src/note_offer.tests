@@ -5,8 +5,9 @@ import ./evenings {
   with_notes_added, yet_to_write,
 }
 import ./guest { Guest }
-import ./party { Party, Refusal }
+import ./party { Party }
 import ./players { open_own_party, run_print }
+import ./refusals { Refusal }
 import ./sample
 import ./words { words_of }
 import ./writers { prose }

@@ -4,33 +4,21 @@ import random
 import unicode
 import ./booking_form { BookingForm }
 import ./comparison { compare }
-import ./guest { Guest }
+import ./exhibit { Exhibit, Stage }
+import ./guest { Guest, max_guests, max_name_length, max_words, name_key }
 import ./points { Reading }
+import ./refusals { AddRefusal, BallotRefusal, Refusal }
 import ./repeats { Writing }
 import ./scores { Scores }
 import ./verdict { Seat }
-import ./words { visible, words_of }
-
-pub const max_guests = 8
-pub const max_name_length = 24
-
-// Longer writing adds little, and would make the dry run slow.
-pub const max_words = 5000
+import ./words { words_of }
 
 // The `round_id` of a party that has yet to book its first guest.
 const no_round = 0
 
-// A note is `open` until the page has guessed, and its author is a secret until it's `confessed`.
-pub type Stage = open | guessed | confessed
-Stage is Json
-
 // `vote` is the suspect whom the players accuse.
 data Note { author: Seat, vote: Seat? = none, stage: Stage = :open }
 Note is Json
-
-// A note as the room may know it. It has no `author` and no `answers` until it's unmasked. Then
-// `answers` has the suspect whom each guest named, or none for a blank or a missing ballot.
-pub data Exhibit { text: Text, vote: Seat?, stage: Stage, author: Seat?, answers: List<Seat?> = [] }
 
 // One guest's answer for each note, or none for a blank. `deal` is the party's when it was opened.
 pub data Ballot { voter: Seat, answers: List<Seat?>, deal: Int }
@@ -267,17 +255,6 @@ pub proof fn exhibits_keep_the_secret(one: Party, other: Party) {
   claim one.exhibits() == other.exhibits()
 }
 
-pub table Refusal  | message: Str {
-  no_name          | "Give a name."
-  long_name        | "Keep the name to {max_name_length} letters."
-  name_taken       | "Someone has that name already."
-  nothing_signed   | "Add some signed writing."
-  nothing_unsigned | "Add an unsigned note."
-  too_long         | "Keep each piece of writing to 5,000 words."
-  full             | "The lineup has room for {max_guests} suspects."
-  outdated         | "This entry was changed in another tab. Copy what you need, cancel, and open it again."
-}
-
 // Why the form can't be booked, if there's a reason.
 pub fn Party.refusal(self, form: BookingForm) -> Refusal? {
   guest = form.guest()
@@ -302,9 +279,6 @@ fn note_refusal(note: Str) -> Refusal? {
   words = words_of(note).size
   if words == 0 { :nothing_unsigned } else if words > max_words { :too_long } else { none }
 }
-
-// A browser shows any run of spaces as one.
-fn name_key(name: Str) -> Text { unicode.name_key(unicode.words(visible(name)).join(" ")) }
 
 pub fn Party.seat_of(self, name: Str?) -> Seat? {
   claim match result {
@@ -421,11 +395,6 @@ pub fn Party.is_box_open(self) -> Bool {
   @has_every_note() and @notes.all(note => note.stage == :open)
 }
 
-pub table BallotRefusal | message: Str {
-  restarted             | "The round was started again in another tab, so this ballot can't be counted."
-  closed                | "A print was run in another tab, which closed the box, so this ballot can't be counted."
-}
-
 pub fn Party.hand_in_ballot(edit self, ballot: Ballot) -> BallotRefusal? {
   spec is_current =
     ballot.deal == old @deal and fits(ballot.voter, ballot.answers, old @guests.size)
@@ -527,9 +496,6 @@ pub fn Party.played_with(self) -> List<Guest> {
     Guest { ..guest, signed: @signed_before.get(seat) else guest.signed }
   })
 }
-
-// A note is `not_on_offer` if it has been added, or its round is unfinished or has given way.
-pub type AddRefusal = not_on_offer | too_long
 
 // Adds a played note to its author's signed writing. `deal` is the party's when it was offered.
 pub fn Party.add_to_signed(edit self, author: Seat, deal: Int) -> AddRefusal? {
@@ -654,6 +620,3 @@ pub fn Party.hand_in_note(edit self, name: Str, text: Str, seed: Size) -> Refusa
   self = @dealt_again(guests, seed)
   none
 }
-
-// Notes are known by letters, beginning with A.
-pub fn letter(number: Size) -> Char { Char(u8('A') + u8(number)) }

@@ -209,5 +209,3 @@ test "a round is banked as it was played, though the added notes would change a 
   party.next_round(1)
   expect party.banked == Scores { guests: [0, 0] }
 }
-
-expect "{letter(0)}{letter(7)}" == "AH"

@@ -1,6 +1,6 @@
 // Keeps score, for the room, the page and each guest.
 import ./comparison { Comparison }
-import ./party { Exhibit }
+import ./exhibit { Exhibit }
 import ./repeats { Measure }
 import ./verdict { Seat, min_passage_little_words, min_passage_words }
 

@@ -4,7 +4,7 @@
 // note. So until it's unmasked, its report is sealed. The test is the same, but the report has the
 // prints and figures from the suspects' cards, and doesn't say who lost words.
 import ./comparison { Comparison }
-import ./party { Exhibit }
+import ./exhibit { Exhibit }
 import ./print { Agreement, Percent, Print, agreements }
 import ./repeats { Measure }
 import ./verdict { Seat, Verdict, min_sample_little_words, min_sample_words }

@@ -1,5 +1,5 @@
 import ./comparison { compare }
-import ./party { Stage }
+import ./exhibit { Stage }
 import ./writers { signed, writing }
 
 const note_words: List<Text> = writing("but", "note", 100)

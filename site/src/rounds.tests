@@ -4,8 +4,9 @@ import ./evenings {
   new_notes, open_at, played, problems, room_and_page, round, second_round, second_round_voted,
   standings, voted, write_note, yet_to_write,
 }
-import ./party { Refusal, letter }
+import ./exhibit { letter }
 import ./players { open_own_party }
+import ./refusals { Refusal }
 import ./sample
 import ./writers { mots }
 

@@ -1,6 +1,6 @@
 // Adds up the points of a round and of an evening, and ranks the guests.
 import json { Json }
-import ./party { Exhibit }
+import ./exhibit { Exhibit }
 import ./points { Reading, earned, points }
 import ./verdict { Seat }
 

@@ -3,9 +3,11 @@ import storage
 import ./booking_form { BookingForm }
 import ./comparison { Comparison, compare }
 import ./dry_run { TrackRecord, Trial, dry_run, skipped_pieces }
+import ./exhibit { Exhibit }
 import ./guest { Guest }
-import ./party { AddRefusal, Ballot, BallotRefusal, Exhibit, Party, Refusal }
+import ./party { Ballot, Party }
 import ./points { Reading }
+import ./refusals { AddRefusal, BallotRefusal, Refusal }
 import ./repeats { Writing }
 import ./report { Card, Report }
 import ./sample

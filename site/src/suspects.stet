@@ -4,9 +4,8 @@ import widgets/dialog
 import ./booking { Booking, effect_of_a_change }
 import ./booking_form { BookingForm }
 import ./fingerprint { Fingerprint }
-import ./guest { Guest }
+import ./guest { Guest, max_guests }
 import ./little_words { little_words }
-import ./party { max_guests }
 import ./print { Print }
 import ./repeats { Measure }
 import ./rounds { NotesWanted }

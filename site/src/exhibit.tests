@@ -1,0 +1,1 @@
+expect "{letter(0)}{letter(7)}" == "AH"
