@@ -1,11 +1,11 @@
 // Tests of the page as a whole.
-import json
 import test_tabs { BrowserTab, TabStorageArea, css, open_tab, wait }
-import ./evenings { open_at, played, room_and_page, standings, with_ballot }
 import ./guest { Guest, max_guests, max_words }
+import ./parties { played, with_ballot }
 import ./party { Party }
-import ./players { book, open_own_party, run_print }
+import ./players { book, open_at, open_own_party, run_print }
 import ./print { Print }
+import ./readouts { room_and_page, standings }
 import ./ridges
 import ./sample
 import ./words { words_of }
@@ -16,24 +16,19 @@ with test_tabs
 const habits = ["the", "and", "but", "of", "you", "so", "which", "very"]
 
 // As many guests as there can be, with the longest names.
-fn full_party(words: Size) -> List<Guest> {
-  habits.map(habit => Guest {
+fn full_party(words: Size) -> Party {
+  guests = habits.map(habit => Guest {
     name: habit.pad_end(24, 'W'),
     signed: prose(habit, "{habit}s", words),
     unsigned: prose(habit, "{habit}u", words),
   })
-}
 
-fn open_full_party(words: Size) -> BrowserTab {
-  tab = open_tab("/")
-  tab.store(:local, "party", json.encode(Party(full_party(words), 1)))
-  tab.click("Your party")
-  tab
+  Party(guests, 1)
 }
 
 test "the largest party can be played" {
   set_time_limit(180s)
-  tab = open_full_party(max_words)
+  tab = open_at("Suspects", full_party(max_words))
   expect tab.count(css(".suspect")) == max_guests and not tab.is_visible("Book a suspect")
   tab.click("Dry run")
   expect tab.texts(css(".track-record p"))
@@ -45,7 +40,7 @@ test "the largest party can be played" {
 
 test "the largest party's round can be scored and banked" {
   set_time_limit(180s)
-  var party = Party(full_party(max_words), 1)
+  var party = full_party(max_words)
 
   // Everyone names themselves for every note, so each author fools seven.
   for voter in 0..max_guests {
@@ -61,7 +56,7 @@ test "the largest party's round can be scored and banked" {
 
 test "eight notes can be added, each bringing its author to the limit" {
   set_time_limit(180s)
-  party = played(Party(full_party(max_words / 2), 1), [0, 1, 2, 3, 4, 5, 6, 7])
+  party = played(full_party(max_words / 2), [0, 1, 2, 3, 4, 5, 6, 7])
   tab = open_at("Confessions", party)
   for guest in party.guests { tab.click("Add to {guest.name}'s signed writing") }
   tab.click("Next round")
@@ -74,7 +69,7 @@ fn fits(tab: BrowserTab) -> Bool { not tab.overflows_horizontally(css("html, .de
 
 test "every screen fits a phone, and the print lands squarely on a suspect in a lower row" {
   set_time_limit(180s)
-  tab = open_full_party(300)
+  tab = open_at("Suspects", full_party(300))
   tab.resize(360, 740)
   tab.set_reduced_motion(true)
   tab.click("Lineup")
@@ -93,7 +88,7 @@ test "every screen fits a phone, and the print lands squarely on a suspect in a 
 test "ballots, standings and new notes fit a phone, with eight of the longest names" {
   set_time_limit(180s)
   names = habits.map(habit => habit.pad_end(24, 'W'))
-  tab = open_full_party(300)
+  tab = open_at("Suspects", full_party(300))
   tab.resize(360, 740)
   tab.click("Lineup")
   tab.click("{names[0]}'s ballot")

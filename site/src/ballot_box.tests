@@ -1,9 +1,10 @@
 import json
 import test_tabs { BrowserTab, css, open_tab }
-import ./evenings { booked, fill_ballot, open_at, problems, typed, voted }
 import ./guest { Guest }
+import ./parties { booked, typed, voted }
 import ./party { Party }
-import ./players { open_own_party }
+import ./players { fill_ballot, open_at, open_own_party }
+import ./readouts { problems }
 import ./sample
 
 with test_tabs

@@ -1,7 +1,8 @@
 import test_tabs { BrowserTab, css, wait }
-import ./evenings { booked, open_at, problems }
 import ./guest { Guest }
-import ./players { book, open_ann_and_bo, open_own_party }
+import ./parties { booked }
+import ./players { book, open_ann_and_bo, open_at, open_own_party }
+import ./readouts { drawing, problems }
 import ./writers { mots, prose }
 
 with test_tabs
@@ -16,32 +17,23 @@ test "booked suspects are kept after a reload, apart from the sample's" {
   expect names(tab).size == 4
 }
 
-fn drawing(tab: BrowserTab, card: Int) -> List<Text?> {
-  List.filled_by(
-    32,
-    patch => tab.attribute(
-      css(".suspect:nth-child({card}) .fingerprint path:nth-child({patch + 1})"),
-      "d",
-    ),
-  )
-}
-
 test "the same counts draw the same ridges under any name, and other counts don't" {
   tab = open_own_party()
   book(tab, "Ann", "The owl and the cat went to sea.", "one")
   book(tab, "Zebedee", "To the shops, and the big red bus!", "two")
   book(tab, "Bo", "The owl but the cat went to sea.", "three")
-  expect drawing(tab, 1).all(path => path is not none)
-  expect drawing(tab, 1) == drawing(tab, 2) and drawing(tab, 1) != drawing(tab, 3)
+  cards = [1, 2, 3].map(card => drawing(tab, ".suspect:nth-child({card})"))
+  expect cards[0].all(path => path is not none)
+  expect cards[0] == cards[1] and cards[0] != cards[2]
   expect tab.count(css(".suspect .stamp")) == 3
 }
 
 test "a half-filled form says what's missing, and keeps what was typed" {
   tab = open_ann_and_bo()
   book(tab, " ann ", "my own words", "")
-  expect tab.texts(css(".problem")) == ["Someone has that name already."]
+  expect problems(tab) == ["Someone has that name already."]
   tab.type("Name", "Cy")
-  expect tab.texts(css(".problem")) == ["Add an unsigned note."]
+  expect problems(tab) == ["Add an unsigned note."]
   tab.type("Unsigned note", "it wasn't me")
   tab.click("Take the print")
   expect names(tab) == ["Ann", "Bo", "Cy"]
@@ -102,10 +94,10 @@ test "the form counts words, and warns of a note that's copied from the signed w
 test "the form warns of a note that has under 12 little words" {
   tab = open_own_party()
   tab.click("Book a suspect")
-  tab.type("Unsigned note", mots(11))
+  tab.type("Unsigned note", mots(80, thes: 11))
   expect tab.texts(css(".gauge"))[1]
     == "91 words. It has too few little words, so its verdict will be undecided and it will earn you nothing. Add some ordinary English."
-  tab.type("Unsigned note", mots(12))
+  tab.type("Unsigned note", mots(80, thes: 12))
   expect tab.texts(css(".gauge"))[1] == "92 words. That's enough, and more is better."
 }
 
@@ -131,10 +123,9 @@ test "a text file is added to the signed writing, and any other file is refused"
   tab.click("Book a suspect")
   tab.type("Signed writing", "Hello")
   tab.drop_files(css(".signed"), ["diary.txt", "photo.jpg"])
-  expect tab.texts(css(".problem"))
-    == ["photo.jpg isn't plain text. Copy the words from it instead."]
+  expect problems(tab) == ["photo.jpg isn't plain text. Copy the words from it instead."]
   tab.drop_files(css(".signed"), ["novel.txt"])
-  expect tab.texts(css(".problem")) == ["novel.txt is too long. Paste a part of it."]
+  expect problems(tab) == ["novel.txt is too long. Paste a part of it."]
   expect tab.value("Signed writing") == "Hello\n\nDear diary"
 }
 
@@ -186,7 +177,7 @@ test "the form's print follows the signed writing, and is the one that goes on t
   wait(1s)
   previewed = tab.attribute(core, "d")
   tab.click("Take the print")
-  expect previewed != blank and previewed == drawing(tab, 1)[0]
+  expect previewed != blank and previewed == drawing(tab, ".suspect")[0]
 }
 
 test "a form that was left open doesn't undo another tab's edit" {
@@ -209,8 +200,7 @@ test "a file that's refused is still reported when the next one is read" {
   tab.add_file("essay.doc", "application/msword", [208, 207, 17])
   tab.click("Book a suspect")
   tab.drop_files(css(".signed"), ["essay.doc", "diary.txt"])
-  expect tab.texts(css(".problem"))
-    == ["essay.doc isn't plain text. Copy the words from it instead."]
+  expect problems(tab) == ["essay.doc isn't plain text. Copy the words from it instead."]
 }
 
 test "each file in a drop is either added or reported, whatever their order" {
@@ -227,9 +217,9 @@ test "each file in a drop is either added or reported, whatever their order" {
       tab.type("Signed writing", "Hi")
       tab.drop_files(css(".signed"), dropped)
       refused = dropped.filter(name => name != "diary.txt")
-      problems = tab.texts(css(".problem"))
-      expect problems.size == refused.size
-      for at, name in refused { expect problems[at].starts_with(name) }
+      shown = problems(tab)
+      expect shown.size == refused.size
+      for at, name in refused { expect shown[at].starts_with(name) }
       expect tab.value("Signed writing") == "Hi" + "\n\nDear diary".repeat(2 - refused.size)
     }
   }

@@ -1,5 +1,7 @@
 import test_tabs { BrowserTab, css }
-import ./evenings { booked, open_at, played, voted, with_ballot }
+import ./guest { Guest }
+import ./parties { booked, booked_with, played, voted, with_ballot }
+import ./players { open_at }
 import ./sample
 import ./writers { mots }
 
@@ -41,10 +43,8 @@ test "a note with 11 little words earns its author nothing, and one with 12 can 
     (12, "Lady Ottoline ✗", "Pip wrote it, and fooled 1 guest (+1) and the page (+2). +3"),
   )
 
-  var guests = sample.guests
-  guests[1].unsigned = mots(thes)
-  party =
-    with_ballot(with_ballot(booked(guests), 0, [3, none, none, none]), 2, [1, none, none, none])
+  unvoted = booked_with(Guest { ..sample.guests[1], unsigned: mots(80, thes) })
+  party = with_ballot(with_ballot(unvoted, 0, [3, none, none, none]), 2, [1, none, none, none])
   tab = open_at("Confessions", played(party, [0, 1]))
   expect tab.texts(css(".file:first-child dd"))[1] == guess
   expect earnings(tab, 0)

@@ -4,8 +4,8 @@ import json
 import random
 import ./booking_form { BookingForm }
 import ./comparison { compare }
-import ./evenings { typed }
 import ./guest { Guest }
+import ./parties { typed }
 import ./party { Ballot, Party }
 import ./points { Reading }
 import ./scores { Scores }

@@ -1,18 +1,11 @@
-import test_tabs { BrowserTab, css, wait }
-import ./evenings { booked, open_at }
-import ./players { open_ann_and_bo }
+import test_tabs { css }
+import ./parties { booked }
+import ./players { forge, open_ann_and_bo, open_at }
+import ./readouts { covered }
 import ./sample
 import ./writers { prose }
 
 with test_tabs
-
-fn forge(tab: BrowserTab, text: Str) {
-  tab.type("Your forgery", "")
-  tab.paste("Your forgery", text)
-  wait(1s)
-}
-
-fn covered(tab: BrowserTab) -> List<Text> { tab.texts(css(".covered strong")) }
 
 test "a forgery's print moves to whoever it has come to resemble" {
   tab = open_ann_and_bo()
@@ -31,7 +24,6 @@ test "a forgery's print moves to whoever it has come to resemble" {
 
 test "a suspect's own writing can't be matched with itself" {
   tab = open_ann_and_bo()
-  tab.click("Forgery")
   forge(tab, prose("the", "ann", 300))
   expect tab.texts(css(".finding p")) == [
     "Ann's print rests on 0 words, and it takes 200 to rule someone in or out.",

@@ -1,11 +1,9 @@
 // Tests of booking, changing and removing guests in the course of an evening.
 import json
 import test_tabs { BrowserTab, css }
-import ./evenings {
-  booked, new_notes, open_at, played, room_and_page, round, second_round, second_round_voted,
-  standings, voted, yet_to_write,
-}
-import ./players { book, open_own_party }
+import ./parties { booked, new_notes, played, second_round, second_round_voted, voted }
+import ./players { book, open_at, open_own_party }
+import ./readouts { room_and_page, round, standings, yet_to_write }
 import ./sample
 import ./words { words_of }
 import ./writers { prose }

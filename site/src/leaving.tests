@@ -1,6 +1,7 @@
 // Tests that no form throws away what a player has put in it without asking.
 import test_tabs { css }
-import ./evenings { booked, open_at, second_round }
+import ./parties { booked, second_round }
+import ./players { open_at }
 
 with test_tabs
 

@@ -1,6 +1,7 @@
 // The likenesses here were worked out by a separate program, from the formula in README.md.
 import test_tabs { BrowserTab, css, open_tab, wait }
 import ./players { book, open_ann_and_bo, open_own_party, run_print }
+import ./readouts { covered, finding }
 import ./writers { prose }
 
 with test_tabs
@@ -10,10 +11,6 @@ fn open_lineup() -> BrowserTab {
   tab.click("Lineup")
   tab
 }
-
-fn finding(tab: BrowserTab) -> List<Text> { tab.texts(css(".finding > *")) }
-
-fn covered(tab: BrowserTab) -> List<Text> { tab.texts(css(".covered strong")) }
 
 test "the track record comes first, and nothing hints at the guess until the print is run" {
   tab = open_lineup()

@@ -1,16 +1,14 @@
 import json
 import test_tabs { BrowserTab, css, open_tab, wait }
-import ./evenings {
-  booked, open_at, played, problems, room_and_page, round, second_round, standings, voted,
-  with_notes_added, yet_to_write,
-}
 import ./guest { Guest }
+import ./parties { booked, booked_with, played, second_round, voted, with_notes_added }
 import ./party { Party }
-import ./players { open_own_party, run_print }
+import ./players { open_at, open_own_party, run_print }
+import ./readouts { problems, room_and_page, round, standings, yet_to_write }
 import ./refusals { Refusal }
 import ./sample
 import ./words { words_of }
-import ./writers { prose }
+import ./writers { mots, prose }
 
 with test_tabs
 
@@ -30,12 +28,6 @@ fn only_pips_is_added(tab: BrowserTab) -> Bool {
 fn card_sizes(tab: BrowserTab) -> List<Text> {
   tab.click("Suspects")
   tab.texts(css(".suspect .size"))
-}
-
-fn finished_with(other_pip: Guest) -> Party {
-  var guests = sample.guests
-  guests[1] = other_pip
-  played(booked(guests))
 }
 
 test "notes are offered only once the last is unmasked" {
@@ -166,20 +158,18 @@ test "a form that was opened before a note was added can't save over it" {
   expect problems(tab) == [Refusal.outdated.message] and card_sizes(other)[1] == "509 words"
 }
 
-fn padded_pip(mots: Size) -> Guest {
-  Guest { ..pip, signed: "{pip.signed} {List.filled_by(mots, at => "mot{at + 1}").join(" ")}" }
-}
+fn padded_pip(extra: Size) -> Guest { Guest { ..pip, signed: "{pip.signed} {mots(extra)}" } }
 
 test "a note can bring signed writing to 5,000 words" {
   set_time_limit(180s)
-  tab = open_at("Confessions", finished_with(padded_pip(4491)))
+  tab = open_at("Confessions", played(booked_with(padded_pip(4491))))
   tab.click(offer("Pip"))
   expect only_pips_is_added(tab) and card_sizes(tab)[1] == "5,000 words"
 }
 
 test "a note that would take it to 5,001 is refused, and nothing changes" {
   set_time_limit(180s)
-  tab = open_at("Confessions", finished_with(padded_pip(4492)))
+  tab = open_at("Confessions", played(booked_with(padded_pip(4492))))
   before = tab.stored(:local, "party")
   tab.click(offer("Pip"))
   expect problems(tab)
@@ -195,7 +185,7 @@ test "an added note's repeats count as any others do, and a short note can be ad
     (words_of(pip.unsigned)[..40].join(" "), "443 words", ""),
   )
 
-  tab = open_at("Confessions", finished_with(Guest { ..pip, unsigned: words }))
+  tab = open_at("Confessions", played(booked_with(Guest { ..pip, unsigned: words })))
   tab.click(offer("Pip"))
   expect card_sizes(tab)[1] == size and tab.texts(css(".caution")).join(" ") == cautions
 }

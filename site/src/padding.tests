@@ -1,10 +1,12 @@
 // Tests that padding isn't taken for evidence. The likenesses here are the owner's own figures.
-import json
-import test_tabs { BrowserTab, css, open_tab, wait }
+import test_tabs { BrowserTab, css, open_tab }
 import ./guest { Guest }
-import ./players { book, open_own_party, run_print }
+import ./parties { booked, booked_with, dealt }
+import ./players { book, forge, open_at, open_own_party, run_print }
+import ./readouts { finding }
 import ./sample
 import ./words { words_of }
+import ./writers { mots }
 
 with test_tabs
 
@@ -20,35 +22,6 @@ fn openings(text: Str, sizes: [Size]) -> Text {
   sizes.map(size => words[..size].join(" ")).join("\n\n")
 }
 
-fn long_words(size: Size) -> List<Text> { List.filled_by(size, at => "mot{at + 1}") }
-
-// The sample case's guests, with one entry changed.
-fn guests_with(changed: Guest) -> List<Guest> {
-  sample.guests.map(guest => if guest.name == changed.name { changed } else { guest })
-}
-
-// Note A is the second guest's, who is Pip in the sample case.
-fn open_party(guests: List<Guest>) -> BrowserTab {
-  notes = List.filled_by(guests.size, number => "\{\"author\":{(number + 1) % guests.size}}")
-  tab = open_tab("/")
-  tab.store(:local, "party", "\{\"guests\":{json.encode(guests)},\"notes\":[{notes.join(",")}]}")
-  tab.click("Your party")
-  tab
-}
-
-fn run_note_a(tab: BrowserTab) {
-  tab.click("Lineup")
-  run_print(tab)
-}
-
-fn forge(tab: BrowserTab, text: Str) {
-  tab.click("Forgery")
-  tab.paste("Your forgery", text)
-  wait(1s)
-}
-
-fn finding(tab: BrowserTab) -> List<Text> { tab.texts(css(".finding > *")) }
-
 fn likenesses(tab: BrowserTab) -> Text {
   tab.texts(css(".likeness")).join(" ").replace("% alike", "")
 }
@@ -59,20 +32,18 @@ test "a short note that's pasted twice is undecided, in the lineup and as a forg
     "The page is undecided.",
     "The passage has 40 words that count, and a verdict takes 80. Another 40 words are repeats.",
   ]
-  tab = open_party(guests_with(Guest { ..pip, unsigned: note }))
-  run_note_a(tab)
+  tab = open_at("Lineup", booked_with(Guest { ..pip, unsigned: note }))
+  run_print(tab)
   expect likenesses(tab) == "34 89 63 37" and finding(tab) == said
   forge(tab, note)
   expect likenesses(tab) == "34 89 63 37" and finding(tab) == said
 }
 
 test "short samples that are pasted twice leave a note undecided" {
-  tab = open_party(sample.guests.map(guest => Guest {
-    ..guest,
-    signed: openings(guest.signed, [100, 100]),
-  }))
+  guests = sample.guests.map(guest => Guest { ..guest, signed: openings(guest.signed, [100, 100]) })
+  tab = open_at("Lineup", booked(guests))
 
-  run_note_a(tab)
+  run_print(tab)
   expect finding(tab)[0] == "The page is undecided."
 }
 
@@ -94,15 +65,23 @@ test "a note takes 80 words that aren't repeats, and a repeat takes a run of eig
     ),
   )
 
-  tab = open_party(guests_with(Guest { ..pip, unsigned: openings(pip.unsigned, [first, again]) }))
-  run_note_a(tab)
+  tab = open_at("Lineup", booked_with(Guest {
+    ..pip,
+    unsigned: openings(pip.unsigned, [first, again]),
+  }))
+
+  run_print(tab)
   expect finding(tab)[0] == heading and finding(tab)[1].starts_with(detail)
   if first == 80 { expect likenesses(tab) == "33 92 60 38" }
 }
 
 test "a sample of 199 words is too short, though it's pasted twice" {
-  tab = open_party(guests_with(Guest { ..colonel, signed: openings(colonel.signed, [199, 199]) }))
-  run_note_a(tab)
+  tab = open_at("Lineup", booked_with(Guest {
+    ..colonel,
+    signed: openings(colonel.signed, [199, 199]),
+  }))
+
+  run_print(tab)
   expect likenesses(tab) == "34 94 56 36"
   expect finding(tab) == [
     "The page is undecided.",
@@ -111,14 +90,18 @@ test "a sample of 199 words is too short, though it's pasted twice" {
 }
 
 test "a sample of 200 words is long enough, though it's pasted twice" {
-  tab = open_party(guests_with(Guest { ..colonel, signed: openings(colonel.signed, [200, 200]) }))
-  run_note_a(tab)
+  tab = open_at("Lineup", booked_with(Guest {
+    ..colonel,
+    signed: openings(colonel.signed, [200, 200]),
+  }))
+
+  run_print(tab)
   expect likenesses(tab) == "34 94 55 36" and finding(tab)[0] == "The page points to Pip."
 }
 
 test "a forgery whose little words are mostly in its repeats is told so" {
   tab = open_tab("/")
-  forge(tab, "{long_words(80).join(" ")} {"and so it was that I ".repeat(5)}")
+  forge(tab, "{mots(80)} {"and so it was that I ".repeat(5)}")
   expect finding(tab)[1]
     == "Apart from 24 words that are repeats, the passage has hardly any little words. Is it ordinary English?"
 }
@@ -126,12 +109,9 @@ test "a forgery whose little words are mostly in its repeats is told so" {
 fn track_record(tab: BrowserTab) -> Text { tab.texts(css(".track-record p"))[0] }
 
 test "samples that are pasted five times are tried on one piece each" {
-  tab = open_party(sample.guests.map(guest => Guest {
-    ..guest,
-    signed: "{guest.signed}\n".repeat(5),
-  }))
+  guests = sample.guests.map(guest => Guest { ..guest, signed: "{guest.signed}\n".repeat(5) })
+  tab = open_at("Dry run", booked(guests))
 
-  tab.click("Dry run")
   expect track_record(tab)
     == "Of 4 held-back pieces, the page got 4 right and 0 wrong, and left 0 undecided."
   expect tab.texts(css(".pile small")) == List.filled(4, "Words 1–100")
@@ -141,8 +121,7 @@ test "samples that are pasted five times are tried on one piece each" {
 
 // The other three suspects have 3, 3 and 4 pieces, which are all right.
 test "a piece is tried if 50 of its words are repeats" {
-  tab = open_party(guests_with(Guest { ..pip, signed: openings(pip.signed, [250, 50]) }))
-  tab.click("Dry run")
+  tab = open_at("Dry run", booked_with(Guest { ..pip, signed: openings(pip.signed, [250, 50]) }))
   expect track_record(tab)
     == "Of 13 held-back pieces, the page got 10 right and 0 wrong, and left 3 undecided."
   expect tab.texts(css(".pile:nth-child(2) .stamp")) == List.filled(3, "Undecided")
@@ -150,8 +129,7 @@ test "a piece is tried if 50 of its words are repeats" {
 }
 
 test "a piece is skipped if 51 of its words are repeats" {
-  tab = open_party(guests_with(Guest { ..pip, signed: openings(pip.signed, [249, 51]) }))
-  tab.click("Dry run")
+  tab = open_at("Dry run", booked_with(Guest { ..pip, signed: openings(pip.signed, [249, 51]) }))
   expect track_record(tab)
     == "Of 12 held-back pieces, the page got 10 right and 0 wrong, and left 2 undecided."
   expect tab.texts(css(".pile:nth-child(2) small")) == ["Words 1–100", "Words 101–200"]
@@ -160,11 +138,11 @@ test "a piece is skipped if 51 of its words are repeats" {
 }
 
 test "when every piece is skipped, the page doesn't blame the samples' length" {
-  tab = open_party([
+  guests = [
     Guest { ..pip, signed: openings(pip.signed, List.filled(20, 10)) },
     Guest { ..colonel, signed: "The end" },
-  ])
-  tab.click("Dry run")
+  ]
+  tab = open_at("Dry run", booked(guests))
   expect track_record(tab) == "Every piece was skipped as repeats, so the page is untested."
   expect tab.texts(css(".pile p"))
     == ["2 pieces were {as_repeats}", "There's too little writing to tear a piece from."]
@@ -175,35 +153,33 @@ const too_few_for_marcel =
 
 // His sample is 300 long words, with "the" after each of the first few.
 fn stranger(little_words: Size) -> Guest {
-  words =
-    List.filled_by(300, at => if at < little_words { "mot{at + 1} the" } else { "mot{at + 1}" })
-  Guest { name: "Marcel", signed: words.join(" "), unsigned: pip.unsigned }
+  Guest { name: "Marcel", signed: mots(300, thes: little_words), unsigned: pip.unsigned }
 }
 
 test "a sample that has no little words leaves a note undecided" {
-  tab = open_party([sample.guests[0], stranger(0)])
-  run_note_a(tab)
+  tab = open_at("Lineup", dealt([sample.guests[0], stranger(0)], [1, 0]))
+  run_print(tab)
   expect likenesses(tab) == "34 48"
   expect finding(tab) == ["The page is undecided.", "{too_few_for_marcel} 0."]
 }
 
 test "a sample's 29 little words are too few" {
-  tab = open_party([sample.guests[0], pip, stranger(29)])
-  run_note_a(tab)
+  tab = open_at("Lineup", dealt([sample.guests[0], pip, stranger(29)], [1, 2, 0]))
+  run_print(tab)
   expect likenesses(tab) == "34 94 46"
   expect finding(tab) == ["The page is undecided.", "{too_few_for_marcel} 29."]
 }
 
 test "a sample's 29 little words are still too few when they're pasted twice" {
   twice = Guest { ..stranger(29), signed: openings(stranger(29).signed, [329, 329]) }
-  tab = open_party([sample.guests[0], pip, twice])
-  run_note_a(tab)
+  tab = open_at("Lineup", dealt([sample.guests[0], pip, twice], [1, 2, 0]))
+  run_print(tab)
   expect finding(tab)[1] == "{too_few_for_marcel} 29 apart from 329 words that are repeats."
 }
 
 test "a sample's 30 little words are enough" {
-  tab = open_party([sample.guests[0], pip, stranger(30)])
-  run_note_a(tab)
+  tab = open_at("Lineup", dealt([sample.guests[0], pip, stranger(30)], [1, 2, 0]))
+  run_print(tab)
   expect likenesses(tab) == "34 94 45" and finding(tab)[0] == "The page points to Pip."
 }
 
@@ -229,8 +205,11 @@ test "a masked note's finding has no name or figure but those of a whole sample"
 
   // The test leaves these 20 words out of Pip's sample, and 9 of them are little.
   echo = openings(pip.unsigned, [20])
-  tab = open_party([sample.guests[0], Guest { ..pip, signed: "{own} {echo}" }])
-  run_note_a(tab)
+  tab = open_at(
+    "Lineup",
+    dealt([sample.guests[0], Guest { ..pip, signed: "{own} {echo}" }], [1, 0]),
+  )
+  run_print(tab)
   expect finding(tab).size == 3 and finding(tab)[1] == said
   expect finding(tab)[2].starts_with("The test left out some signed words")
 }
@@ -277,7 +256,11 @@ test "the form's advice follows the words that count, but its limit is on all of
 
 test "a card says how many words are repeats, and is stamped by the rest" {
   (size, stamps) = each((199, 1), (200, 0))
-  tab = open_party(guests_with(Guest { ..colonel, signed: openings(colonel.signed, [size, size]) }))
+  tab = open_at("Suspects", booked_with(Guest {
+    ..colonel,
+    signed: openings(colonel.signed, [size, size]),
+  }))
+
   expect tab.texts(css(".suspect:nth-child(3) :is(.size, .caution)"))
     == ["{2 * size} words", "{size} words are repeats."]
   expect tab.count(css(".caution")) == 1
@@ -290,12 +273,8 @@ test "the form and the card warn of a sample that's long enough, but has too few
     (stranger(0).signed, "300 words. {warning} Add some ordinary English.", warning),
     (stranger(29).signed, "329 words. {warning} Add some ordinary English.", warning),
     (stranger(30).signed, "330 words. That's enough, and more is better.", ""),
-    (long_words(200).join(" "), "200 words. {warning} Add some ordinary English.", warning),
-    (
-      long_words(199).join(" "),
-      "199 words. Add 1 more, or every verdict will be undecided.",
-      "Too short",
-    ),
+    (mots(200), "200 words. {warning} Add some ordinary English.", warning),
+    (mots(199), "199 words. Add 1 more, or every verdict will be undecided.", "Too short"),
   )
 
   expect gauges(signed, pip.unsigned)[0] == gauge
@@ -307,7 +286,7 @@ test "the form and the card warn of a sample that's long enough, but has too few
 
 test "no screen speaks of repeats when the writing has none" {
   set_time_limit(180s)
-  tab = open_party(sample.guests)
+  tab = open_at("Suspects", booked())
   for step in [
     "Edit Pip", "Cancel", "Dry run", "Lineup", "Run the print", "Skip ahead", "Confessions",
     "Forgery",

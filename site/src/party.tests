@@ -1,4 +1,4 @@
-import ./evenings { played, second_round, second_round_voted, typed, voted, with_notes_added }
+import ./parties { played, second_round, second_round_voted, typed, voted, with_notes_added }
 import ./writers { prose }
 
 fn guest(name: Str) -> Guest { Guest { name, signed: "by {name}", unsigned: "from nobody" } }

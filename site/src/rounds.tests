@@ -1,11 +1,9 @@
 import json
 import test_tabs { BrowserTab, css, wait }
-import ./evenings {
-  new_notes, open_at, played, problems, room_and_page, round, second_round, second_round_voted,
-  standings, voted, write_note, yet_to_write,
-}
 import ./exhibit { letter }
-import ./players { open_own_party }
+import ./parties { new_notes, played, second_round, second_round_voted, voted }
+import ./players { open_at, open_own_party, write_note }
+import ./readouts { problems, room_and_page, round, standings, yet_to_write }
 import ./refusals { Refusal }
 import ./sample
 import ./writers { mots }
@@ -123,9 +121,10 @@ test "a new note has the booking form's gauge, and survives a reload while it's 
   expect problems(tab) == [Refusal.nothing_unsigned.message]
   tab.type("Unsigned note", sample.guests[1].signed)
   expect tab.has_text(css(".gauge"), "It repeats 403 words of your signed writing")
-  tab.type("Unsigned note", mots(11))
+  tab.type("Unsigned note", mots(80, thes: 11))
   tab.reload()
-  expect tab.browser_messages() == ["Leave site?"] and tab.value("Unsigned note") == mots(11)
+  expect tab.browser_messages() == ["Leave site?"]
+    and tab.value("Unsigned note") == mots(80, thes: 11)
   expect tab.has_text(css(".gauge"), "too few little words")
   tab.click("Cancel")
   tab.click("Keep writing")

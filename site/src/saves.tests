@@ -1,8 +1,8 @@
 // Tests that what's already in people's browsers still opens. The JSON is written out by hand, so
 // that it doesn't follow a change to the types.
 import test_tabs { BrowserTab, css }
-import ./evenings { room_and_page, round, standings, yet_to_write }
 import ./players { open_own_party }
+import ./readouts { room_and_page, round, standings, yet_to_write }
 
 with test_tabs
 

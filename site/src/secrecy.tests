@@ -1,18 +1,19 @@
 // Tests that the screens keep a note's author a secret.
-import json
-import test_tabs { BrowserTab, css, open_tab, wait }
-import ./evenings { booked, fill_ballot, open_at, with_ballot }
+import test_tabs { BrowserTab, css, wait }
 import ./guest { Guest }
-import ./verdict { Seat }
-import ./players { open_ann_and_bo, run_print }
+import ./parties { booked, dealt, with_ballot }
+import ./party { Party }
+import ./players { fill_ballot, open_ann_and_bo, open_at, run_print }
+import ./readouts { covered, drawing, finding }
 import ./sample
+import ./verdict { Seat }
 import ./writers { prose }
 
 with test_tabs
 
 // Cy has `own_words` signed, and then 20 more that note A repeats. Note A is in Bo's style.
 // `authors` says who wrote notes A, B and C.
-fn open_party(authors: [Seat], own_words: Size, browser: Str = "laptop") -> BrowserTab {
+fn echoing(authors: [Seat], own_words: Size = 300) -> Party {
   echo = prose("so", "echo", 20)
   texts = [
     "{prose("but", "first", 100)} {echo}",
@@ -25,20 +26,7 @@ fn open_party(authors: [Seat], own_words: Size, browser: Str = "laptop") -> Brow
     Guest { name: "Cy", signed: "{prose("very", "cy", own_words)} {echo}", unsigned: "" },
   ]
   for number, author in authors { guests[author].unsigned = texts[number] }
-  notes = authors.map(author => "\{\"author\":{author}}").join(",")
-
-  tab = open_tab("/", browser: browser)
-  tab.store(:local, "party", "\{\"guests\":{json.encode(guests)},\"notes\":[{notes}]}")
-  tab.click("Your party")
-  tab
-}
-
-// Every patch of the print at `place`.
-fn drawing(tab: BrowserTab, place: Str) -> List<Text?> {
-  List.filled_by(
-    32,
-    patch => tab.attribute(css("{place} .fingerprint > path:nth-child({patch + 1})"), "d"),
-  )
+  dealt(guests, authors)
 }
 
 // The words on the screen, and the light table's pictures if it's there.
@@ -56,8 +44,8 @@ fn look(tab: BrowserTab) -> (Text, List<Text?>, Int) {
 
 test "until a note is unmasked, every screen is the same whoever wrote it" {
   set_time_limit(180s)
-  one = open_party([2, 0, 1], 300)
-  other = open_party([1, 2, 0], 300, browser: "phone")
+  one = open_at("Suspects", echoing([2, 0, 1]))
+  other = open_at("Suspects", echoing([1, 2, 0]), browser: "phone")
   for step in [
     "Examine Cy", "Edit Cy", "Cancel", "Dry run", "Forgery", "Confessions", "Lineup",
     "Cy", "Run the print", "Skip ahead", "Cy", "Confessions", "Back to the lineup",
@@ -88,8 +76,8 @@ fn vote(tab: BrowserTab, others: [Str]) {
 
 test "no screen shows who wrote a masked note, or what a ballot says of it" {
   set_time_limit(180s)
-  one = open_party([2, 0, 1], 300)
-  other = open_party([2, 1, 0], 300, browser: "phone")
+  one = open_at("Suspects", echoing([2, 0, 1]))
+  other = open_at("Suspects", echoing([2, 1, 0]), browser: "phone")
   vote(one, ["Ann", "Bo"])
   vote(other, ["", "Cy"])
   for step in [
@@ -107,13 +95,13 @@ test "no screen shows who wrote a masked note, or what a ballot says of it" {
 
 test "a note that repeats Cy's signed writing doesn't mark Cy out until it's unmasked" {
   set_time_limit(180s)
-  tab = open_party([2, 0, 1], 300)
+  tab = open_at("Suspects", echoing([2, 0, 1]))
   card = drawing(tab, ".suspect:nth-child(3)")
   tab.click("Lineup")
   expect drawing(tab, "[aria-label=Cy]") == card
   tab.click("Run the print")
   wait(3500ms)
-  expect tab.texts(css(".covered strong")) == ["Cy"] and drawing(tab, ".covered") == card
+  expect covered(tab) == ["Cy"] and drawing(tab, ".covered") == card
   tab.click("Skip ahead")
   expect drawing(tab, "[aria-label=Cy]") == card
   expect tab.is_visible("The page points to Bo.") and not tab.has_text(css(".finding"), "Cy")
@@ -152,10 +140,9 @@ fn rate_of_so(tab: BrowserTab) -> Text {
 }
 
 test "the page doesn't say whose sample a masked note made too short" {
-  tab = open_party([2, 0, 1], 199)
-  tab.click("Lineup")
+  tab = open_at("Lineup", echoing([2, 0, 1], own_words: 199))
   run_print(tab)
-  expect tab.texts(css(".finding > *")) == [
+  expect finding(tab) == [
     "The page is undecided.",
     "Someone's print rests on too few words, and it takes 200 to rule them in or out.",
     "The test left out some signed words that are in this note too. To keep whose they are a secret, the prints are shown whole until the note is unmasked.",
@@ -210,7 +197,10 @@ test "saving a pasted note starts the round again, even if it's the very one tha
 test "an edit form shows and asks the same whoever wrote the note that's pasted in it" {
   set_time_limit(180s)
   leaving = each("Cancel", "escape", "reload")
-  tabs = [open_party([2, 0, 1], 300), open_party([1, 2, 0], 300, browser: "phone")]
+  tabs = [
+    open_at("Suspects", echoing([2, 0, 1])),
+    open_at("Suspects", echoing([1, 2, 0]), browser: "phone"),
+  ]
   seen = tabs.map(tab => {
     tab.click("Edit Ann")
     tab.click("Write a new note")

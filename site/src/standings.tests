@@ -1,9 +1,9 @@
 import json
 import test_tabs { BrowserTab, css, open_tab }
-import ./evenings {
-  booked, fill_ballot, open_at, played, room_and_page, standings, voted, with_ballot,
-}
-import ./players { run_print }
+import ./guest { Guest }
+import ./parties { booked, booked_with, played, voted, with_ballot }
+import ./players { fill_ballot, open_at, run_print }
+import ./readouts { room_and_page, standings }
 import ./sample
 import ./writers { mots }
 
@@ -76,10 +76,8 @@ test "a note's twelfth little word is what lets its author score" {
     ),
   )
 
-  var guests = sample.guests
-  guests[1].unsigned = mots(thes)
-  party =
-    with_ballot(with_ballot(booked(guests), 0, [3, none, none, none]), 2, [1, none, none, none])
+  unvoted = booked_with(Guest { ..sample.guests[1], unsigned: mots(80, thes) })
+  party = with_ballot(with_ballot(unvoted, 0, [3, none, none, none]), 2, [1, none, none, none])
   expect standings(open_at("Confessions", played(party, [0]))) == expected.map(line => copy line)
 }
 

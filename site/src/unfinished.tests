@@ -1,6 +1,6 @@
 import random
-import ./evenings { played, typed }
 import ./guest { Guest }
+import ./parties { played, typed }
 
 // What another tab can do while a form is open.
 type Move = book | remove(u8) | rename(u8) | finish | next_round | new_game | clear

@@ -9,9 +9,9 @@ pub fn writing(habit: Str, tag: Str, size: Size) -> List<Text> {
 
 pub fn prose(habit: Str, tag: Str, size: Size) -> Text { writing(habit, tag, size).join(" ") }
 
-// "mot1 mot2 … mot80", with "the" after each of the first few.
-pub fn mots(thes: Size) -> Text {
-  List.filled_by(80, at => if at < thes { "mot{at + 1} the" } else { "mot{at + 1}" }).join(" ")
+// "mot1 mot2 …", none of which is little, with "the" after each of the first few.
+pub fn mots(size: Size, thes: Size = 0) -> Text {
+  List.filled_by(size, at => if at < thes { "mot{at + 1} the" } else { "mot{at + 1}" }).join(" ")
 }
 
 pub fn signed(texts: [List<Text>]) -> List<Writing> { texts.map(words => Writing.of(words)) }

@@ -1,8 +1,6 @@
-// The evening that the tests of ballots, points and rounds share. It has the sample case's texts.
+// Parties for the tests to start from. They're plain values, and nothing here touches a tab.
 import json
-import test_tabs { BrowserTab, css, open_tab }
 import ./booking_form { BookingForm }
-import ./exhibit { letter }
 import ./guest { Guest }
 import ./party { Ballot, Party }
 import ./sample
@@ -11,6 +9,18 @@ import ./words { words_of }
 
 // With the sample's seed, notes A to D are by Pip, Lady Ottoline, Aunt Dot and the Colonel.
 pub fn booked(guests: [Guest] = sample.guests) -> Party { Party(guests, sample.seed) }
+
+// The sample case's guests, with the entry of this name changed.
+pub fn booked_with(changed: Guest) -> Party {
+  booked(sample.guests.map(guest => if guest.name == changed.name { changed } else { guest }))
+}
+
+// `authors` says who wrote each note. Only a saved party can have its shuffle chosen.
+pub fn dealt(guests: List<Guest>, authors: [Seat]) -> Party {
+  notes = authors.map(author => "\{\"author\":{author}}").join(",")
+  saved = "\{\"guests\":{json.encode(guests)},\"notes\":[{notes}]}"
+  json.try_decode<Party>(saved) else panic("each guest needs one note")
+}
 
 // A form in which all of this entry has been typed, its note too.
 pub fn typed(guest: Guest, editing: Guest? = none) -> BookingForm {
@@ -48,31 +58,6 @@ pub fn with_notes_added(take party: Party, authors: [Seat]) -> Party {
   party
 }
 
-pub fn open_at(screen: Str, party: Party) -> BrowserTab {
-  tab = open_tab("/")
-  tab.store(:local, "party", json.encode(party))
-  tab.click("Your party")
-  tab.click(screen)
-  tab
-}
-
-// `answers` has a name, or nothing, for each note in turn.
-pub fn fill_ballot(tab: BrowserTab, voter: Str, answers: [Str]) {
-  tab.click("{voter}'s ballot")
-  for number, name in answers {
-    if not name.is_empty() { tab.type("Who wrote note {letter(number)}?", name) }
-  }
-}
-
-pub fn problems(tab: BrowserTab) -> List<Text> { tab.texts(css(".problem")) }
-
-// Each line of the standings, as "place | name | round | total".
-pub fn standings(tab: BrowserTab) -> List<Text> {
-  tab.texts(css(".standings td")).chunks(4).map(cells => cells.join(" | "))
-}
-
-pub fn room_and_page(tab: BrowserTab) -> Text { tab.texts(css(".standings > p"))[0] }
-
 // After round 1, Lady Ottoline and Pip swap notes, and the Colonel cuts his own to 79 words.
 pub const new_notes: List<Text> = [
   sample.guests[1].unsigned,
@@ -97,14 +82,4 @@ pub fn second_round_voted() -> Party {
   var party = with_ballot(second_round(), 3, [1, 1, none, 0])
   party.vote(1, 0)
   party
-}
-
-pub fn round(tab: BrowserTab) -> Text { tab.texts(css(".standings h3"))[0] }
-
-pub fn yet_to_write(tab: BrowserTab) -> List<Text> { tab.texts(css(".notes-wanted button")) }
-
-pub fn write_note(tab: BrowserTab, name: Str, text: Str) {
-  tab.click("Write {name}'s note")
-  tab.type("Unsigned note", text)
-  tab.click("Seal the note")
 }
