@@ -1,41 +1,24 @@
 // Tests that no form throws away what a player has put in it without asking.
+import json
 import test_tabs { css }
-import ./parties { booked, second_round }
-import ./players { open_at }
+import ./page_fields { every_field, open_filled_in }
 
 with test_tabs
 
-// Every field of every form, after the clicks that lead to it, and something to put in it.
-const fields: List<(List<Text>, Text, Text)> = [
-  (["Book a suspect"], "Name", "Eve"),
-  (["Book a suspect"], "Signed writing", "my work"),
-  (["Book a suspect"], "Unsigned note", "my work"),
-  (["Edit Pip"], "Name", "Pippa"),
-  (["Edit Pip"], "Signed writing", "my work"),
-  (["Edit Pip", "Write a new note"], "Unsigned note", "my work"),
-  (["Write Pip's note"], "Unsigned note", "my work"),
-  (["Lineup", "Pip's ballot"], "Who wrote note A?", "Lady Ottoline"),
-  (["Lineup", "Pip's ballot"], "Who wrote note B?", "Pip"),
-  (["Lineup", "Pip's ballot"], "Who wrote note C?", "The Colonel"),
-  (["Lineup", "Pip's ballot"], "Who wrote note D?", "Aunt Dot"),
-]
-
 test "with anything in any field, Escape and Cancel ask first, and only a yes loses it" {
   set_time_limit(180s)
-  (clicks, field, entry) = fields[each(0..fields.size)]
-  tab = open_at("Suspects", if clicks == ["Write Pip's note"] { second_round(0) } else { booked() })
-  saved = tab.stored(:local, "party")
-  for target in clicks { tab.click(target) }
-  tab.type(field, entry)
-  entered = tab.value(field)
+  fields = every_field.filter(one => one.place.has_cancel)
+  field = fields[each(0..fields.size)]
+  tab = open_filled_in(field)
+  entered = tab.value(field.label)
   for is_escape in [true, false] {
     if is_escape { tab.press("escape") } else { tab.click("Cancel") }
     expect tab.is_visible("Throw it away")
     tab.press("escape")
-    expect not tab.is_visible("Throw it away") and tab.value(field) == entered
+    expect not tab.is_visible("Throw it away") and tab.value(field.label) == entered
   }
 
   tab.press("escape")
   tab.click("Throw it away")
-  expect tab.count(css("dialog")) == 0 and tab.stored(:local, "party") == saved
+  expect tab.count(css("dialog")) == 0 and tab.stored(:local, "party") == json.encode(field.party())
 }

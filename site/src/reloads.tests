@@ -1,5 +1,6 @@
 // Tests that nothing which a player has typed is lost by leaving the page.
 import test_tabs { BrowserTab, css, wait }
+import ./page_fields { every_field, open_filled_in }
 import ./players { book, open_own_party }
 
 with test_tabs
@@ -19,30 +20,18 @@ fn open_pair() -> BrowserTab {
   tab
 }
 
-// Every field on the page, after the clicks that lead to it.
-const fields: List<(List<Text>, Text)> = [
-  (["Book a suspect"], "Name"),
-  (["Book a suspect"], "Signed writing"),
-  (["Book a suspect"], "Unsigned note"),
-  (["Edit Ann"], "Name"),
-  (["Edit Ann"], "Signed writing"),
-  (["Edit Ann", "Write a new note"], "Unsigned note"),
-  (["Forgery"], "Your forgery"),
-]
-
 test "with typing in any field, the browser asks before leaving, and a reload changes nothing" {
   set_time_limit(180s)
-  (clicks, field) = fields[each(0..fields.size)]
-  tab = open_pair()
-  for target in clicks { tab.click(target) }
-  tab.type(field, "an hour's work")
+  fields = every_field.filter(one => one.place.survives_reload)
+  field = fields[each(0..fields.size)]
+  tab = open_filled_in(field)
   wait(1s)
   before = tab.screen()
   tab.reload()
-  if clicks == ["Forgery"] { tab.click("Forgery") }
+  if field.place == :forgery { tab.click("Forgery") }
   wait(1s)
   expect tab.browser_messages() == ["Leave site?"]
-  expect tab.value(field) == "an hour's work" and tab.screen() == before
+  expect tab.value(field.label) == field.entry and tab.screen() == before
 }
 
 test "the browser asks before leaving a party that it couldn't save" {
