@@ -27,7 +27,7 @@ fn full_party(words: Size) -> Party {
 }
 
 test "the largest party can be played" {
-  set_time_limit(180s)
+  set_time_limit(180s)  // It has the most writing that a party can.
   tab = open_at("Suspects", full_party(max_words))
   expect tab.count(css(".suspect")) == max_guests and not tab.is_visible("Book a suspect")
   tab.click("Dry run")
@@ -39,7 +39,7 @@ test "the largest party can be played" {
 }
 
 test "the largest party's round can be scored and banked" {
-  set_time_limit(180s)
+  set_time_limit(180s)  // It has the most writing that a party can.
   var party = full_party(max_words)
 
   // Everyone names themselves for every note, so each author fools seven.
@@ -55,7 +55,7 @@ test "the largest party's round can be scored and banked" {
 }
 
 test "eight notes can be added, each bringing its author to the limit" {
-  set_time_limit(180s)
+  set_time_limit(180s)  // It brings every sample to the limit.
   party = played(full_party(max_words / 2), [0, 1, 2, 3, 4, 5, 6, 7])
   tab = open_at("Confessions", party)
   for guest in party.guests { tab.click("Add to {guest.name}'s signed writing") }
@@ -68,7 +68,7 @@ test "eight notes can be added, each bringing its author to the limit" {
 fn fits(tab: BrowserTab) -> Bool { not tab.overflows_horizontally(css("html, .desk")) }
 
 test "every screen fits a phone, and the print lands squarely on a suspect in a lower row" {
-  set_time_limit(180s)
+  set_time_limit(180s)  // It runs in Chromium, which is slow on a busy machine.
   tab = open_at("Suspects", full_party(300))
   tab.resize(360, 740)
   tab.set_reduced_motion(true)
@@ -86,7 +86,7 @@ test "every screen fits a phone, and the print lands squarely on a suspect in a 
 }
 
 test "ballots, standings and new notes fit a phone, with eight of the longest names" {
-  set_time_limit(180s)
+  set_time_limit(180s)  // It runs in Chromium, which is slow on a busy machine.
   names = habits.map(habit => habit.pad_end(24, 'W'))
   tab = open_at("Suspects", full_party(300))
   tab.resize(360, 740)
@@ -120,7 +120,7 @@ test "ballots, standings and new notes fit a phone, with eight of the longest na
 }
 
 test "wherever a sentence has a long name in it, none of it is cut off on the smallest phone" {
-  set_time_limit(180s)
+  set_time_limit(180s)  // It runs in Chromium, which is slow on a busy machine.
   (name, twin) = ("W".repeat(24), "M".repeat(24))
   signed = prose("the", "own", 300)
   guests = [
@@ -216,7 +216,7 @@ test "a party can go on when the browser won't save it" {
 }
 
 test "random clicking doesn't break the page" {
-  set_time_limit(180s)
+  set_time_limit(180s)  // It runs in Chromium, which is slow on a busy machine.
   open_tab("/").run_random_steps(80)
 }
 

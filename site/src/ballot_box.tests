@@ -16,7 +16,6 @@ fn turnout(tab: BrowserTab) -> Text { tab.texts(css(".turnout"))[0] }
 fn saved(tab: BrowserTab) -> Text? { tab.stored(:local, "party") }
 
 test "a ballot has every note, and is sealed when it's handed in" {
-  set_time_limit(180s)
   tab = open_at("Lineup", booked())
   expect turnout(tab) == "Nobody has handed one in."
   fill_ballot(tab, "The Colonel", ["Pip", "Lady Ottoline", "Lady Ottoline", "Pip"])
@@ -71,7 +70,6 @@ test "leaving a ballot asks first, unless it's all blank" {
 }
 
 test "the first print asks if some haven't voted, and then closes the box" {
-  set_time_limit(180s)
   tab = open_at("Lineup", voted())
   other = open_own_party()
   other.click("Lineup")
@@ -108,7 +106,6 @@ test "the first print doesn't ask if everyone has voted, or nobody has" {
 }
 
 test "a ballot is refused if another tab has restarted the round, or cleared the party" {
-  set_time_limit(180s)
   (button, answer) = each(("Remove Aunt Dot", "Remove"), ("Clear the party", "Clear"))
   tab = open_at("Lineup", voted())
   fill_ballot(tab, "Aunt Dot", ["Pip"])

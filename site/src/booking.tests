@@ -204,7 +204,7 @@ test "a file that's refused is still reported when the next one is read" {
 }
 
 test "each file in a drop is either added or reported, whatever their order" {
-  set_time_limit(180s)
+  set_time_limit(180s)  // It runs in Chromium, which is slow on a busy machine.
   tab = open_own_party()
   tab.add_file("diary.txt", "text/plain", "Dear diary".bytes)
   tab.add_file("photo.jpg", "image/jpeg", [255, 216, 255])

@@ -207,7 +207,7 @@ fn expect_files(tab: BrowserTab, model: [ModelNote]) {
 }
 
 test "a game played from two tabs, in any order, agrees with a plain list" {
-  set_time_limit(180s)
+  set_time_limit(180s)  // It reads both tabs back after each move.
   moves = random_game(each(1, 2, 3, 4))
   tabs = [open_own_party(), open_own_party()]
   tabs[0].store(:local, "party", json.encode(Party(trio, 1)))

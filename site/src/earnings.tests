@@ -16,7 +16,6 @@ fn earnings(tab: BrowserTab, number: Size) -> List<Text> {
 }
 
 test "a note shows its answers, and who earned what, only once it's unmasked" {
-  set_time_limit(180s)
   tab = open_at("Confessions", played(voted(), []))
   expect tab.count(css(".earnings")) == 0
   tab.click("Unmask note A")

@@ -220,7 +220,6 @@ fn expect_round_to_agree(party: Party, keeper: Keeper) {
 }
 
 test "a random evening agrees with a plain scorekeeper, and can be saved at any point" {
-  set_time_limit(180s)
   var rng = random.new(u64(each(1..=20))), party = Party([], 0), keeper = Keeper {}, turn = 0
   while keeper.round < 5 {
     turn += 1

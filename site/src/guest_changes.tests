@@ -18,7 +18,6 @@ fn remove(tab: BrowserTab, name: Str) {
 }
 
 test "a change after a finished round begins the next, and leaves the totals as they were" {
-  set_time_limit(180s)
   tab = open_at("Suspects", played(second_round_voted()))
   tab.click("Edit Pip")
   expect tab.is_visible("Any change begins round 3, which takes a new note from everyone.")
@@ -37,7 +36,6 @@ test "a change after a finished round begins the next, and leaves the totals as 
 }
 
 test "a note that's handed in with such a change counts for the new round, even if it's the old one" {
-  set_time_limit(180s)
   tab = open_at("Suspects", played(voted()))
   tab.click("Edit Pip")
   tab.click("Take the print")
@@ -51,7 +49,6 @@ test "a note that's handed in with such a change counts for the new round, even 
 }
 
 test "removing a guest in an unfinished round restarts only that round" {
-  set_time_limit(180s)
   tab = open_at("Confessions", played(second_round_voted(), [0]))
   expect standings(tab) == [
     "1st | The Colonel | 0 | 5", "1st | Aunt Dot | 2 | 5",
@@ -74,7 +71,6 @@ test "removing a guest in an unfinished round restarts only that round" {
 }
 
 test "removing a guest after a finished round keeps what the others earned from them" {
-  set_time_limit(180s)
   tab = open_at("Suspects", played(voted()))
   remove(tab, "Pip")
   book(tab, "Pip", sample.guests[1].signed, "back again")
@@ -114,7 +110,6 @@ test "removing a guest warns that it begins the next round, or starts this one a
 }
 
 test "a guest who has yet to write can be changed, or removed to open the lineup" {
-  set_time_limit(180s)
   tab = open_at("Suspects", second_round(3))
   for (name, renamed) in [("Pip", "Pippa"), ("Aunt Dot", "Dot")] {
     tab.click("Edit {name}")
@@ -129,7 +124,6 @@ test "a guest who has yet to write can be changed, or removed to open the lineup
 }
 
 test "a form that was left open doesn't bring a played note into the next round" {
-  set_time_limit(180s)
   tab = open_at("Suspects", played(voted()))
   tab.click("Edit Pip")
   remove(open_own_party(), "Pip")
@@ -138,7 +132,6 @@ test "a form that was left open doesn't bring a played note into the next round"
 }
 
 test "a form that was left open doesn't bring a played note into a new game" {
-  set_time_limit(180s)
   tab = open_at("Suspects", played(voted()))
   tab.click("Edit Pip")
   other = open_own_party()
@@ -158,7 +151,6 @@ test "a form that was left open doesn't bring a played note into a new game" {
 }
 
 test "a form that was left open doesn't bring its note into a new party" {
-  set_time_limit(180s)
   tab = open_at("Suspects", if each(true, false) { played(voted()) } else { voted() })
   tab.click("Edit Pip")
   other = open_own_party()
@@ -173,7 +165,6 @@ test "a form that was left open doesn't bring its note into a new party" {
 }
 
 test "a form that was left open brings its sealed note back into the same round" {
-  set_time_limit(180s)
   tab = open_at("Suspects", voted())
   tab.click("Edit Pip")
   remove(open_own_party(), "Pip")
@@ -185,7 +176,6 @@ test "a form that was left open brings its sealed note back into the same round"
 }
 
 test "a form that an earlier version saved keeps its note only while its entry is there" {
-  set_time_limit(180s)
   tab = open_own_party()
   notes = [1, 0, 3, 2].map(author => "\{\"author\":{author}}").join(",")
   tab.store(:local, "party", "\{\"guests\":{json.encode(sample.guests)},\"notes\":[{notes}]}")
@@ -202,7 +192,6 @@ test "a form that an earlier version saved keeps its note only while its entry i
 }
 
 test "clearing the party ends the evening, even when every guest has been removed" {
-  set_time_limit(180s)
   tab = open_at("Suspects", second_round_voted())
   if each(true, false) {
     for guest in sample.guests { remove(tab, guest.name) }
@@ -220,7 +209,6 @@ test "clearing the party ends the evening, even when every guest has been remove
 }
 
 test "a finished party that an earlier version saved opens as round 1, and can go on" {
-  set_time_limit(180s)
   notes = [1, 0, 3, 2].map(author => "\{\"author\":{author},\"vote\":1,\"stage\":\"confessed\"}")
   tab = open_own_party()
   tab.store(

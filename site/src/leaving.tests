@@ -6,7 +6,6 @@ import ./page_fields { every_field, open_filled_in }
 with test_tabs
 
 test "with anything in any field, Escape and Cancel ask first, and only a yes loses it" {
-  set_time_limit(180s)
   fields = every_field.filter(one => one.place.has_cancel)
   field = fields[each(0..fields.size)]
   tab = open_filled_in(field)

@@ -31,7 +31,6 @@ fn card_sizes(tab: BrowserTab) -> List<Text> {
 }
 
 test "notes are offered only once the last is unmasked" {
-  set_time_limit(180s)
   tab = open_at("Confessions", played(booked(), [0, 1, 2]))
   expect offers(tab) == []
   tab.click("Unmask note D")
@@ -39,7 +38,6 @@ test "notes are offered only once the last is unmasked" {
 }
 
 test "a finished sample case offers no note" {
-  set_time_limit(180s)
   tab = open_tab("/")
   tab.click("Lineup")
   for note in ["A", "B", "C", "D"] {
@@ -53,7 +51,6 @@ test "a finished sample case offers no note" {
 }
 
 test "an added note is signed writing at once, and the round stays where it is" {
-  set_time_limit(180s)
   tab = open_at("Confessions", played(booked()))
   tab.click(offer("Pip"))
   expect only_pips_is_added(tab) and round(tab) == "Standings, round 1" and yet_to_write(tab) == []
@@ -80,7 +77,6 @@ test "an added note is signed writing at once, and the round stays where it is" 
 }
 
 test "all four can be added, and stay through the next round or a new game" {
-  set_time_limit(180s)
   sizes: List<Text> = ["498 words", "509 words", "505 words", "509 words"]
   tab = open_at("Confessions", played(booked()))
   for name in ["The Colonel", "Pip", "Aunt Dot", "Lady Ottoline"] { tab.click(offer(name)) }
@@ -97,7 +93,6 @@ test "all four can be added, and stay through the next round or a new game" {
 }
 
 test "each round's notes are offered afresh" {
-  set_time_limit(180s)
   var party = with_notes_added(played(booked()), [1])
   if each(true, false) { party.next_round(sample.seed) } else { party.new_game(sample.seed) }
   for guest in sample.guests {
@@ -120,7 +115,6 @@ fn add_pips_unheard(other: BrowserTab, behind: BrowserTab) {
 }
 
 test "a note that's on offer in two tabs is added once" {
-  set_time_limit(180s)
   first = open_at("Confessions", played(booked()))
   second = open_own_party()
   second.click("Confessions")
@@ -132,7 +126,6 @@ test "a note that's on offer in two tabs is added once" {
 }
 
 test "a tab that's behind keeps the note that another added" {
-  set_time_limit(180s)
   tab = open_at("Confessions", played(booked()))
   tab.store(:local, "party", json.encode(with_notes_added(played(booked()), [1])), is_heard: false)
   tab.click(offer("Aunt Dot"))
@@ -140,7 +133,6 @@ test "a tab that's behind keeps the note that another added" {
 }
 
 test "a tab that's a round behind adds nothing" {
-  set_time_limit(180s)
   tab = open_at("Confessions", played(voted()))
   tab.store(:local, "party", json.encode(played(second_round())), is_heard: false)
   tab.click(offer("Pip"))
@@ -148,7 +140,6 @@ test "a tab that's a round behind adds nothing" {
 }
 
 test "a form that was opened before a note was added can't save over it" {
-  set_time_limit(180s)
   tab = open_at("Suspects", played(booked()))
   tab.click("Edit Pip")
   other = open_own_party()
@@ -161,14 +152,12 @@ test "a form that was opened before a note was added can't save over it" {
 fn padded_pip(extra: Size) -> Guest { Guest { ..pip, signed: "{pip.signed} {mots(extra)}" } }
 
 test "a note can bring signed writing to 5,000 words" {
-  set_time_limit(180s)
   tab = open_at("Confessions", played(booked_with(padded_pip(4491))))
   tab.click(offer("Pip"))
   expect only_pips_is_added(tab) and card_sizes(tab)[1] == "5,000 words"
 }
 
 test "a note that would take it to 5,001 is refused, and nothing changes" {
-  set_time_limit(180s)
   tab = open_at("Confessions", played(booked_with(padded_pip(4492))))
   before = tab.stored(:local, "party")
   tab.click(offer("Pip"))
@@ -179,7 +168,6 @@ test "a note that would take it to 5,001 is refused, and nothing changes" {
 }
 
 test "an added note's repeats count as any others do, and a short note can be added" {
-  set_time_limit(180s)
   (words, size, cautions) = each(
     (words_of(pip.signed)[..100].join(" "), "503 words", "100 words are repeats."),
     (words_of(pip.unsigned)[..40].join(" "), "443 words", ""),
@@ -204,8 +192,6 @@ fn round_as_shown(tab: BrowserTab) -> List<Text> {
 }
 
 test "an added note changes none of its round's guesses or points" {
-  set_time_limit(180s)
-
   // With her note in her sample, Ann would be named for Bo's, and he would score 2.
   guests = [
     Guest { name: "Ann", signed: prose("the", "ann", 200), unsigned: prose("very", "long", 2000) },

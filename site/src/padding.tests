@@ -285,7 +285,7 @@ test "the form and the card warn of a sample that's long enough, but has too few
 }
 
 test "no screen speaks of repeats when the writing has none" {
-  set_time_limit(180s)
+  set_time_limit(180s)  // It visits every screen, and then fills in four forms.
   tab = open_at("Suspects", booked())
   for step in [
     "Edit Pip", "Cancel", "Dry run", "Lineup", "Run the print", "Skip ahead", "Confessions",

@@ -30,10 +30,13 @@ const rows: List<(Place, List<Text>, Text, Text)> = [
   (:forgery, ["Forgery"], "Your forgery", "an hour's work"),
 ]
 
-pub const every_field: List<Field> = rows.map(((place, clicks, label, entry)) => Field { place, clicks, label, entry })
+pub const every_field: List<Field> =
+  rows.map(((place, clicks, label, entry)) => Field { place, clicks, label, entry })
 
 // A party in which the field can be reached.
-pub fn Field.party(self) -> Party { if @place == :new_note { second_round(0) } else { booked() } }
+pub fn Field.party(self) -> Party {
+  if @place == :new_note { second_round(0) } else { booked() }
+}
 
 pub fn open_filled_in(field: Field) -> BrowserTab {
   tab = open_at("Suspects", field.party())

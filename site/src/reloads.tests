@@ -21,7 +21,6 @@ fn open_pair() -> BrowserTab {
 }
 
 test "with typing in any field, the browser asks before leaving, and a reload changes nothing" {
-  set_time_limit(180s)
   fields = every_field.filter(one => one.place.survives_reload)
   field = fields[each(0..fields.size)]
   tab = open_filled_in(field)

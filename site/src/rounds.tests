@@ -20,7 +20,7 @@ fn shows_a_note(tab: BrowserTab) -> Bool {
 }
 
 test "the next round takes a new note from everyone, and adds its points to the totals" {
-  set_time_limit(180s)
+  set_time_limit(180s)  // It types four notes, a key at a time.
   tab = open_at("Confessions", played(voted()))
   expect not tab.is_visible("Shuffle and play again")
   tab.click("Next round")
@@ -70,7 +70,6 @@ test "the next round takes a new note from everyone, and adds its points to the 
 }
 
 test "a round can't be left until its last note is unmasked" {
-  set_time_limit(180s)
   tab = open_at("Confessions", played(voted(), [0, 1, 2]))
   expect not tab.is_visible("Next round") and not tab.is_visible("New game")
   tab.click("Unmask note D")
@@ -78,7 +77,6 @@ test "a round can't be left until its last note is unmasked" {
 }
 
 test "a new game asks first, and then keeps only the signed writing" {
-  set_time_limit(180s)
   tab = open_at("Confessions", played(second_round_voted()))
   before = tab.screen()
   tab.click("New game")
@@ -96,7 +94,6 @@ test "a new game asks first, and then keeps only the signed writing" {
 }
 
 test "the question about a new game goes if another tab begins the next round" {
-  set_time_limit(180s)
   tab = open_at("Confessions", played(voted()))
   tab.click("New game")
   expect tab.is_visible("Start a new game?")
@@ -105,7 +102,6 @@ test "the question about a new game goes if another tab begins the next round" {
 }
 
 test "the dry run and the forgery bench work while notes are missing" {
-  set_time_limit(180s)
   tab = open_at("Dry run", second_round(1))
   expect tab.count(css(".scrap")) == 14
   tab.click("Forgery")
@@ -115,7 +111,7 @@ test "the dry run and the forgery bench work while notes are missing" {
 }
 
 test "a new note has the booking form's gauge, and survives a reload while it's typed" {
-  set_time_limit(180s)
+  set_time_limit(180s)  // It types a whole sample, a key at a time.
   tab = open_at("Lineup", second_round(0))
   write_note(tab, "Pip", "")
   expect problems(tab) == [Refusal.nothing_unsigned.message]
@@ -138,7 +134,6 @@ test "a new note has the booking form's gauge, and survives a reload while it's 
 }
 
 test "two tabs can take notes at once, but not two from one guest" {
-  set_time_limit(180s)
   first = open_at("Lineup", second_round(1))
   second = open_own_party()
   for (name, other) in [("Pip", "The Colonel"), ("Aunt Dot", "Aunt Dot")] {

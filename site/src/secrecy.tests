@@ -43,7 +43,7 @@ fn look(tab: BrowserTab) -> (Text, List<Text?>, Int) {
 }
 
 test "until a note is unmasked, every screen is the same whoever wrote it" {
-  set_time_limit(180s)
+  set_time_limit(180s)  // It compares every ridge in two tabs, at each step.
   one = open_at("Suspects", echoing([2, 0, 1]))
   other = open_at("Suspects", echoing([1, 2, 0]), browser: "phone")
   for step in [
@@ -75,7 +75,7 @@ fn vote(tab: BrowserTab, others: [Str]) {
 }
 
 test "no screen shows who wrote a masked note, or what a ballot says of it" {
-  set_time_limit(180s)
+  set_time_limit(180s)  // It plays a round in each of two tabs.
   one = open_at("Suspects", echoing([2, 0, 1]))
   other = open_at("Suspects", echoing([2, 1, 0]), browser: "phone")
   vote(one, ["Ann", "Bo"])
@@ -94,7 +94,7 @@ test "no screen shows who wrote a masked note, or what a ballot says of it" {
 }
 
 test "a note that repeats Cy's signed writing doesn't mark Cy out until it's unmasked" {
-  set_time_limit(180s)
+  set_time_limit(180s)  // It runs in Chromium, which is slow on a busy machine.
   tab = open_at("Suspects", echoing([2, 0, 1]))
   card = drawing(tab, ".suspect:nth-child(3)")
   tab.click("Lineup")
@@ -171,7 +171,6 @@ fn paste_pips_note(tab: BrowserTab, name: Str) {
 }
 
 test "canceling a pasted note asks first, even if it's the very one that's sealed" {
-  set_time_limit(180s)
   tab = open_at("Suspects", booked())
   for guest in sample.guests {
     paste_pips_note(tab, guest.name)
@@ -186,7 +185,6 @@ test "canceling a pasted note asks first, even if it's the very one that's seale
 }
 
 test "saving a pasted note starts the round again, even if it's the very one that's sealed" {
-  set_time_limit(180s)
   tab = open_at("Suspects", with_ballot(booked(), 0, [1, 0, 2, 3]))
   paste_pips_note(tab, "Pip")
   tab.click("Take the print")
@@ -195,7 +193,6 @@ test "saving a pasted note starts the round again, even if it's the very one tha
 }
 
 test "an edit form shows and asks the same whoever wrote the note that's pasted in it" {
-  set_time_limit(180s)
   leaving = each("Cancel", "escape", "reload")
   tabs = [
     open_at("Suspects", echoing([2, 0, 1])),

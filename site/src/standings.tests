@@ -10,7 +10,6 @@ import ./writers { mots }
 with test_tabs
 
 test "points come as the notes are unmasked, and a reload changes nothing" {
-  set_time_limit(180s)
   tab = open_at("Confessions", played(voted(), []))
   expect standings(tab) == sample.guests.map(guest => "1st | {guest.name} | 0 | 0")
 
@@ -35,7 +34,6 @@ test "points come as the notes are unmasked, and a reload changes nothing" {
 }
 
 test "a second ballot replaces the whole of the first" {
-  set_time_limit(180s)
   tab = open_at("Lineup", voted())
   fill_ballot(tab, "Pip", ["", "", "Aunt Dot", ""])
   tab.click("Hand it in")
@@ -84,7 +82,6 @@ test "a note's twelfth little word is what lets its author score" {
 fn winners(tab: BrowserTab) -> List<Text> { tab.texts(css("h2 + .winners")) }
 
 test "a finished round names whoever scored most in it, whatever the totals are" {
-  set_time_limit(180s)
   names_pip: List<Size?> = [1, none, none, none]
   var party = with_ballot(with_ballot(booked(), 2, names_pip), 0, names_pip)
   tab = open_at("Confessions", played(party, [0, 1, 2]))
@@ -105,7 +102,6 @@ test "a finished round names whoever scored most in it, whatever the totals are"
 }
 
 test "any number can tie for a round, but nobody wins it with 0" {
-  set_time_limit(180s)
   tab = open_at("Confessions", played(booked()))
   expect tab.texts(css("h2")) == ["The page wins."] and winners(tab) == []
 
