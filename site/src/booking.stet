@@ -7,18 +7,16 @@ import ./dry_run { piece_words }
 import ./echoes { without_echoes }
 import ./fingerprint { Fingerprint }
 import ./guest { max_words }
+import ./minimums { passage_minimum, sample_minimum }
 import ./print { Print }
 import ./refusals { Refusal }
 import ./repeats { Measure, Writing }
 import ./state
 import ./unfinished { NoteForm }
-import ./verdict {
-  min_passage_little_words, min_passage_words, min_sample_little_words, min_sample_words,
-}
 import ./words { words_of }
 
 // With this many words, a sample is still long enough when a piece is held back.
-const testable_words: Int = min_sample_words + piece_words
+const testable_words: Int = sample_minimum.words + piece_words
 
 // No text within the limit on words is likely to be this large.
 const max_file_bytes = 200_000
@@ -228,7 +226,7 @@ view NoteField(text: Str, signed: List<Text>, has_focus: Bool, on.input: Text) {
   </label>
   <Gauge
     measure={@measure}
-    goal={min_passage_words}
+    goal={passage_minimum.words}
     advice={note_advice(signed, @words, @measure)}
   />
 }
@@ -248,12 +246,11 @@ fn describe(measure: Measure) -> Text {
 // Repeats don't count toward a minimum, but they do count toward the limit.
 fn signed_advice(signed: [Text], measure: Measure) -> Text {
   if signed.size > max_words { return "That's {signed.size - max_words} too many." }
-  if measure.words < min_sample_words {
-    return "Add {min_sample_words - measure.words} more, or every verdict will be undecided."
-  }
-
-  if measure.little_words < min_sample_little_words {
-    return "It has too few little words, so every verdict will be undecided. Add some ordinary English."
+  if sample_minimum.shortfall(measure) is some(how) {
+    return match how {
+      :too_short => "Add {sample_minimum.words - measure.words} more, or every verdict will be undecided."
+      :too_few_little_words => "It has too few little words, so every verdict will be undecided. Add some ordinary English."
+    }
   }
 
   if measure.words < testable_words {
@@ -265,12 +262,11 @@ fn signed_advice(signed: [Text], measure: Measure) -> Text {
 
 fn note_advice(signed: [Text], note: [Text], measure: Measure) -> Text {
   if note.size > max_words { return "That's {note.size - max_words} too many." }
-  if measure.words < min_passage_words {
-    return "Add {min_passage_words - measure.words} more, or its verdict will be undecided and it will earn you nothing."
-  }
-
-  if measure.little_words < min_passage_little_words {
-    return "It has too few little words, so its verdict will be undecided and it will earn you nothing. Add some ordinary English."
+  if passage_minimum.shortfall(measure) is some(how) {
+    return match how {
+      :too_short => "Add {passage_minimum.words - measure.words} more, or its verdict will be undecided and it will earn you nothing."
+      :too_few_little_words => "It has too few little words, so its verdict will be undecided and it will earn you nothing. Add some ordinary English."
+    }
   }
 
   repeated = signed.size - without_echoes(signed, note).size

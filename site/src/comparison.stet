@@ -3,7 +3,7 @@ import ./echoes { echo_count, kept_places, unshared, without_echoes }
 import ./print { Percent, Print, likeness }
 import ./repeats { Measure, Writing, is_little, is_repeat }
 import ./tally { Tally }
-import ./verdict { Score, Seat, Verdict, decide }
+import ./verdict { Fit, Seat, Verdict, decide }
 
 // Each suspect's signed writing, by seat.
 pub type Samples = [Writing]
@@ -99,13 +99,7 @@ pub fn compare(passage: [Text], samples: Samples) -> Comparison {
 }
 
 fn verdict_on(passage: Measure, candidates: [Candidate]) -> Verdict {
-  scores = candidates.map(one => Score {
-    words: one.measure.words,
-    little_words: one.measure.little_words,
-    likeness: one.likeness,
-  })
-
-  decide(passage.words, passage.little_words, scores)
+  decide(passage, candidates.map(one => Fit { measure: one.measure, likeness: one.likeness }))
 }
 
 // The rule about undecided verdicts, said of the comparison's own figures.
@@ -132,10 +126,12 @@ pub proof fn every_doubt_is_true(comparison: Comparison) {
   claim if comparison.verdict is :undecided(doubt) {
     match doubt {
       :too_few_suspects => candidates.size < 2
-      :short_passage => passage.words < 80
-      :few_little_words => passage.little_words < 12
-      :short_sample(seat) => seat < candidates.size and candidates[seat].measure.words < 200
-      :sparse_sample(seat) => seat < candidates.size and candidates[seat].measure.little_words < 30
+      :thin_passage(:too_short) => passage.words < 80
+      :thin_passage(:too_few_little_words) => passage.little_words < 12
+      :thin_sample(seat, :too_short) =>
+        seat < candidates.size and candidates[seat].measure.words < 200
+      :thin_sample(seat, :too_few_little_words) =>
+        seat < candidates.size and candidates[seat].measure.little_words < 30
       :close_match(leader, rival) => leader != rival
         and leader < candidates.size
         and rival < candidates.size

@@ -28,14 +28,15 @@ test "copying the passage into a signed sample changes nothing about its print" 
 test "a sample that's long enough only with the passage in it is too short" {
   note = writing("but", "note", 100)
   samples = [writing("the", "a", 200), writing("but", "b", 199) + note]
-  expect compare(note, signed(samples)).verdict == :undecided(:short_sample(1))
+  expect compare(note, signed(samples)).verdict == :undecided(:thin_sample(1, :too_short))
 }
 
 test "a passage's little words don't count again when they're repeated" {
   samples = signed([writing("the", "a", 200), writing("but", "b", 200)])
   rest = writing("mot", "rest", 60)
   (eleven, twelve) = (writing("but", "note", 22), writing("but", "note", 24))
-  expect compare(eleven + rest + eleven, samples).verdict == :undecided(:few_little_words)
+  expect compare(eleven + rest + eleven, samples).verdict
+    == :undecided(:thin_passage(:too_few_little_words))
   expect compare(twelve + rest + twelve, samples).verdict == :named(1)
 }
 

@@ -28,7 +28,7 @@ test "a habit that shows only in the held-back piece can't give its author away"
 test "pasting one paragraph three times doesn't earn a track record" {
   paragraph = writing("the", "a", 100)
   trials = dry_run(signed([paragraph + paragraph + paragraph, writing("but", "b", 300)]))
-  expect trials[0].comparison.verdict == :undecided(:short_sample(0))
+  expect trials[0].comparison.verdict == :undecided(:thin_sample(0, :too_short))
 }
 
 test "a track record counts each outcome" {

@@ -38,8 +38,9 @@ fn describe_answer(answer: Seat?, author: Seat) -> Text {
 
 fn describe_disguise(disguise: Disguise) -> Text {
   match disguise {
-    :too_short => "wrote it, but it's too short to earn anything."
-    :too_few_little_words => "wrote it, but it has too few little words to earn anything."
+    :unjudged(:too_short) => "wrote it, but it's too short to earn anything."
+    :unjudged(:too_few_little_words) =>
+      "wrote it, but it has too few little words to earn anything."
     :fooled(0, false) => "wrote it, and fooled nobody."
     :fooled(0, true) => "wrote it, and fooled the page."
     :fooled(guests, false) => "wrote it, and fooled {guests.with_noun("guest", "guests")}."

@@ -1,34 +1,17 @@
 // Puts a verdict into words.
+import ./minimums { passage_minimum, sample_minimum }
 import ./repeats { Measure }
 import ./report { Report }
-import ./verdict {
-  Doubt, Seat, min_lead, min_passage_words, min_sample_little_words, min_sample_words,
-}
+import ./verdict { Doubt, Seat, min_lead }
 
 pub view Finding(report: Report, names: List<Text>) {
   <div class="finding">
-    match report.conclusion {
-      :told(:named(seat)) => {
-        <h3>"The page points to " <em>{names[seat]}</em> "."</h3>
-        <p>{describe_lead(report, seat)}</p>
-      }
-      :told(:undecided(doubt)) => {
-        <h3>"The page is " <em>"undecided"</em> "."</h3>
-        <p>{describe_doubt(report, names, doubt)}</p>
-      }
-      :someone_fell_short => {
-        <h3>"The page is " <em>"undecided"</em> "."</h3>
-        <p>
-          "Someone's print rests on too few words, and it takes {min_sample_words} to rule them in or out."
-        </p>
-      }
-      :someone_fell_sparse => {
-        <h3>"The page is " <em>"undecided"</em> "."</h3>
-        <p>
-          "Someone's sample has too few little words, and it takes {min_sample_little_words} to rule them in or out."
-        </p>
-      }
+    if report.guess() is some(seat) {
+      <h3>"The page points to " <em>{names[seat]}</em> "."</h3>
+    } else {
+      <h3>"The page is " <em>"undecided"</em> "."</h3>
     }
+    <p>{describe_conclusion(report, names)}</p>
     if report.hides_echoes {
       <p class="left-out">
         "The test left out some signed words that are in this note too. "
@@ -46,6 +29,15 @@ pub view Finding(report: Report, names: List<Text>) {
   </div>
 }
 
+fn describe_conclusion(report: Report, names: [Text]) -> Text {
+  match report.conclusion {
+    :told(:named(seat)) => describe_lead(report, seat)
+    :told(:undecided(doubt)) => describe_doubt(report, names, doubt)
+    :someone_fell_thin(:too_short) => "Someone's print rests on too few words, and it takes {sample_minimum.words} to rule them in or out."
+    :someone_fell_thin(:too_few_little_words) => "Someone's sample has too few little words, and it takes {sample_minimum.little_words} to rule them in or out."
+  }
+}
+
 fn describe_lead(report: Report, leader: Seat) -> Text {
   var others = report.suspects.map(candidate => candidate.likeness)
   best = others.remove(leader)
@@ -56,14 +48,14 @@ fn describe_doubt(report: Report, names: [Text], doubt: Doubt) -> Text {
   candidates = report.suspects
   match doubt {
     :too_few_suspects => "A lineup takes two suspects."
-    :short_passage => "The passage has {describe_words(report.passage_measure)}, and a verdict takes {min_passage_words}.{describe_repeats(report.passage_measure)}"
-    :few_little_words => if report.passage_measure.repeats == 0 {
+    :thin_passage(:too_short) => "The passage has {describe_words(report.passage_measure)}, and a verdict takes {passage_minimum.words}.{describe_repeats(report.passage_measure)}"
+    :thin_passage(:too_few_little_words) => if report.passage_measure.repeats == 0 {
       "The passage has hardly any little words. Is it ordinary English?"
     } else {
       "Apart from {report.passage_measure.repeats.with_commas()} words that are repeats, the passage has hardly any little words. Is it ordinary English?"
     }
-    :short_sample(seat) => "{names[seat]}'s print rests on {describe_words(candidates[seat].measure)}, and it takes {min_sample_words} to rule someone in or out.{describe_repeats(candidates[seat].measure)}"
-    :sparse_sample(seat) => "{names[seat]}'s sample has too few little words. It takes {min_sample_little_words} to rule someone in or out, and it has {describe_little_words(candidates[seat].measure)}."
+    :thin_sample(seat, :too_short) => "{names[seat]}'s print rests on {describe_words(candidates[seat].measure)}, and it takes {sample_minimum.words} to rule someone in or out.{describe_repeats(candidates[seat].measure)}"
+    :thin_sample(seat, :too_few_little_words) => "{names[seat]}'s sample has too few little words. It takes {sample_minimum.little_words} to rule someone in or out, and it has {describe_little_words(candidates[seat].measure)}."
     :close_match(leader, rival) => "{names[leader]} ({candidates[leader].likeness}%) and {names[rival]} ({candidates[rival].likeness}%) are too close to call. It takes a lead of {min_lead} points."
   }
 }

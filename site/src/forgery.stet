@@ -3,11 +3,11 @@ import ./comparison { compare }
 import ./echoes { phrase_words }
 import ./examination { Examination }
 import ./finding { Finding }
+import ./minimums { passage_minimum }
 import ./report { Report }
 import ./state
 import ./track_record { TrackRecordLine }
 import ./unfinished
-import ./verdict { min_passage_words }
 import ./words { words_of }
 
 var settled_draft = ""
@@ -39,7 +39,7 @@ pub view Forgery() {
         <div role="status">
           if @report.passage.tally.total == 0 {
             <p class="muted">
-              "Write at least {min_passage_words} words. Any {phrase_words} in a row that you take from a suspect are left out of their print."
+              "Write at least {passage_minimum.words} words. Any {phrase_words} in a row that you take from a suspect are left out of their print."
             </p>
           } else {
             <Finding report={@report} names={state.names}/>

@@ -1,8 +1,9 @@
 // Keeps score, for the room, the page and each guest.
 import ./comparison { Comparison }
 import ./exhibit { Exhibit }
+import ./minimums { Shortfall, passage_minimum }
 import ./repeats { Measure }
-import ./verdict { Seat, min_passage_little_words, min_passage_words }
+import ./verdict { Seat }
 
 pub const for_naming_the_author = 2
 pub const for_fooling_a_guest = 1
@@ -35,11 +36,10 @@ pub fn Reading.of(comparison: Comparison) -> Reading {
 }
 
 // How well a note hid its author. One that's under a passage's minimums isn't judged.
-pub type Disguise = too_short | too_few_little_words | fooled(guests: Size, is_page_fooled: Bool)
+pub type Disguise = unjudged(Shortfall) | fooled(guests: Size, is_page_fooled: Bool)
 
 pub fn Disguise.of(author: Seat, answers: [Seat?], reading: Reading) -> Disguise {
-  if reading.measure.words < min_passage_words { return :too_short }
-  if reading.measure.little_words < min_passage_little_words { return :too_few_little_words }
+  if passage_minimum.shortfall(reading.measure) is some(how) { return :unjudged(how) }
   var guests: Size = 0
   for voter, answer in answers {
     if voter != author and answer is some(suspect) and suspect != author { guests += 1 }

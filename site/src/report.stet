@@ -5,9 +5,10 @@
 // prints and figures from the suspects' cards, and doesn't say who lost words.
 import ./comparison { Comparison }
 import ./exhibit { Exhibit }
+import ./minimums { Shortfall, sample_minimum }
 import ./print { Agreement, Percent, Print, agreements }
 import ./repeats { Measure }
-import ./verdict { Seat, Verdict, min_sample_little_words, min_sample_words }
+import ./verdict { Seat, Verdict }
 
 // What anyone can know of a suspect's whole sample.
 pub data Card { print: Print, measure: Measure }
@@ -22,9 +23,8 @@ pub data Showing {
   left_out: Int,
 }
 
-// Someone `fell_short` if their sample was long enough until it lost words to the passage, and
-// `fell_sparse` if it had enough little words until then.
-pub type Conclusion = told(Verdict) | someone_fell_short | someone_fell_sparse
+// Someone `fell_thin` if their sample reached its minimum until it lost words to the passage.
+pub type Conclusion = told(Verdict) | someone_fell_thin(Shortfall)
 
 pub data Report {
   passage: Print,
@@ -92,7 +92,7 @@ pub fn Report.on_note(note: Exhibit, comparison: Comparison, cards: [Card]) -> R
         and shown.measure == cards[seat].measure
         and shown.left_out == 0
     }
-      and if result.conclusion is :told(:undecided(:short_sample(seat))) {
+      and if result.conclusion is :told(:undecided(:thin_sample(seat, :too_short))) {
         seat < cards.size
           and cards[seat].measure.words < 200
           and every earlier in 0..seat { cards[earlier].measure.words >= 200 }
@@ -100,7 +100,7 @@ pub fn Report.on_note(note: Exhibit, comparison: Comparison, cards: [Card]) -> R
   }
 
   claim if note.stage != :confessed
-      and result.conclusion is :told(:undecided(:sparse_sample(seat))) {
+      and result.conclusion is :told(:undecided(:thin_sample(seat, :too_few_little_words))) {
     seat < cards.size
       and cards[seat].measure.little_words < 30
       and every earlier in 0..seat { cards[earlier].measure.little_words >= 30 }
@@ -111,19 +111,18 @@ pub fn Report.on_note(note: Exhibit, comparison: Comparison, cards: [Card]) -> R
     result.hides_echoes == any tested in comparison.candidates { tested.left_out > 0 }
   }
 
-  claim if comparison.verdict is :undecided(:short_sample(_)) {
-    result.conclusion is :someone_fell_short | :told(:undecided(:short_sample(_)))
-  } else if comparison.verdict is :undecided(:sparse_sample(_)) {
-    result.conclusion is :someone_fell_sparse | :told(:undecided(:sparse_sample(_)))
+  claim if comparison.verdict is :undecided(:thin_sample(_, how)) {
+    result.conclusion == :someone_fell_thin(how)
+      or (result.conclusion is :told(:undecided(:thin_sample(_, told))) and told == how)
   } else {
     result.conclusion == :told(comparison.verdict)
   }
 
-  claim if result.conclusion == :someone_fell_short {
+  claim if result.conclusion == :someone_fell_thin(:too_short) {
     every card in cards { card.measure.words >= 200 }
   }
 
-  claim if result.conclusion == :someone_fell_sparse {
+  claim if result.conclusion == :someone_fell_thin(:too_few_little_words) {
     every card in cards { card.measure.little_words >= 30 }
   }
 
@@ -137,16 +136,12 @@ pub fn Report.on_note(note: Exhibit, comparison: Comparison, cards: [Card]) -> R
     report.suspects[seat].left_out = 0
   }
 
-  if comparison.verdict is :undecided(:short_sample(_)) {
-    report.conclusion = match cards.find_where(card => card.measure.words < min_sample_words) {
-      some(seat) => :told(:undecided(:short_sample(seat)))
-      none => :someone_fell_short
-    }
-  } else if comparison.verdict is :undecided(:sparse_sample(_)) {
-    sparse = cards.find_where(card => card.measure.little_words < min_sample_little_words)
-    report.conclusion = match sparse {
-      some(seat) => :told(:undecided(:sparse_sample(seat)))
-      none => :someone_fell_sparse
+  if comparison.verdict is :undecided(:thin_sample(_, how)) {
+    report.conclusion = match cards.find_where(
+      card => sample_minimum.is_missed(card.measure, how)
+    ) {
+      some(seat) => :told(:undecided(:thin_sample(seat, how)))
+      none => :someone_fell_thin(how)
     }
   }
 

@@ -24,11 +24,12 @@ test "a print that lost words is drawn whole until the note is unmasked" {
 
 test "a sample is called short only if its card shows that it is" {
   robbed = writing("but", "a", 199) + note_words
-  expect report_at(:guessed, [robbed, writing("the", "b", 200)]).conclusion == :someone_fell_short
+  expect report_at(:guessed, [robbed, writing("the", "b", 200)]).conclusion
+    == :someone_fell_thin(:too_short)
   expect report_at(:guessed, [robbed, writing("the", "b", 199)]).conclusion
-    == :told(:undecided(:short_sample(1)))
+    == :told(:undecided(:thin_sample(1, :too_short)))
   expect report_at(:confessed, [robbed, writing("the", "b", 199)]).conclusion
-    == :told(:undecided(:short_sample(0)))
+    == :told(:undecided(:thin_sample(0, :too_short)))
 }
 
 // A sample that's long enough, and has just `little` little words.
@@ -38,9 +39,10 @@ fn sparse(tag: Str, little: Size) -> List<Text> {
 
 test "a sample is said to lack little words only if its card shows that it does" {
   robbed = sparse("a", 29) + note_words[..8]
-  expect report_at(:guessed, [robbed, sparse("b", 30)]).conclusion == :someone_fell_sparse
+  expect report_at(:guessed, [robbed, sparse("b", 30)]).conclusion
+    == :someone_fell_thin(:too_few_little_words)
   expect report_at(:guessed, [robbed, sparse("b", 29)]).conclusion
-    == :told(:undecided(:sparse_sample(1)))
+    == :told(:undecided(:thin_sample(1, :too_few_little_words)))
   expect report_at(:confessed, [robbed, sparse("b", 29)]).conclusion
-    == :told(:undecided(:sparse_sample(0)))
+    == :told(:undecided(:thin_sample(0, :too_few_little_words)))
 }

@@ -6,6 +6,7 @@ import ./booking_form { BookingForm }
 import ./fingerprint { Fingerprint }
 import ./guest { Guest, max_guests }
 import ./little_words { little_words }
+import ./minimums { sample_minimum }
 import ./print { Print }
 import ./repeats { Measure }
 import ./rounds { NotesWanted }
@@ -13,7 +14,7 @@ import ./screens { Onward }
 import ./specimen { Specimen }
 import ./state
 import ./unfinished
-import ./verdict { Seat, min_sample_little_words, min_sample_words }
+import ./verdict { Seat }
 
 pub view Suspects() {
   var chosen_name: Text? = none
@@ -147,10 +148,12 @@ view Card(guest: Guest, print: Print, measure: Measure, is_chosen: Bool, on.choo
     if measure.repeats > 0 {
       <p class="caution">"{measure.repeats.with_commas()} words are repeats."</p>
     }
-    if measure.words < min_sample_words {
-      <span class="stamp">"Too short"</span>
-    } else if measure.little_words < min_sample_little_words {
-      <p class="caution">"It has too few little words, so every verdict will be undecided."</p>
+    match sample_minimum.shortfall(measure) {
+      some(:too_short) => <span class="stamp">"Too short"</span>
+      some(:too_few_little_words) => {
+        <p class="caution">"It has too few little words, so every verdict will be undecided."</p>
+      }
+      none => {}
     }
     if state.is_own {
       <div class="tools light">

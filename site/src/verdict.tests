@@ -1,5 +1,9 @@
+fn counted(words: Size, little_words: Size) -> Measure {
+  Measure { words, little_words, repeats: 0 }
+}
+
 fn among(likenesses: [Percent]) -> Verdict {
-  decide(100, 40, likenesses.map(likeness => Score { words: 300, little_words: 100, likeness }))
+  decide(counted(100, 40), likenesses.map(likeness => Fit { measure: counted(300, 100), likeness }))
 }
 
 test among {
@@ -14,21 +18,24 @@ test among {
 
 test "a verdict needs 80 words of passage, 12 of them little, and 200 from every suspect" {
   clear = [
-    Score { words: 200, little_words: 30, likeness: 90 },
-    Score { words: 200, little_words: 30, likeness: 10 },
+    Fit { measure: counted(200, 30), likeness: 90 },
+    Fit { measure: counted(200, 30), likeness: 10 },
   ]
-  expect decide(80, 12, clear) == :named(0)
-  expect decide(79, 12, clear) == :undecided(:short_passage)
-  expect decide(80, 11, clear) == :undecided(:few_little_words)
-  expect decide(80, 12, [clear[0], Score { words: 199, little_words: 30, likeness: 10 }])
-    == :undecided(:short_sample(1))
+  expect decide(counted(80, 12), clear) == :named(0)
+  expect decide(counted(79, 12), clear) == :undecided(:thin_passage(:too_short))
+  expect decide(counted(80, 11), clear) == :undecided(:thin_passage(:too_few_little_words))
+  expect decide(counted(80, 12), [clear[0], Fit { measure: counted(199, 30), likeness: 10 }])
+    == :undecided(:thin_sample(1, :too_short))
 }
 
 test "too few little words in a sample come after a short sample, and before a close match" {
-  enough = Score { words: 200, little_words: 30, likeness: 90 }
-  (sparse, short) = (Score { ..enough, little_words: 29 }, Score { ..enough, words: 199 })
-  expect decide(80, 11, [sparse, short]) == :undecided(:few_little_words)
-  expect decide(80, 12, [sparse, short]) == :undecided(:short_sample(1))
-  expect decide(80, 12, [enough, sparse]) == :undecided(:sparse_sample(1))
-  expect decide(80, 12, [enough, enough]) == :undecided(:close_match(0, 1))
+  enough = Fit { measure: counted(200, 30), likeness: 90 }
+  sparse = Fit { ..enough, measure: counted(200, 29) }
+  short = Fit { ..enough, measure: counted(199, 30) }
+  expect decide(counted(80, 11), [sparse, short])
+    == :undecided(:thin_passage(:too_few_little_words))
+  expect decide(counted(80, 12), [sparse, short]) == :undecided(:thin_sample(1, :too_short))
+  expect decide(counted(80, 12), [enough, sparse])
+    == :undecided(:thin_sample(1, :too_few_little_words))
+  expect decide(counted(80, 12), [enough, enough]) == :undecided(:close_match(0, 1))
 }
