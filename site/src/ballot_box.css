@@ -6,18 +6,17 @@ p { margin: 0; overflow-wrap: anywhere; }
 
 b, .turnout { color: var(--chalk); }
 
-.ballot {
-  width: min(40rem, 100vw - 1.5rem);
-  max-width: none;
-  color: var(--ink);
-  background: var(--paper);
-}
-
-form, .question { display: grid; grid-template-columns: minmax(0, 1fr); max-width: none; }
+.ballot { width: min(40rem, 100vw - 1.5rem); }
 
 h2 { overflow-wrap: anywhere; }
 
-.question { gap: 0.6rem; padding-top: 1rem; border-top: 1px dashed var(--rule); }
+.question {
+  display: grid;
+  grid-template-columns: minmax(0, 1fr);
+  gap: 0.6rem;
+  padding-top: 1rem;
+  border-top: 1px dashed var(--rule);
+}
 
 h3 { margin: 0; font: bold 1.1rem var(--font-typed); }
 
@@ -30,6 +29,4 @@ h3 { margin: 0; font: bold 1.1rem var(--font-typed); }
 
 select { width: 100%; min-width: 0; }
 
-footer { justify-content: end; }
-
-.problem { flex-basis: 100%; font-weight: bold; color: var(--red); }
+.ballot :global(footer p) { flex-basis: 100%; overflow-wrap: anywhere; }

@@ -2,6 +2,7 @@
 import icons { Icon }
 import widgets/dialog
 import ./exhibit { letter }
+import ./form_dialog { FormDialog }
 import ./party { Ballot }
 import ./refusals { BallotRefusal }
 import ./state
@@ -84,47 +85,33 @@ view BallotPaper(sheet: Paper, on.close) {
     if @refusal is none { on.close() }
   }
 
-  action cancel() {
-    skip if running
-
-    is_blank = @answers.all(answer => answer is none)
-    if is_blank or await confirm_throwing_away() { await on.close() }
-  }
-
-  <dialog.AlertDialog class="ballot light" aria-label="Ballot" on.close={cancel()}>
-    <form on.submit={hand_in()}>
-      <h2>"{sheet.names[sheet.voter]}'s ballot"</h2>
-      <p>
-        "Everyone else, look away! Naming a note's author earns you 2 points, unless it's your own. "
-        "Handing this in seals it, and replaces any ballot that you handed in before."
-      </p>
-      for number, text in sheet.texts key number {
-        <div class="question">
-          <h3>"Note {letter(number)}"</h3>
-          <p class="text" tabindex="0">{text.trim()}</p>
-          <label>
-            "Who wrote note {letter(number)}?"
-            <select autocomplete="off" value={edit @answers[number]}>
-              <option value="">"Leave it blank"</option>
-              for seat, name in sheet.names key seat { <option value="{seat}">{name}</option> }
-            </select>
-          </label>
-        </div>
-      }
-      <footer>
-        if @refusal is some(refusal) { <p class="problem" role="alert">{refusal.message}</p> }
-        <button type="button" on.click={cancel()}>"Cancel"</button>
-        <button class="primary">"Hand it in"</button>
-      </footer>
-    </form>
-  </dialog.AlertDialog>
-}
-
-fn confirm_throwing_away() -> Bool {
-  await dialog.confirm(
-    "Throw away this ballot?",
-    accept: "Throw it away",
-    decline: "Keep voting",
-    is_destructive: true,
-  )
+  <FormDialog
+    class="ballot"
+    aria-label="Ballot"
+    contents={:ballot}
+    is_touched={@answers.any(answer => answer is not none)}
+    submit_label="Hand it in"
+    refusal={@refusal?.message}
+    on.submit={hand_in()}
+    on.close={on.close()}
+  >
+    <h2>"{sheet.names[sheet.voter]}'s ballot"</h2>
+    <p>
+      "Everyone else, look away! Naming a note's author earns you 2 points, unless it's your own. "
+      "Handing this in seals it, and replaces any ballot that you handed in before."
+    </p>
+    for number, text in sheet.texts key number {
+      <div class="question">
+        <h3>"Note {letter(number)}"</h3>
+        <p class="text" tabindex="0">{text.trim()}</p>
+        <label>
+          "Who wrote note {letter(number)}?"
+          <select autocomplete="off" value={edit @answers[number]}>
+            <option value="">"Leave it blank"</option>
+            for seat, name in sheet.names key seat { <option value="{seat}">{name}</option> }
+          </select>
+        </label>
+      </div>
+    }
+  </FormDialog>
 }

@@ -1,20 +1,10 @@
-.booking {
-  width: min(54rem, 100vw - 1.5rem);
-  max-width: none;
-  color: var(--ink);
-  background: var(--paper);
-}
+.booking { width: min(54rem, 100vw - 1.5rem); }
 
-form {
-  display: grid;
-  grid-template-columns: minmax(0, 1fr) 14rem;
-  gap: 1rem 2rem;
-  max-width: none;
-}
+.booking :global(form) { grid-template-columns: minmax(0, 1fr) 14rem; gap: 1rem 2rem; }
 
 .new-note { width: min(40rem, 100vw - 1.5rem); }
 
-.new-note form { grid-template-columns: minmax(0, 1fr); }
+.new-note :global(form) { grid-template-columns: minmax(0, 1fr); }
 
 .new-note textarea { height: 12rem; }
 
@@ -73,13 +63,13 @@ figcaption {
   color: var(--faded-ink);
 }
 
-footer { grid-column: 1 / -1; align-items: center; justify-content: end; }
+.booking :global(footer) { grid-column: 1 / -1; align-items: center; }
 
-footer p { margin-right: auto; }
+.booking :global(footer p) { margin-right: auto; }
 
 @media (width < 44rem) {
-  form, .signed { grid-template-columns: minmax(0, 1fr); }
+  .booking :global(form), .signed { grid-template-columns: minmax(0, 1fr); }
   textarea { height: 6rem; }
-  footer p { flex-basis: 100%; }
+  .booking :global(footer p) { flex-basis: 100%; }
   figure { display: grid; grid-template-columns: 5rem 1fr; gap: 1rem; align-items: center; }
 }

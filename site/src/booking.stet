@@ -1,11 +1,11 @@
 // The forms in which a friend hands in their writing, and each later round's note.
 import icons { Icon }
 import uploads
-import widgets/dialog
 import ./booking_form { BookingForm }
 import ./dry_run { piece_words }
 import ./echoes { without_echoes }
 import ./fingerprint { Fingerprint }
+import ./form_dialog { FormDialog }
 import ./guest { max_words }
 import ./minimums { passage_minimum, sample_minimum }
 import ./print { Print }
@@ -27,6 +27,12 @@ pub view Booking(start: BookingForm, on.close) {
   var file_problems = List<Text>()
 
   live refusal: Refusal? = if @has_tried { state.party.refusal(@draft) } else { none }
+
+  live warning: Text? = if state.party.has_begun() {
+    "Any change {effect_of_a_change()}"
+  } else {
+    none
+  }
 
   live signed_words = words_of(@draft.signed)
   live signed_measure = Writing.of(@signed_words).measure()
@@ -52,12 +58,6 @@ pub view Booking(start: BookingForm, on.close) {
     if state.book(@draft) is none { on.close() }
   }
 
-  action cancel() {
-    skip if running
-
-    if not @draft.is_touched() or await confirm_throwing_away() { await on.close() }
-  }
-
   action add_files(files: List<File>) {
     queue if running
 
@@ -74,74 +74,69 @@ pub view Booking(start: BookingForm, on.close) {
     }
   }
 
-  <dialog.AlertDialog class="booking light" aria-label="Booking form" on.close={cancel()}>
-    <form on.submit={save()}>
-      <div class="fields">
-        <h2>
-          if @draft.editing is none { "Book a suspect" } else { "Change an entry" }
-        </h2>
-        <label>"Name" <input autofocus autocomplete="off" value={edit @draft.name}/></label>
-        <uploads.DropZone class="signed" on.files={add_files(value)}>
-          <label>
-            "Signed writing"
-            <textarea
-              value={edit @draft.signed}
-              placeholder="Paste a few of your own emails, posts or diary entries, in English."
-            ></textarea>
-          </label>
-          <Gauge
-            measure={@signed_measure}
-            goal={testable_words}
-            advice={signed_advice(@signed_words, @signed_measure)}
-          />
-          <uploads.FileButton
-            class="small"
-            accept=".txt,.md,text/plain"
-            on.files={add_files(value)}
-          >
-            <Icon name={icons.file_text}/>
-            "Add a text file"
-          </uploads.FileButton>
-          for at, problem in @file_problems key at { <p class="problem" role="alert">{problem}</p> }
-        </uploads.DropZone>
-        if @draft.new_note is some(note) {
-          <NoteField
-            text={note}
-            signed={@signed_words}
-            has_focus={@draft.editing is not none}
-            on.input={@draft.new_note = value}
-          />
-        } else {
-          <div class="sealed">
-            <Icon name={icons.mail}/>
-            if @draft.sealed_note().is_empty() {
-              "This round's note is yet to be written."
-            } else if state.party.is_finished() {
-              "The unsigned note has been played."
-            } else {
-              "The unsigned note is sealed."
-            }
-            <button type="button" class="small" on.click={@draft.new_note = ""}>
-              "Write a new note"
-            </button>
-          </div>
-        }
-      </div>
-      <figure class.blank={@signed_words.is_empty()}>
-        <Fingerprint bends={@preview.bends} label="The print so far"/>
-        <figcaption>"Your signed writing bends these ridges as you type."</figcaption>
-      </figure>
-      <footer>
-        if @refusal is some(refusal) {
-          <p class="problem" role="alert">{refusal.message}</p>
-        } else if state.party.has_begun() {
-          <p>"Any change {effect_of_a_change()}"</p>
-        }
-        <button type="button" on.click={cancel()}>"Cancel"</button>
-        <button class="primary">"Take the print"</button>
-      </footer>
-    </form>
-  </dialog.AlertDialog>
+  <FormDialog
+    class="booking"
+    aria-label="Booking form"
+    contents={:writing}
+    is_touched={@draft.is_touched()}
+    submit_label="Take the print"
+    refusal={@refusal?.message}
+    warning={@warning}
+    on.submit={save()}
+    on.close={on.close()}
+  >
+    <div class="fields">
+      <h2>
+        if @draft.editing is none { "Book a suspect" } else { "Change an entry" }
+      </h2>
+      <label>"Name" <input autofocus autocomplete="off" value={edit @draft.name}/></label>
+      <uploads.DropZone class="signed" on.files={add_files(value)}>
+        <label>
+          "Signed writing"
+          <textarea
+            value={edit @draft.signed}
+            placeholder="Paste a few of your own emails, posts or diary entries, in English."
+          ></textarea>
+        </label>
+        <Gauge
+          measure={@signed_measure}
+          goal={testable_words}
+          advice={signed_advice(@signed_words, @signed_measure)}
+        />
+        <uploads.FileButton class="small" accept=".txt,.md,text/plain" on.files={add_files(value)}>
+          <Icon name={icons.file_text}/>
+          "Add a text file"
+        </uploads.FileButton>
+        for at, problem in @file_problems key at { <p class="problem" role="alert">{problem}</p> }
+      </uploads.DropZone>
+      if @draft.new_note is some(note) {
+        <NoteField
+          text={note}
+          signed={@signed_words}
+          has_focus={@draft.editing is not none}
+          on.input={@draft.new_note = value}
+        />
+      } else {
+        <div class="sealed">
+          <Icon name={icons.mail}/>
+          if @draft.sealed_note().is_empty() {
+            "This round's note is yet to be written."
+          } else if state.party.is_finished() {
+            "The unsigned note has been played."
+          } else {
+            "The unsigned note is sealed."
+          }
+          <button type="button" class="small" on.click={@draft.new_note = ""}>
+            "Write a new note"
+          </button>
+        </div>
+      }
+    </div>
+    <figure class.blank={@signed_words.is_empty()}>
+      <Fingerprint bends={@preview.bends} label="The print so far"/>
+      <figcaption>"Your signed writing bends these ridges as you type."</figcaption>
+    </figure>
+  </FormDialog>
 }
 
 // The end of a sentence that warns of booking, changing or removing a guest.
@@ -175,39 +170,26 @@ pub view NewNote(start: NoteForm, on.close) {
     if @refusal is none { on.close() }
   }
 
-  action cancel() {
-    skip if running
-
-    if @draft.text.is_blank() or await confirm_throwing_away() { await on.close() }
-  }
-
-  <dialog.AlertDialog class="booking new-note light" aria-label="New note" on.close={cancel()}>
-    <form on.submit={save()}>
-      <div class="fields">
-        <h2>"{@draft.author}'s new note"</h2>
-        <NoteField
-          text={@draft.text}
-          signed={@signed_words}
-          has_focus={true}
-          on.input={@draft.text = value}
-        />
-      </div>
-      <footer>
-        if @refusal is some(refusal) { <p class="problem" role="alert">{refusal.message}</p> }
-        <button type="button" on.click={cancel()}>"Cancel"</button>
-        <button class="primary">"Seal the note"</button>
-      </footer>
-    </form>
-  </dialog.AlertDialog>
-}
-
-fn confirm_throwing_away() -> Bool {
-  await dialog.confirm(
-    "Throw away what you've typed?",
-    accept: "Throw it away",
-    decline: "Keep writing",
-    is_destructive: true,
-  )
+  <FormDialog
+    class="booking new-note"
+    aria-label="New note"
+    contents={:writing}
+    is_touched={@draft.is_touched()}
+    submit_label="Seal the note"
+    refusal={@refusal?.message}
+    on.submit={save()}
+    on.close={on.close()}
+  >
+    <div class="fields">
+      <h2>"{@draft.author}'s new note"</h2>
+      <NoteField
+        text={@draft.text}
+        signed={@signed_words}
+        has_focus={true}
+        on.input={@draft.text = value}
+      />
+    </div>
+  </FormDialog>
 }
 
 // `signed` has the words of its author's signed writing.
@@ -248,7 +230,8 @@ fn signed_advice(signed: [Text], measure: Measure) -> Text {
   if signed.size > max_words { return "That's {signed.size - max_words} too many." }
   if sample_minimum.shortfall(measure) is some(how) {
     return match how {
-      :too_short => "Add {sample_minimum.words - measure.words} more, or every verdict will be undecided."
+      :too_short =>
+        "Add {sample_minimum.words - measure.words} more, or every verdict will be undecided."
       :too_few_little_words => "It has too few little words, so every verdict will be undecided. Add some ordinary English."
     }
   }

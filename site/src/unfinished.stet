@@ -26,6 +26,8 @@ pub proof fn forms_keep_the_secret(one: Party, other: Party, seat: Seat, form: B
 pub data NoteForm { author: Text, text: Text = "" }
 pub NoteForm is Json
 
+pub fn NoteForm.is_touched(self) -> Bool { not @text.is_blank() }
+
 live saved_form = storage.slot<BookingForm?>("booking form", none, area: :session)
 live saved_note = storage.slot<NoteForm?>("note form", none, area: :session)
 live saved_forgery = storage.slot<Text>("forgery", "", area: :session)
@@ -36,7 +38,7 @@ pub live note: NoteForm? = @saved_note.value
 pub live forgery: Text = @saved_forgery.value
 
 pub live has_typing: Bool = @form is some(open) and open.is_touched()
-  or @note is some(begun) and not begun.text.is_blank()
+  or @note is some(open_note) and open_note.is_touched()
   or not @forgery.is_blank()
 
 pub fn keep_form(form: BookingForm?) {
