@@ -29,16 +29,6 @@ textarea {
 
 p { margin: 0; }
 
-.gauge {
-  display: flex;
-  gap: 0.6rem;
-  align-items: center;
-  font-size: 0.85rem;
-  color: var(--faded-ink);
-}
-
-progress { flex: none; width: 4rem; }
-
 .problem { font-weight: bold; color: var(--red); }
 
 .sealed {

@@ -2,21 +2,15 @@
 import icons { Icon }
 import uploads
 import ./booking_form { BookingForm }
-import ./dry_run { piece_words }
-import ./echoes { without_echoes }
+import ./change_warning { change_warning }
 import ./fingerprint { Fingerprint }
 import ./form_dialog { FormDialog }
-import ./guest { max_words }
-import ./minimums { passage_minimum, sample_minimum }
 import ./print { Print }
 import ./refusals { Refusal }
-import ./repeats { Measure, Writing }
 import ./state
 import ./unfinished { NoteForm }
 import ./words { words_of }
-
-// With this many words, a sample is still long enough when a piece is held back.
-const testable_words: Int = sample_minimum.words + piece_words
+import ./gauges { NoteGauge, SignedGauge }
 
 // No text within the limit on words is likely to be this large.
 const max_file_bytes = 200_000
@@ -29,13 +23,12 @@ pub view Booking(start: BookingForm, on.close) {
   live refusal: Refusal? = if @has_tried { state.party.refusal(@draft) } else { none }
 
   live warning: Text? = if state.party.has_begun() {
-    "Any change {effect_of_a_change()}"
+    change_warning("Any change", state.party)
   } else {
     none
   }
 
   live signed_words = words_of(@draft.signed)
-  live signed_measure = Writing.of(@signed_words).measure()
 
   // Tracing a print takes too long to do at every key, so the preview waits for a pause.
   var preview = Print.of(@signed_words)
@@ -98,11 +91,7 @@ pub view Booking(start: BookingForm, on.close) {
             placeholder="Paste a few of your own emails, posts or diary entries, in English."
           ></textarea>
         </label>
-        <Gauge
-          measure={@signed_measure}
-          goal={testable_words}
-          advice={signed_advice(@signed_words, @signed_measure)}
-        />
+        <SignedGauge signed={@signed_words}/>
         <uploads.FileButton class="small" accept=".txt,.md,text/plain" on.files={add_files(value)}>
           <Icon name={icons.file_text}/>
           "Add a text file"
@@ -137,15 +126,6 @@ pub view Booking(start: BookingForm, on.close) {
       <figcaption>"Your signed writing bends these ridges as you type."</figcaption>
     </figure>
   </FormDialog>
-}
-
-// The end of a sentence that warns of booking, changing or removing a guest.
-pub fn effect_of_a_change() -> Text {
-  if state.party.is_finished() {
-    "begins round {state.party.round + 1}, which takes a new note from everyone."
-  } else {
-    "starts this round again, and loses its ballots, votes and points."
-  }
 }
 
 pub view NewNote(start: NoteForm, on.close) {
@@ -195,7 +175,6 @@ pub view NewNote(start: NoteForm, on.close) {
 // `signed` has the words of its author's signed writing.
 view NoteField(text: Str, signed: List<Text>, has_focus: Bool, on.input: Text) {
   live words = words_of(text)
-  live measure = Writing.of(@words).measure()
 
   <label>
     "Unsigned note"
@@ -206,56 +185,5 @@ view NoteField(text: Str, signed: List<Text>, has_focus: Bool, on.input: Text) {
       placeholder="Everyone else, look away! Write something new. Stuck? Explain where you were when the trifle vanished."
     ></textarea>
   </label>
-  <Gauge
-    measure={@measure}
-    goal={passage_minimum.words}
-    advice={note_advice(signed, @words, @measure)}
-  />
-}
-
-view Gauge(measure: Measure, goal: Int, advice: Str) {
-  <p class="gauge">
-    <progress aria-hidden="true" max={goal} value={min(measure.words, goal)}></progress>
-    "{describe(measure)}. {advice}"
-  </p>
-}
-
-fn describe(measure: Measure) -> Text {
-  if measure.repeats == 0 { return measure.words.with_noun("word", "words") }
-  "{measure.words.with_noun("word counts", "words count")}, and {measure.repeats.with_commas()} words are repeats"
-}
-
-// Repeats don't count toward a minimum, but they do count toward the limit.
-fn signed_advice(signed: [Text], measure: Measure) -> Text {
-  if signed.size > max_words { return "That's {signed.size - max_words} too many." }
-  if sample_minimum.shortfall(measure) is some(how) {
-    return match how {
-      :too_short =>
-        "Add {sample_minimum.words - measure.words} more, or every verdict will be undecided."
-      :too_few_little_words => "It has too few little words, so every verdict will be undecided. Add some ordinary English."
-    }
-  }
-
-  if measure.words < testable_words {
-    return "Add {testable_words - measure.words} more for a proper dry run."
-  }
-
-  "That's enough, and more is better."
-}
-
-fn note_advice(signed: [Text], note: [Text], measure: Measure) -> Text {
-  if note.size > max_words { return "That's {note.size - max_words} too many." }
-  if passage_minimum.shortfall(measure) is some(how) {
-    return match how {
-      :too_short => "Add {passage_minimum.words - measure.words} more, or its verdict will be undecided and it will earn you nothing."
-      :too_few_little_words => "It has too few little words, so its verdict will be undecided and it will earn you nothing. Add some ordinary English."
-    }
-  }
-
-  repeated = signed.size - without_echoes(signed, note).size
-  if repeated > 0 {
-    return "It repeats {repeated} words of your signed writing, which won't count toward your print."
-  }
-
-  "That's enough, and more is better."
+  <NoteGauge signed={signed} note={@words}/>
 }

@@ -1,8 +1,9 @@
 // The first screen, which has a card for each suspect and one print enlarged.
 import icons { Icon }
 import widgets/dialog
-import ./booking { Booking, effect_of_a_change }
+import ./booking { Booking }
 import ./booking_form { BookingForm }
+import ./change_warning { change_warning }
 import ./fingerprint { Fingerprint }
 import ./guest { Guest, max_guests }
 import ./little_words { little_words }
@@ -117,7 +118,7 @@ view HowToPlay() {
 }
 
 fn dismiss(name: Text) {
-  detail = "Their writing and their total will be deleted. This {effect_of_a_change()}"
+  detail = "Their writing and their total will be deleted. {change_warning("This", state.party)}"
   if await dialog.confirm("Remove {name}?", detail, accept: "Remove", is_destructive: true) {
     state.dismiss(name)
   }
