@@ -1,9 +1,10 @@
-// The frame of every form: its dialog, its buttons, and the question before anything is thrown away.
+// The frame of every form: its dialog, its buttons, and the question before anything is thrown
+// away.
 import widgets/dialog
 
-pub table Contents | question: Str | decline: Str {
-  writing | "Throw away what you've typed?" | "Keep writing"
-  ballot | "Throw away this ballot?" | "Keep voting"
+pub table Contents | question: Str                   | decline: Str {
+  writing          | "Throw away what you've typed?" | "Keep writing"
+  ballot           | "Throw away this ballot?"       | "Keep voting"
 }
 
 // Cancel and Escape ask first if the form `is_touched`. A `refusal` takes the `warning`'s place.
@@ -41,5 +42,10 @@ pub view FormDialog(
 }
 
 fn confirm_throwing_away(contents: Contents) -> Bool {
-  await dialog.confirm(contents.question, accept: "Throw it away", decline: contents.decline, is_destructive: true)
+  await dialog.confirm(
+    contents.question,
+    accept: "Throw it away",
+    decline: contents.decline,
+    is_destructive: true,
+  )
 }

@@ -17,7 +17,11 @@ pub view SignedGauge(signed: List<Text>) {
 pub view NoteGauge(signed: List<Text>, note: List<Text>) {
   live measure = Writing.of(note).measure()
 
-  <Gauge measure={@measure} goal={passage_minimum.words} advice={note_advice(signed, note, @measure)}/>
+  <Gauge
+    measure={@measure}
+    goal={passage_minimum.words}
+    advice={note_advice(signed, note, @measure)}
+  />
 }
 
 view Gauge(measure: Measure, goal: Int, advice: Str) {

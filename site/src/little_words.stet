@@ -35,8 +35,3 @@ pub fn little_word(spelling: Str) -> WordIndex? {
   (stem, _) = spelling.cut('\'')
   indexes.get(stem)
 }
-
-// The index of a word that's known to be in the list, such as "the" or "I".
-pub fn index_of(label: Str) -> WordIndex {
-  indexes.get(label.lower_ascii()) else panic("that isn't a little word")
-}

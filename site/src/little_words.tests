@@ -45,3 +45,9 @@ test "a contraction counts once, as an n't if it has one and else as its first p
 
   expect read_out(word + each("", "'", "'ve", "’VE", "'a", "'ve'd")) == (1, [little])
 }
+
+// For other modules' tests, the index of a word that's known to be in the list, such as "the" or
+// "I".
+pub fn index_of(label: Str) -> WordIndex {
+  indexes.get(label.lower_ascii()) else panic("that isn't a little word")
+}

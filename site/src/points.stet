@@ -9,8 +9,9 @@ pub const for_naming_the_author = 2
 pub const for_fooling_a_guest = 1
 pub const for_fooling_the_page = 2
 
-// The room and the page are scored alike. `answers` has an accusation, or none, for each note.
-pub fn points(answers: [Seat?], notes: [Exhibit]) -> Int {
+// The room and the page get a point for each of these. `answers` has an accusation, or none, for
+// each note.
+pub fn right_answers(answers: [Seat?], notes: [Exhibit]) -> Int {
   require answers.size == notes.size
   claim result == range_list(0, notes.size)
     .count(number => answers[number] is some(seat) and notes[number].author == seat)

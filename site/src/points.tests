@@ -9,7 +9,7 @@ fn note_by(author: Seat?) -> Exhibit {
 
 test "only a right answer to an unmasked note is a point" {
   notes = [note_by(1), note_by(0), note_by(2), note_by(none), note_by(none)]
-  expect points([1, 2, none, 3, none], notes) == 1
+  expect right_answers([1, 2, none, 3, none], notes) == 1
 }
 
 fn reading(guess: Seat?, words: Size = 80, little_words: Size = 12) -> Reading {

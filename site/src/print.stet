@@ -28,7 +28,7 @@ const typical_bend = 40
 
 // Each sample is mixed with this many words of everyday English, so that a word which is missing
 // from a short one isn't taken for a word that its writer never uses.
-const padding_words = 100.0
+const smoothing_words = 100.0
 
 fn bends_for(tally: Tally) -> Bends {
   var bends: Bends = [0; word_count]
@@ -48,7 +48,7 @@ fn bends_for(tally: Tally) -> Bends {
 // The square roots make chance move a common word about as far as it moves a rare one.
 fn habit(tally: Tally, index: WordIndex) -> F64 {
   usual = F64(little_words[index].usual) / 10_000.0
-  rate = (F64(tally.counts[index]) + usual * padding_words) / (F64(tally.total) + padding_words)
+  rate = (F64(tally.counts[index]) + usual * smoothing_words) / (F64(tally.total) + smoothing_words)
   rate.sqrt() - usual.sqrt()
 }
 

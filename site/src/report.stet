@@ -11,7 +11,7 @@ import ./repeats { Measure }
 import ./verdict { Seat, Verdict }
 
 // What anyone can know of a suspect's whole sample.
-pub data Card { print: Print, measure: Measure }
+pub data CardFacts { print: Print, measure: Measure }
 
 // One suspect: the print to draw and its figures, and how the passage matched the print that was
 // tested.
@@ -80,7 +80,7 @@ pub fn Report.full(comparison: Comparison) -> Report {
   }
 }
 
-pub fn Report.on_note(note: Exhibit, comparison: Comparison, cards: [Card]) -> Report {
+pub fn Report.on_note(note: Exhibit, comparison: Comparison, cards: [CardFacts]) -> Report {
   require cards.size == comparison.candidates.size
   claim is_faithful(result, comparison)
   claim if note.stage == :confessed { result == Report.full(comparison) }

@@ -6,8 +6,8 @@ const note_words: List<Text> = writing("but", "note", 100)
 
 fn report_at(stage: Stage, samples: [List<Text>]) -> Report {
   note = Exhibit { text: "", vote: none, stage, author: if stage == :confessed { 0 } else { none } }
-  cards =
-    signed(samples).map(sample => Card { print: Print.of(sample.words), measure: sample.measure() })
+  cards = signed(samples)
+    .map(sample => CardFacts { print: Print.of(sample.words), measure: sample.measure() })
   Report.on_note(note, compare(note_words, signed(samples)), cards)
 }
 

@@ -1,7 +1,7 @@
 // Adds up the points of a round and of an evening, and ranks the guests.
 import json { Json }
 import ./exhibit { Exhibit }
-import ./points { Reading, earned, points }
+import ./points { Reading, earned, right_answers }
 import ./verdict { Seat }
 
 // `guests` goes by seat, and anyone who's past its end has scored nothing.
@@ -41,8 +41,8 @@ pub fn Scores.of_round(notes: [Exhibit], readings: [Reading]) -> Scores {
 
   Scores {
     guests: List.filled_by(notes.size, seat => earned_from_all(seat, notes, readings)),
-    room: points(notes.map(note => note.vote), notes),
-    page: points(readings.map(reading => reading.guess), notes),
+    room: right_answers(notes.map(note => note.vote), notes),
+    page: right_answers(readings.map(reading => reading.guess), notes),
   }
 }
 

@@ -9,7 +9,7 @@ import ./party { Ballot, Party }
 import ./points { Reading }
 import ./refusals { AddRefusal, BallotRefusal, Refusal }
 import ./repeats { Writing }
-import ./report { Card, Report }
+import ./report { CardFacts, Report }
 import ./sample
 import ./scores { Scores }
 import ./unfinished
@@ -34,7 +34,7 @@ pub live guests: List<Guest> = @party.guests
 pub live names: List<Text> = @guests.map(guest => guest.name)
 pub live samples: List<Writing> = @guests.map(guest => Writing.of(words_of(guest.signed)))
 
-pub live cards: List<Card> = List.filled_by(@guests.size, seat => Card {
+pub live cards: List<CardFacts> = List.filled_by(@guests.size, seat => CardFacts {
   print: @guests[seat].print(),
   measure: @samples[seat].measure(),
 })

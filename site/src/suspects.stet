@@ -39,7 +39,7 @@ pub view Suspects() {
       if not state.party.has_every_note() { <NotesWanted/> }
       <ul class="cards" tabindex="-1" aria-label="Suspects">
         for seat, guest in state.guests key seat {
-          <Card
+          <SuspectCard
             guest={guest}
             print={state.cards[seat].print}
             measure={state.cards[seat].measure}
@@ -131,7 +131,7 @@ fn dismiss_everyone() {
   }
 }
 
-view Card(guest: Guest, print: Print, measure: Measure, is_chosen: Bool, on.choose) {
+view SuspectCard(guest: Guest, print: Print, measure: Measure, is_chosen: Bool, on.choose) {
   live favorites = print.favorites(3).map(word => little_words[word].label)
 
   <li class="suspect paper">

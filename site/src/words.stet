@@ -13,7 +13,7 @@ pub fn spans(text: Str) -> List<Span> {
   for at, char in chars {
     follows_word = found.last()?.is_word == true
     if char == ':' and follows_word and not is_in_link {
-      is_in_link = is_link(spelling(found[found.size - 1].text) + first_visible(chars[at..], 3))
+      is_in_link = begins_link(found[found.size - 1].text, chars[at..])
     } else if char.is_space() {
       is_in_link = false
     }
@@ -62,6 +62,13 @@ pub fn words_of(text: Str) -> List<Text> {
 
 pub fn is_link(spelling: Str) -> Bool {
   spelling.starts_with("http://") or spelling.starts_with("https://")
+}
+
+// A link looks like any other word until its colon, so that's where `spans` asks this. `word` is
+// what came before the colon, and `rest` begins with it. Unseen characters may lie anywhere in
+// either.
+fn begins_link(word: Str, rest: [Char]) -> Bool {
+  is_link(spelling(word) + first_visible(rest, "://".size))
 }
 
 fn first_visible(chars: [Char], count: Size) -> Text {
