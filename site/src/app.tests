@@ -5,13 +5,35 @@ import ./parties { played, with_ballot }
 import ./party { Party }
 import ./players { book, open_at, open_own_party, run_print }
 import ./print { Print }
-import ./readouts { room_and_page, standings }
+import ./readouts { finding, room_and_page, standings }
 import ./ridges
 import ./sample
 import ./words { words_of }
 import ./writers { prose }
 
 with test_tabs
+
+test "the example in README.md runs as it's shown" {
+  tab = open_tab("/")
+  tab.click("Open the case")
+  expect tab.has_text(css(".track-record"), "Of 14 held-back pieces, the page got 14 right")
+  for target in ["Bring in the notes", "Pip"] { tab.click(target) }
+  var findings = List<List<Text>>()
+  for onward in ["Next note", "Next note", "Next note", "Hear the confessions"] {
+    tab.click("Run the print")
+    wait(10s)
+    findings.push(finding(tab))
+    tab.click(onward)
+  }
+
+  expect findings[0]
+    == ["The page points to Pip.", "The prints are 94% alike, and the next best is 55%."]
+  expect findings[2][1].starts_with("Aunt Dot (70%) and Lady Ottoline (67%) are too close to call.")
+  for note in "ABCD".chars { tab.click("Unmask note {note}") }
+  expect tab.is_visible("The page wins.") and tab.texts(css(".score dd")) == ["1", "3"]
+  tab.click("Try a forgery")
+  expect tab.is_visible("Your forgery")
+}
 
 const habits = ["the", "and", "but", "of", "you", "so", "which", "very"]
 
